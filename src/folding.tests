@@ -1,0 +1,28 @@
+import unicode
+
+expect characters("cafe\u{301}") == characters("caf\u{e9}")
+expect characters("cafe\u{301}").size == 4
+
+expect fold("PassWord 1!") == "password 1!".char_list()
+expect fold("Straße") == fold("STRASSE")
+expect fold("İSTANBUL") == fold("istanbul")
+expect fold("IŞIK") == fold("ışık")
+expect fold("ΟΔΥΣΣΕΥΣ") == fold("Οδυσσευς")
+expect fold("Ｐáss\u{200b}") == "pass".char_list()
+expect fold("कि") != fold("का")
+
+test "every character in Unicode folds the same in every case" {
+  set_time_limit(120s)
+  for code in 0..=0x10ffff {
+    character = Char.of(u32(code)) else continue
+    text = "{character}"
+    for changed in [unicode.upper(text), unicode.lower(text), "{unicode.title_char(character)}"] {
+      if changed != text { expect fold(changed) == fold(text) }
+    }
+  }
+}
+
+test "a text folds the same in upper and lower case" (text: Text) {
+  expect fold(unicode.upper(text)) == fold(text)
+  expect fold(unicode.lower(text)) == fold(text)
+}
