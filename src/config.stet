@@ -1,0 +1,38 @@
+// A policy as its organization writes it, in Stet or in JSON.
+import json { Json }
+import ./folding
+
+pub data Config {
+  name: Name,
+  min_length: Length,
+  max_length: Length,
+  banned: List<WordList> = [],
+  look_alikes: List<LookAlikeGroup> = [],
+}
+
+pub Config is Json
+
+pub type Name = Text where not it.is_blank(), "can't be blank"
+
+// In characters, as `folding.characters` counts them.
+pub type Length = Int where 1 <= it <= 0xffff_ffff
+
+pub data WordList { words: List<Word>, scope: Scope = :whole }
+
+// Whether a word is banned only as the whole password, or also inside a longer one.
+pub type Scope = whole | anywhere
+
+// An empty word would be found inside every password.
+pub type Word = Text where not folding.fold(it).is_empty(), "can't be empty"
+
+// Characters that can stand in for one another, such as "a@4". One such as ß is refused, since its
+// capital is SS, and so a change of case would undo the substitution.
+pub type LookAlikeGroup = Text
+  where has_only_single_characters(it), "can only have characters that stay single in every case"
+
+fn has_only_single_characters(group: Str) -> Bool {
+  folding.characters(group).all(character => folding.fold_character(character).size == 1)
+}
+
+// A misspelled field is an error, so that a rule can't go missing unnoticed.
+pub fn parse(source: [u8]) -> Config { json.decode_strict<Config>(source) }

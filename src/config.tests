@@ -1,0 +1,31 @@
+import json
+
+fn with_fields(fields: Str) -> Config {
+  parse("\{\"name\": \"shop\", \"min_length\": 8, \"max_length\": 64{fields}}")
+}
+
+expect with_fields("") == Config { name: "shop", min_length: 8, max_length: 64 }
+
+expect with_fields(`, "banned": [{"words": ["acme"], "scope": "anywhere"}]`).banned
+  == [WordList { words: ["acme"], scope: :anywhere }]
+
+expect with_fields(`, "look_alikes": ["aä@4"]`).look_alikes == ["aä@4"]
+
+expect with_fields(`, "baned": []`) fails json.Error { .. }
+
+expect with_fields(`, "banned": [{"words": ["a", ""]}]`) fails json.Error {
+  path: "banned[0].words[1]",
+  ..,
+}
+
+expect with_fields(`, "look_alikes": ["a@", "bß"]`) fails json.Error { path: "look_alikes[1]", .. }
+
+expect parse(`{"name": "shop", "min_length": 0, "max_length": 64}`) fails json.Error {
+  path: "min_length",
+  ..,
+}
+
+expect parse(`{"name": " ", "min_length": 8, "max_length": 64}`) fails json.Error {
+  path: "name",
+  ..,
+}

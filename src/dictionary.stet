@@ -1,0 +1,42 @@
+// Words and their costs. Each word is stored as a key, from `LookAlikes.key`.
+import ./scoring { Bits }
+
+pub type Dictionary { costs: Map<List<Char>, Bits> = Map(), longest: Size = 0 }
+  claim every word, _ in @costs { word.size <= @longest }
+
+pub fn Dictionary.new() -> Dictionary {
+  claim every word: [Char] { not result.has(word) }
+
+  Dictionary {}
+}
+
+pub fn Dictionary.has(self, word: [Char]) -> Bool { @costs.has(word) }
+
+// A word that's added twice keeps the lower cost.
+pub fn Dictionary.add(edit self, word: [Char], cost: Bits) {
+  claim every other: [Char] { @has(other) == (other == word or (old self).has(other)) }
+
+  @costs[copy word] = min(cost, @costs.get(word) else cost)
+  @longest = max(@longest, word.size)
+}
+
+// Whether any of the words is somewhere in `key`.
+pub fn Dictionary.has_part_of(self, key: [Char]) -> Bool {
+  claim result == any start in 0..key.size { @has_start_of(key[start..]) }
+
+  for start in 0..key.size {
+    if @has_start_of(key[start..]) { return true }
+  }
+
+  false
+}
+
+pub fn Dictionary.has_start_of(self, key: [Char]) -> Bool {
+  claim result == any size in 1..key.size + 1 { @has(key[..size]) }
+
+  for size in 1..min(@longest, key.size) + 1 {
+    if @has(key[..size]) { return true }
+  }
+
+  false
+}
