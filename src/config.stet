@@ -1,11 +1,16 @@
 // A policy as its organization writes it, in Stet or in JSON.
 import json { Json }
+import ./bands { Band, Bands }
 import ./folding
+import ./scoring { Bits }
 
 pub data Config {
   name: Name,
   min_length: Length,
   max_length: Length,
+  min_band: Band = :fair,
+  bands: Bands = Bands {},
+  costs: Costs = Costs {},
   banned: List<WordList> = [],
   look_alikes: List<LookAlikeGroup> = [],
 }
@@ -17,7 +22,13 @@ pub type Name = Text where not it.is_blank(), "can't be blank"
 // In characters, as `folding.characters` counts them.
 pub type Length = Int where 1 <= it <= 0xffff_ffff
 
-pub data WordList { words: List<Word>, scope: Scope = :whole }
+// What each kind of piece adds to a score.
+pub data Costs {
+  character: Bits = 3,  // a character that's part of no pattern
+  word: Bits = 10,      // a word from a list that has no cost of its own
+}
+
+pub data WordList { words: List<Word>, scope: Scope = :whole, cost: Bits? = none }
 
 // Whether a word is banned only as the whole password, or also inside a longer one.
 pub type Scope = whole | anywhere
@@ -33,6 +44,9 @@ pub type LookAlikeGroup = Text
 fn has_only_single_characters(group: Str) -> Bool {
   folding.characters(group).all(character => folding.fold_character(character).size == 1)
 }
+
+// The least score that the policy accepts.
+pub fn Config.min_bits(self) -> Bits { @bands.least_bits(@min_band) }
 
 // A misspelled field is an error, so that a rule can't go missing unnoticed.
 pub fn parse(source: [u8]) -> Config { json.decode_strict<Config>(source) }

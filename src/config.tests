@@ -29,3 +29,6 @@ expect parse(`{"name": " ", "min_length": 8, "max_length": 64}`) fails json.Erro
   path: "name",
   ..,
 }
+
+expect with_fields(`, "bands": {"fair": 40}`) fails json.Error { path: "bands", .. }
+expect with_fields(`, "costs": {"word": -1}`) fails json.Error { path: "costs.word", .. }

@@ -1,5 +1,5 @@
 // Words and their costs. Each word is stored as a key, from `LookAlikes.key`.
-import ./scoring { Bits }
+import ./scoring { Bits, Kind, Match }
 
 pub type Dictionary { costs: Map<List<Char>, Bits> = Map(), longest: Size = 0 }
   claim every word, _ in @costs { word.size <= @longest }
@@ -39,4 +39,17 @@ pub fn Dictionary.has_start_of(self, key: [Char]) -> Bool {
   }
 
   false
+}
+
+// Finds every word that's made of whole characters. `keys` has the key of each character.
+pub fn Dictionary.find(self, keys: [List<Char>], kind: Kind, edit matches: [List<Match>]) {
+  for start in 0..keys.size {
+    var key = List<Char>()
+    for end in start + 1..=keys.size {
+      key.extend(keys[end - 1])
+      if key.size > @longest { break }
+      cost = @costs.get(key) else continue
+      matches[start].push(Match.whole(kind, end - start, cost))
+    }
+  }
 }

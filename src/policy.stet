@@ -3,6 +3,7 @@ import ./config { Config }
 import ./dictionary { Dictionary }
 import ./folding
 import ./look_alikes { LookAlikes, is_substitution }
+import ./scoring { Match, Score, is_a_way }
 import ./verdict { Unmet, Verdict }
 
 pub type Policy {
@@ -26,10 +27,11 @@ pub fn Policy.new(take config: Config) -> Policy {
   look_alikes = LookAlikes.new(config.look_alikes.map(group => folding.fold(group)))
   var words = Dictionary.new(), banned_anywhere = Dictionary.new()
   for list in config.banned {
+    cost = list.cost else config.costs.word
     for word in list.words {
       key = look_alikes.key(folding.fold(word))
-      words.add(key, 0)
-      if list.scope == :anywhere { banned_anywhere.add(key, 0) }
+      words.add(key, cost)
+      if list.scope == :anywhere { banned_anywhere.add(key, cost) }
     }
   }
 
@@ -41,22 +43,89 @@ pub fn Policy.is_banned(self, password: Str) -> Bool {
   @words.has(key) or @banned_anywhere.has_part_of(key)
 }
 
+// For each character, the patterns that begin there.
+fn Policy.find_patterns(self, characters: [Char]) -> List<List<Match>> {
+  claim result.size == characters.size
+
+  keys = characters.map(character => @look_alikes.key(folding.fold_character(character)))
+  var matches = List.filled(characters.size, List<Match>())
+  @words.find(keys, :word, edit matches)
+  matches
+}
+
+// The most predictable way to piece the password together. Scoring takes quadratic time at worst,
+// so a password that's over the policy's limit gets none.
+//
+// A score is for tuning a policy. It tells an attacker the password's shape, so don't log it.
+pub fn Policy.score(self, password: Str) -> Score? {
+  spec size = folding.characters(password).size
+  spec found = @find_patterns(folding.characters(password))
+
+  claim (result is none) == (size > @config.max_length)
+  claim if result is some(score) {
+    is_a_way(score.pieces, found, @config.costs.character)
+      and score.bits == score.pieces.sum(piece => piece.cost)
+      and 0 <= score.bits <= size * @config.costs.character
+  }
+
+  // Each character is in exactly one piece.
+  claim if result is some(score) {
+    every at in 0..size {
+      score.pieces.count(piece => piece.start <= at < piece.end) == 1
+    }
+  }
+
+  // No other way to use the patterns that were found costs less.
+  claim if result is some(score) {
+    every other: [scoring.Piece] {
+      if is_a_way(other, found, @config.costs.character) {
+        score.bits <= other.sum(piece => piece.cost)
+      }
+    }
+  }
+
+  characters = folding.characters(password)
+  if characters.size > @config.max_length { return none }
+  scoring.cheapest(@find_patterns(characters), @config.costs.character)
+}
+
 pub fn Policy.judge(self, password: Str) -> Verdict {
   spec size = folding.characters(password).size
+  spec bits = @score(password)?.bits
 
   claim result.policy == @config.name
-  claim result.unmet.has(:too_short(@config.min_length)) == (size < @config.min_length)
-  claim result.unmet.has(:too_long(@config.max_length)) == (size > @config.max_length)
-  claim result.unmet.has(:banned) == @is_banned(password)
+  claim result.band == if bits is some(n) { some(@config.bands.band_of(n)) } else { none }
+  claim every rule: Unmet {
+    result.unmet.has(rule) == match rule {
+      :too_short(limit) => limit == @config.min_length and size < limit
+      :too_long(limit) => limit == @config.max_length and size > limit
+      :banned => @is_banned(password)
+      :too_predictable(band) =>
+        band == @config.min_band and bits is some(n) and n < @config.min_bits()
+    }
+  }
+
   claim result.is_accepted()
-    == (@config.min_length <= size <= @config.max_length and not @is_banned(password))
+    == (@config.min_length <= size <= @config.max_length
+      and not @is_banned(password)
+      and bits is some(n)
+      and n >= @config.min_bits())
 
   length = folding.characters(password).size
+  score = @score(password)
   var unmet = List<Unmet>()
   if length < @config.min_length { unmet.push(:too_short(@config.min_length)) }
   if length > @config.max_length { unmet.push(:too_long(@config.max_length)) }
   if @is_banned(password) { unmet.push(:banned) }
-  Verdict { policy: @config.name, unmet }
+  if score is some(scored) and scored.bits < @config.min_bits() {
+    unmet.push(:too_predictable(@config.min_band))
+  }
+
+  Verdict {
+    policy: @config.name,
+    band: score.map(scored => @config.bands.band_of(scored.bits)),
+    unmet,
+  }
 }
 
 pub proof fn listed_words_are_banned(policy: Policy, list: config.WordList, word: config.Word) {

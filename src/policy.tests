@@ -9,14 +9,15 @@ fn shop() -> Policy {
     banned: [
       WordList { words: ["password", "Straße", "l3tm3!n"] },
       WordList { words: ["acme"], scope: :anywhere },
+      WordList { words: ["dragon", "drag", "online", "acme"], cost: 8 },
     ],
     look_alikes: ["a@4", "e3", "i1!", "l1|", "o0", "S$5"],
   })
 }
 
 test "the length limits are inclusive, and count characters and not bytes" {
-  expect shop().judge("zqé8x#m").unmet == [:too_short(8)]
-  expect shop().judge("zqe\u{301}8x#m").unmet == [:too_short(8)]
+  expect shop().judge("zqé8x#m").unmet == [:too_short(8), :too_predictable(:fair)]
+  expect shop().judge("zqe\u{301}8x#m").unmet == [:too_short(8), :too_predictable(:fair)]
   expect shop().judge("zqé8x#mw").unmet == []
   expect shop().judge("zqé8x#mw2v猫h%t7b_n;ü").unmet == []
   expect shop().judge("zqé8x#mw2v猫h%t7b_n;üc").unmet == [:too_long(20)]
@@ -43,4 +44,40 @@ test "any mix of substitutions and changes of case stays banned" (
   }
 
   expect shop().is_banned(if is_upper { unicode.upper(disguised) } else { disguised })
+}
+
+// Shows the pieces as in "word:dragon x", where x is a lone character.
+fn pieces(password: Str) -> Text {
+  score = shop().score(password) else panic("the password is too long")
+  characters = folding.characters(password)
+  score.pieces
+    .map(piece => {
+      text = characters[piece.start..piece.end].map(character => "{character}").join("")
+      if piece.kind == :character { text } else { "{piece.kind.name}:{text}" }
+    })
+    .join(" ")
+}
+
+test "words are found in disguise, and the cheapest ones are used" {
+  expect pieces("xDR4G0Nz") == "x word:DR4G0N z"
+  expect pieces("dragonline") == "word:drag word:online"
+  expect pieces("#Straße#") == "# word:Straße #"
+  expect pieces("") == ""
+}
+
+test "a word costs what its cheapest list says" {
+  expect shop().score("password")?.bits == 10
+  expect shop().score("acme")?.bits == 8
+  expect shop().score("dragon#password")?.bits == 8 + 3 + 10
+}
+
+test "the band comes from the score, and has to reach the policy's" {
+  expect shop().judge("dragon#password")
+    == Verdict { policy: "shop", band: :weak, unmet: [:too_predictable(:fair)] }
+  expect shop().judge("dragon#password%") == Verdict { policy: "shop", band: :fair, unmet: [] }
+}
+
+test "a password that's too long isn't scored, but its ban is still reported" {
+  expect shop().judge("acme".repeat(6))
+    == Verdict { policy: "shop", band: none, unmet: [:too_long(20), :banned] }
 }

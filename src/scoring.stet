@@ -16,6 +16,11 @@ pub data Match {
   cost_per_character: Bits = 0,
 }
 
+// A pattern that can't be cut.
+pub fn Match.whole(kind: Kind, length: Size, cost: Bits) -> Match {
+  Match { kind, shortest: length, longest: length, cost }
+}
+
 // The characters from `start` up to, but not including, `end`.
 pub data Piece { kind: Kind, start: Size, end: Size, cost: Int }
 

@@ -1,6 +1,4 @@
-fn word(length: Size, cost: Bits) -> Match {
-  Match { kind: :word, shortest: length, longest: length, cost }
-}
+fn word(length: Size, cost: Bits) -> Match { Match.whole(:word, length, cost) }
 
 expect cheapest([], 3) == Score { bits: 0, pieces: [] }
 
