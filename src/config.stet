@@ -2,6 +2,7 @@
 import json { Json }
 import ./bands { Band, Bands }
 import ./folding
+import ./keyboard { Row, us_qwerty }
 import ./scoring { Bits }
 
 pub data Config {
@@ -13,6 +14,7 @@ pub data Config {
   costs: Costs = Costs {},
   banned: List<WordList> = [],
   look_alikes: List<LookAlikeGroup> = [],
+  keyboard: List<Row> = us_qwerty,
 }
 
 pub Config is Json
@@ -26,6 +28,10 @@ pub type Length = Int where 1 <= it <= 0xffff_ffff
 pub data Costs {
   character: Bits = 3,  // a character that's part of no pattern
   word: Bits = 10,      // a word from a list that has no cost of its own
+  repeat: Bits = 3,
+  sequence: Bits = 6,
+  keyboard_run: Bits = 4,
+  keyboard_key: Bits = 1,  // added for each key in a keyboard run
 }
 
 pub data WordList { words: List<Word>, scope: Scope = :whole, cost: Bits? = none }

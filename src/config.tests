@@ -32,3 +32,8 @@ expect parse(`{"name": " ", "min_length": 8, "max_length": 64}`) fails json.Erro
 
 expect with_fields(`, "bands": {"fair": 40}`) fails json.Error { path: "bands", .. }
 expect with_fields(`, "costs": {"word": -1}`) fails json.Error { path: "costs.word", .. }
+
+expect with_fields(`, "keyboard": [{"keys": "123", "shifted": "!@"}]`) fails json.Error {
+  path: "keyboard[0]",
+  ..,
+}

@@ -2,13 +2,17 @@
 import ./config { Config }
 import ./dictionary { Dictionary }
 import ./folding
+import ./keyboard { Keyboard }
 import ./look_alikes { LookAlikes, is_substitution }
+import ./repeats
+import ./runs
 import ./scoring { Match, Score, is_a_way }
 import ./verdict { Unmet, Verdict }
 
 pub type Policy {
   pub readonly config: Config,
   look_alikes: LookAlikes,
+  keyboard: Keyboard,
   // The words of every list, and those that are also banned inside a longer password.
   words: Dictionary,
   banned_anywhere: Dictionary,
@@ -35,7 +39,8 @@ pub fn Policy.new(take config: Config) -> Policy {
     }
   }
 
-  Policy { config, look_alikes, words, banned_anywhere }
+  keyboard = Keyboard.new(config.keyboard)
+  Policy { config, look_alikes, keyboard, words, banned_anywhere }
 }
 
 pub fn Policy.is_banned(self, password: Str) -> Bool {
@@ -50,6 +55,9 @@ fn Policy.find_patterns(self, characters: [Char]) -> List<List<Match>> {
   keys = characters.map(character => @look_alikes.key(folding.fold_character(character)))
   var matches = List.filled(characters.size, List<Match>())
   @words.find(keys, :word, edit matches)
+  repeats.find(keys, @config.costs.repeat, edit matches)
+  runs.find_sequences(characters, @config.costs.sequence, edit matches)
+  runs.find_keyboard_runs(characters, @keyboard, @config.costs, edit matches)
   matches
 }
 

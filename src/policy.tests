@@ -81,3 +81,38 @@ test "a password that's too long isn't scored, but its ban is still reported" {
   expect shop().judge("acme".repeat(6))
     == Verdict { policy: "shop", band: none, unmet: [:too_long(20), :banned] }
 }
+
+test "repeats are found, even apart or in disguise" {
+  expect pieces("aaaaaaaaaaaa") == "a repeat:aaaaaaaaaaa"
+  expect pieces("xkxkxkx") == "x k repeat:xkxkx"
+  expect pieces("xkxk") == "x k repeat:xk"
+  expect pieces("xk%xk") == "x k % x k"
+  expect pieces("xka%XK@") == "x k a % repeat:XK@"
+  expect pieces("dragondragon") == "word:dragon repeat:dragon"
+}
+
+test "keyboard runs may turn, and may use Shift" {
+  expect pieces("qwerty") == "keyboard_run:qwerty"
+  expect pieces("1q2w3e4r") == "keyboard_run:1q2w3e4r"
+  expect pieces("ZAQ!m") == "keyboard_run:ZAQ! m"
+  expect pieces("qwm") == "q w m"
+  expect shop().score("qwerty")?.bits == 4 + 6
+}
+
+test "a run gives way to a word that begins inside it" {
+  expect pieces("qwedragon") == "keyboard_run:qwe word:dragon"
+}
+
+test "a run is only a run on the policy's own layout" {
+  azerty = Policy.new(Config { ..shop().config, keyboard: [keyboard.Row { keys: "azertyuiop" }] })
+  expect azerty.score("aze")?.bits == 4 + 3
+  expect shop().score("aze")?.bits == 3 * 3
+  expect azerty.score("qsd")?.bits == 3 * 3
+}
+
+test "sequences go up or down, in any case or alphabet" {
+  expect pieces("abcDEFgh") == "sequence:abcDEFgh"
+  expect pieces("98765") == "sequence:98765"
+  expect pieces("абвгд") == "sequence:абвгд"
+  expect pieces("yz\{") == "y z \{"
+}
