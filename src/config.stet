@@ -28,6 +28,9 @@ pub type Length = Int where 1 <= it <= 0xffff_ffff
 pub data Costs {
   character: Bits = 3,  // a character that's part of no pattern
   word: Bits = 10,      // a word from a list that has no cost of its own
+  detail: Bits = 2,     // one of the user's own details
+  date: Bits = 12,
+  year: Bits = 6,
   repeat: Bits = 3,
   sequence: Bits = 6,
   keyboard_run: Bits = 4,

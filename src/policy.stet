@@ -1,5 +1,7 @@
 // One organization's policy, prepared once so that it can judge many passwords.
 import ./config { Config }
+import ./dates
+import ./details
 import ./dictionary { Dictionary }
 import ./folding
 import ./keyboard { Keyboard }
@@ -49,25 +51,38 @@ pub fn Policy.is_banned(self, password: Str) -> Bool {
 }
 
 // For each character, the patterns that begin there.
-fn Policy.find_patterns(self, characters: [Char]) -> List<List<Match>> {
+fn Policy.find_patterns(self, characters: [Char], user_details: [Text]) -> List<List<Match>> {
   claim result.size == characters.size
 
   keys = characters.map(character => @look_alikes.key(folding.fold_character(character)))
   var matches = List.filled(characters.size, List<Match>())
+  @details_dictionary(user_details).find(keys, :detail, edit matches)
   @words.find(keys, :word, edit matches)
+  dates.find(characters, details.dates_in(user_details), @config.costs, edit matches)
   repeats.find(keys, @config.costs.repeat, edit matches)
   runs.find_sequences(characters, @config.costs.sequence, edit matches)
   runs.find_keyboard_runs(characters, @keyboard, @config.costs, edit matches)
   matches
 }
 
+fn Policy.details_dictionary(self, user_details: [Text]) -> Dictionary {
+  var spellings = Dictionary.new()
+  for detail in user_details {
+    for spelling in details.spellings(detail) {
+      spellings.add(@look_alikes.key(spelling), @config.costs.detail)
+    }
+  }
+
+  spellings
+}
+
 // The most predictable way to piece the password together. Scoring takes quadratic time at worst,
 // so a password that's over the policy's limit gets none.
 //
 // A score is for tuning a policy. It tells an attacker the password's shape, so don't log it.
-pub fn Policy.score(self, password: Str) -> Score? {
+pub fn Policy.score(self, password: Str, user_details: [Text] = []) -> Score? {
   spec size = folding.characters(password).size
-  spec found = @find_patterns(folding.characters(password))
+  spec found = @find_patterns(folding.characters(password), user_details)
 
   claim (result is none) == (size > @config.max_length)
   claim if result is some(score) {
@@ -94,12 +109,12 @@ pub fn Policy.score(self, password: Str) -> Score? {
 
   characters = folding.characters(password)
   if characters.size > @config.max_length { return none }
-  scoring.cheapest(@find_patterns(characters), @config.costs.character)
+  scoring.cheapest(@find_patterns(characters, user_details), @config.costs.character)
 }
 
-pub fn Policy.judge(self, password: Str) -> Verdict {
+pub fn Policy.judge(self, password: Str, user_details: [Text] = []) -> Verdict {
   spec size = folding.characters(password).size
-  spec bits = @score(password)?.bits
+  spec bits = @score(password, user_details)?.bits
 
   claim result.policy == @config.name
   claim result.band == if bits is some(n) { some(@config.bands.band_of(n)) } else { none }
@@ -120,7 +135,7 @@ pub fn Policy.judge(self, password: Str) -> Verdict {
       and n >= @config.min_bits())
 
   length = folding.characters(password).size
-  score = @score(password)
+  score = @score(password, user_details)
   var unmet = List<Unmet>()
   if length < @config.min_length { unmet.push(:too_short(@config.min_length)) }
   if length > @config.max_length { unmet.push(:too_long(@config.max_length)) }

@@ -47,8 +47,8 @@ test "any mix of substitutions and changes of case stays banned" (
 }
 
 // Shows the pieces as in "word:dragon x", where x is a lone character.
-fn pieces(password: Str) -> Text {
-  score = shop().score(password) else panic("the password is too long")
+fn pieces(password: Str, user_details: [Text] = []) -> Text {
+  score = shop().score(password, user_details) else panic("the password is too long")
   characters = folding.characters(password)
   score.pieces
     .map(piece => {
@@ -115,4 +115,26 @@ test "sequences go up or down, in any case or alphabet" {
   expect pieces("98765") == "sequence:98765"
   expect pieces("абвгд") == "sequence:абвгд"
   expect pieces("yz\{") == "y z \{"
+}
+
+test "dates and years are found" {
+  expect pieces("x17.05.1990x") == "x date:17.05.1990 x"
+  expect pieces("x170583") == "x date:170583"
+  expect pieces("dragon2027") == "word:dragon date:2027"
+  expect shop().score("2027")?.bits == 6
+  expect shop().score("17.05.1990")?.bits == 12
+}
+
+test "the user's own details are found, even in disguise" {
+  user: List<Text> = ["Marta Nowak", "mn77@post.example", "1983-05-17"]
+  expect pieces("M@RT4#n0wak", user) == "detail:M@RT4 # detail:n0wak"
+  expect pieces("martanowak", user) == "detail:martanowak"
+  expect pieces("mn77@post.example", user) == "detail:mn77@post.example"
+  expect pieces("5/17/83", user) == "detail:5/17/83"
+  expect pieces("5/18/83", user) == "date:5/18/83"
+}
+
+test "a password that's good for one user is too predictable for another" {
+  expect shop().judge("MartaNowak1983").is_accepted()
+  expect shop().judge("MartaNowak1983", ["Marta Nowak"]).unmet == [:too_predictable(:fair)]
 }

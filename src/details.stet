@@ -1,0 +1,32 @@
+// Works out what an attacker would try, given the user's own details, such as a name, an e-mail
+// address or a date of birth.
+import time { Date }
+import unicode
+import ./dates
+import ./folding
+
+// A shorter part, such as an initial, would be found in too many passwords by chance.
+const shortest_part = 3
+
+// The detail as it is, the same without its separators, and each of its parts. All are folded.
+pub fn spellings(detail: Str) -> List<List<Char>> {
+  whole = folding.fold(unicode.trim(detail))
+  parts =
+    whole.chunks_by(class_of).filter(part => class_of(part[0]) != :separator).map(part => copy part)
+  var found = parts.filter(part => part.size >= shortest_part)
+  found.push(parts.flat_map(part => part))
+  found.push(whole)
+  found.retain(spelling => not spelling.is_empty())
+  found
+}
+
+pub fn dates_in(details: [Text]) -> List<Date> {
+  details.flat_map(detail => dates.readings(unicode.trim(detail).char_list()))
+}
+
+type Class = letter | digit | separator
+
+fn class_of(character: Char) -> Class {
+  if character.is_space() or unicode.is_punctuation_or_symbol(character) { return :separator }
+  if unicode.is_digit(character) { :digit } else { :letter }
+}
