@@ -1,4 +1,5 @@
 // One organization's policy, prepared once so that it can judge many passwords.
+import ./advice
 import ./config { Config }
 import ./dates
 import ./details
@@ -144,11 +145,10 @@ pub fn Policy.judge(self, password: Str, user_details: [Text] = []) -> Verdict {
     unmet.push(:too_predictable(@config.min_band))
   }
 
-  Verdict {
-    policy: @config.name,
-    band: score.map(scored => @config.bands.band_of(scored.bits)),
-    unmet,
-  }
+  band = score.map(scored => @config.bands.band_of(scored.bits))
+  kinds = score.map(scored => scored.pieces.map(piece => piece.kind)) else []
+  tips = advice.choose(unmet, band, kinds, has_room_to_grow: length < @config.max_length)
+  Verdict { policy: @config.name, band, unmet, advice: tips }
 }
 
 pub proof fn listed_words_are_banned(policy: Policy, list: config.WordList, word: config.Word) {

@@ -72,14 +72,24 @@ test "a word costs what its cheapest list says" {
 }
 
 test "the band comes from the score, and has to reach the policy's" {
-  expect shop().judge("dragon#password")
-    == Verdict { policy: "shop", band: :weak, unmet: [:too_predictable(:fair)] }
-  expect shop().judge("dragon#password%") == Verdict { policy: "shop", band: :fair, unmet: [] }
+  expect shop().judge("dragon#password") == Verdict {
+    policy: "shop",
+    band: :weak,
+    unmet: [:too_predictable(:fair)],
+    advice: [:avoid_words, :lengthen],
+  }
+
+  expect shop().judge("dragon#password%")
+    == Verdict { policy: "shop", band: :fair, unmet: [], advice: [:avoid_words, :lengthen] }
 }
 
 test "a password that's too long isn't scored, but its ban is still reported" {
-  expect shop().judge("acme".repeat(6))
-    == Verdict { policy: "shop", band: none, unmet: [:too_long(20), :banned] }
+  expect shop().judge("acme".repeat(6)) == Verdict {
+    policy: "shop",
+    band: none,
+    unmet: [:too_long(20), :banned],
+    advice: [:start_over, :shorten],
+  }
 }
 
 test "repeats are found, even apart or in disguise" {
@@ -137,4 +147,36 @@ test "the user's own details are found, even in disguise" {
 test "a password that's good for one user is too predictable for another" {
   expect shop().judge("MartaNowak1983").is_accepted()
   expect shop().judge("MartaNowak1983", ["Marta Nowak"]).unmet == [:too_predictable(:fair)]
+}
+
+test "advice names the patterns that lowered the score, in a fixed order" {
+  expect shop().judge("qwerty2027marta", ["Marta"]).advice
+    == [:avoid_details, :avoid_dates, :avoid_keyboard_runs, :lengthen]
+  expect shop().judge("abcdefabcdef").advice == [:avoid_repeats, :avoid_sequences, :lengthen]
+}
+
+test "advice never asks for more than the policy's longest password" {
+  expect shop().judge("x".repeat(20)).advice == [:avoid_repeats]
+}
+
+test "a strong password needs no advice, unless it's refused" {
+  expect shop().judge("zqé8x#mw2v猫h%t2027").advice == []
+  expect shop().judge("zqé8x#mw2v猫h%tacme").advice == [:start_over, :avoid_words]
+}
+
+test "a refusal always comes with advice" (password: Text) {
+  judged = shop().judge(password)
+  expect judged.is_accepted() or not judged.advice.is_empty()
+}
+
+test "different passwords with the same faults get the very same explanation" {
+  expect shop().judge(each("password", "P@$5w0rd", "5tr4ß3\u{200b}\u{200b}")).explain() == """
+    shop: refused (weak)
+      - It is banned, or has a banned part.
+      - It is too easy to guess: it has to rate as fair.
+      Tip: Start over, since changing case or swapping in look-alikes won't help.
+      Tip: Avoid common words, even with look-alike characters.
+      Tip: Make it longer.
+
+    """
 }

@@ -7,6 +7,7 @@ pub data Verdict {
   // This is none for a password that's too long to be scored.
   band: Band?,
   unmet: List<Unmet>,
+  advice: List<Advice>,
 }
 
 pub type Unmet =
@@ -15,4 +16,35 @@ pub type Unmet =
   | banned
   | too_predictable(min_band: Band)
 
+// The wording avoids "password" and other common choices, so that it seldom repeats one by chance.
+pub fn Unmet.message(self) -> Text {
+  match self {
+    :too_short(limit) => "It needs at least {limit.with_noun("character", "characters")}."
+    :too_long(limit) => "It can have at most {limit.with_noun("character", "characters")}."
+    :banned => "It is banned, or has a banned part."
+    :too_predictable(band) => "It is too easy to guess: it has to rate as {band.name}."
+  }
+}
+
+pub table Advice      | message: Str {
+  start_over          | "Start over, since changing case or swapping in look-alikes won't help."
+  avoid_words         | "Avoid common words, even with look-alike characters."
+  avoid_details       | "Leave out your own details."
+  avoid_dates         | "Avoid dates and years."
+  avoid_repeats       | "Avoid repeating yourself."
+  avoid_keyboard_runs | "Avoid runs of neighboring keys."
+  avoid_sequences     | "Avoid letters or digits in order."
+  lengthen            | "Make it longer."
+  shorten             | "Make it shorter."
+}
+
 pub fn Verdict.is_accepted(self) -> Bool { @unmet.is_empty() }
+
+// A line for the outcome, and then one for each unmet rule and each piece of advice.
+pub fn Verdict.explain(self) -> Text {
+  outcome = if @is_accepted() { "accepted" } else { "refused" }
+  var lines = "{@policy}: {outcome} ({@band.map(band => band.name) else "not rated"})\n"
+  for rule in @unmet { lines.add("  - {rule.message()}\n") }
+  for tip in @advice { lines.add("  Tip: {tip.message}\n") }
+  lines
+}
