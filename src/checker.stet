@@ -1,0 +1,87 @@
+// The library's way in: one check of a password against several policies.
+//
+//     checker = Checker.new([config.parse(shop_json), config.parse(bank_json)])
+//     report = checker.check(password, ["Marta Nowak", "1983-05-17"])
+//     if not report.is_accepted() { show(report.explain()) }
+import ./bands { Band }
+import ./config { Config }
+import ./conflicts { Conflict, leaves_no_room }
+import ./policy { Policy }
+import ./verdict { Verdict }
+
+pub type Checker { pub readonly policies: List<Policy> }
+  // With no policies, every password would be accepted.
+  claim @policies.size > 0
+
+pub type SetupError = no_policies | repeated_name(Text)
+
+SetupError is Shown {
+  fn text(self) -> Text {
+    match self {
+      :no_policies => "there are no policies"
+      :repeated_name(name) => "two policies are named {name}"
+    }
+  }
+}
+
+// A verdict for each policy, in the order that they were given.
+pub data Report { verdicts: List<Verdict>, conflicts: List<Conflict> }
+
+pub fn Checker.new(configs: [Config]) -> Checker {
+  claim if succeeds {
+    result.policies.size == configs.size
+      and every at in 0..configs.size { result.policies[at].config == configs[at] }
+  }
+
+  if configs.is_empty() { fail SetupError.no_policies }
+  var names = Set<Text>()
+  for each_config in configs {
+    if not names.add(each_config.name) { fail SetupError.repeated_name(each_config.name) }
+  }
+
+  Checker { policies: configs.map(each_config => Policy.new(each_config)) }
+}
+
+// If there are any, no password can be accepted.
+pub fn Checker.conflicts(self) -> List<Conflict> {
+  claim result.is_empty() == every demanding in @policies {
+    every limiting in @policies { not leaves_no_room(demanding.config, limiting.config) }
+  }
+
+  @policies.flat_map(demanding => {
+    @policies.filter_map(limiting => conflicts.between(demanding.config, limiting.config))
+  })
+}
+
+pub fn Checker.check(self, password: Str, user_details: [Text] = []) -> Report {
+  claim result.verdicts.size == @policies.size
+  claim every at in 0..@policies.size {
+    result.verdicts[at] == @policies[at].judge(password, user_details)
+  }
+
+  claim result.is_accepted()
+    == every each_policy in @policies { each_policy.judge(password, user_details).is_accepted() }
+
+  // Policies that all accept some password are never said to contradict each other.
+  claim if result.is_accepted() { result.conflicts.is_empty() }
+
+  Report {
+    verdicts: @policies.map(each_policy => each_policy.judge(password, user_details)),
+    conflicts: @conflicts(),
+  }
+}
+
+pub fn Report.is_accepted(self) -> Bool {
+  @verdicts.all(each_verdict => each_verdict.is_accepted())
+}
+
+// The weakest band that any policy gave, or none if the password is too long for them all.
+pub fn Report.band(self) -> Band? {
+  @verdicts.filter_map(each_verdict => each_verdict.band).min_by(band => Int(band))
+}
+
+pub fn Report.explain(self) -> Text {
+  var lines = @verdicts.map(each_verdict => each_verdict.explain()).join("")
+  for conflict in @conflicts { lines.add("Conflict: {conflict.message()}\n") }
+  lines
+}
