@@ -11,13 +11,7 @@ pub fn LookAlikes.new(groups: [List<Char>]) -> LookAlikes {
 
   var look_alikes = LookAlikes { representatives: Map() }
   for group in groups {
-    invariant look_alikes.changes_only(groups)
-
-    for member in group {
-      invariant look_alikes.changes_only(groups)
-
-      look_alikes.merge(group[0], member)
-    }
+    for member in group { look_alikes.merge(group[0], member) }
   }
 
   look_alikes

@@ -172,7 +172,6 @@ pub proof fn some_words_are_banned_anywhere(
 
   key = policy.look_alikes.key(folding.fold(password))
   prove key[start..][..folding.fold(word).size] == policy.look_alikes.key(folding.fold(word))
-  prove policy.banned_anywhere.has_start_of(key[start..])
 }
 
 // The passwords are compared after folding, which is what removes changes of case.

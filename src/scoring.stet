@@ -140,7 +140,6 @@ fn plan_from_the_end(matches: [List<Match>], character_cost: Bits) -> Plan {
   var totals = List.filled(size + 1, 0)
   var firsts = List.filled_by(size, start => lone_character(start, character_cost))
   for start in reverse 0..size {
-    invariant totals.size == size + 1 and firsts.size == size and totals[size] == 0
     invariant every total in totals { total >= 0 }
     invariant totals[start] <= (size - start) * character_cost
     invariant every at in start..size {
