@@ -153,6 +153,22 @@ test "the score and the outcome match the model's" (parts: [Part; 6], count: u8)
     == (password.size >= 4 and not is_banned and bits >= 24)
 }
 
+// Random parts seldom make a date that can be read in only one order, so these are tried too.
+test "strings of digits score as in the model" {
+  set_time_limit(120s)
+  fields = ["2", "02", "13", "29", "00", "1900"]
+  separator = each("", ".")
+  checker = Checker.new([small_config()])
+  first = fields[each(0..fields.size)]
+  for second in fields {
+    for third in fields {
+      password = [first, second, third].join(separator)
+      expect checker.policies[0].score(password, ["Dan", "2019-01-02"])?.bits
+        == model_score(password)
+    }
+  }
+}
+
 // The wording is fixed, so a character that it never uses can only have come from the password.
 test "no explanation has any of the password or the user's details" (
   picks: List<u8>,
