@@ -12,3 +12,20 @@
 4. No explanation quotes my password, or a piece taken from it.
 5. A password is accepted exactly when it meets every rule of every policy, and a refusal says which rules it missed.
 6. Policies are said to contradict each other only when no password could satisfy them.
+
+## Other rules
+- A character is a Unicode code point, after accents are joined to their letters (NFC). Spaces count, and nothing is trimmed.
+- Words, details and repeats are matched without regard to case, Latin, Greek or Cyrillic accents, width or invisible characters. A disguised word costs no more than a plain one.
+- Dates, sequences and keyboard runs are found in the characters as typed, in any case, and not through look-alikes.
+- A look-alike is one character. One that becomes several in another case, as ß does, is an error in the policy. So is an empty word.
+- A word that's on several lists costs the least that any of them says.
+- A ban refuses a password but doesn't change its band. The user's details only lower the score.
+- A detail is matched whole, without its separators, and by each run of three or more letters or digits. One that's a date is matched in every way of writing it.
+- A date is a real day from 1900 to 2099, written day-month-year, month-day-year or year-month-day, with a year of two or four digits. It has no separators, or twice the same one of `- / . _` and space. Month names are only found if a list has them.
+- A repeat has three or more characters, or two if it follows at once, as in "abab".
+- Keys touch if they share an edge or a corner, and a key touches itself.
+- Sequences such as "abcd" are discounted too, though the spec doesn't list them.
+- A pattern is used, and advised against, only where it lowers the score. A strong password that's accepted gets no advice.
+- Policies contradict each other if one's least length, or the score that it needs, doesn't fit in another's longest password. A policy can contradict itself. It still loads, and every report lists the conflict.
+- A check needs at least one policy, and no two may share a name.
+- The command refuses standard input that's empty, has a second line or isn't UTF-8. A blank line is an empty password.
