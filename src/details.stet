@@ -10,7 +10,7 @@ const shortest_part = 3
 
 // The detail as it is, the same without its separators, and each of its parts. All are folded.
 pub fn spellings(detail: Str) -> List<List<Char>> {
-  whole = folding.fold(unicode.trim(detail))
+  whole = folding.fold_as_scored(unicode.trim(detail))
   parts =
     whole.chunks_by(class_of).filter(part => class_of(part[0]) != :separator).map(part => copy part)
   var found = parts.filter(part => part.size >= shortest_part)

@@ -15,7 +15,32 @@ pub fn fold_character(character: Char) -> List<Char> {
   unicode.nfkd(caseless).char_list().filter(each => not is_ignored(each))
 }
 
-pub fn fold(text: Str) -> List<Char> { characters(text).flat_map(fold_character) }
+// Folds each code point where it was typed. Normalizing first would move marks, such as Arabic
+// vowels, according to the letter that they're on, and so swapping that letter could undo a ban.
+pub fn fold(text: Str) -> List<Char> { text.char_list().flat_map(fold_character) }
+
+// Folds the characters that are scored. Only the order of its marks can differ from `fold`'s.
+pub fn fold_as_scored(text: Str) -> List<Char> { characters(text).flat_map(fold_character) }
+
+// The marks on a letter can be typed in any order. This puts them in Unicode's.
+pub fn with_marks_in_order(folded: [Char]) -> List<Char> {
+  var text = ""
+  for character in folded { text.push_char(character) }
+  unicode.nfd(text).char_list()
+}
+
+pub fn has_marks(folded: [Char]) -> Bool { folded.any(is_mark) }
+
+fn is_mark(character: Char) -> Bool {
+  Int(character) >= 128 and unicode.category(character) is :nonspacing_mark | :spacing_mark
+}
+
+// The folded word, with its marks in each order that it's looked for in.
+pub fn spellings(word: Str) -> List<List<Char>> {
+  typed = fold(word)
+  if not has_marks(typed) { return [typed] }
+  [with_marks_in_order(typed), fold_as_scored(word), typed]
+}
 
 // Accents have to go, since a change of case can add one or take one away, as between İ and i.
 fn is_ignored(character: Char) -> Bool {

@@ -26,3 +26,25 @@ test "a text folds the same in upper and lower case" (text: Text) {
   expect fold(unicode.upper(text)) == fold(text)
   expect fold(unicode.lower(text)) == fold(text)
 }
+
+test "only marks are ever put in another order" {
+  set_time_limit(120s)
+  for code in 0..=0x10ffff {
+    character = Char.of(u32(code)) else continue
+    if is_mark(character) or unicode.category(character) is :unassigned | :private_use { continue }
+    if unicode.nfd("{character}") != "{character}" { continue }
+
+    // These marks sort last and first, so whatever can move at all would pass one of them.
+    between = ['\u{345}', character, '\u{334}']
+    expect with_marks_in_order(between) == between
+  }
+}
+
+test "every character folds the same when it's typed as a letter and its marks" {
+  set_time_limit(120s)
+  for code in 0..=0x10ffff {
+    character = Char.of(u32(code)) else continue
+    parts = unicode.nfd("{character}")
+    if parts != "{character}" { expect fold(parts) == fold_character(character) }
+  }
+}

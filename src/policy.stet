@@ -20,7 +20,7 @@ pub type Policy {
   words: Dictionary,
   banned_anywhere: Dictionary,
 }
-  claim every group in @config.look_alikes { @look_alikes.merges(folding.fold(group)) }
+  claim every group in @config.look_alikes { @look_alikes.merges(folding.fold_as_scored(group)) }
   claim every list in @config.banned {
     every word in list.words {
       @words.has(@look_alikes.key(folding.fold(word)))
@@ -31,14 +31,16 @@ pub type Policy {
 pub fn Policy.new(take config: Config) -> Policy {
   claim result.config == old config
 
-  look_alikes = LookAlikes.new(config.look_alikes.map(group => folding.fold(group)))
+  look_alikes = LookAlikes.new(config.look_alikes.map(group => folding.fold_as_scored(group)))
   var words = Dictionary.new(), banned_anywhere = Dictionary.new()
   for list in config.banned {
     cost = list.cost else config.costs.word
     for word in list.words {
-      key = look_alikes.key(folding.fold(word))
-      words.add(key, cost)
-      if list.scope == :anywhere { banned_anywhere.add(key, cost) }
+      for spelling in folding.spellings(word) {
+        key = look_alikes.key(spelling)
+        words.add(key, cost)
+        if list.scope == :anywhere { banned_anywhere.add(key, cost) }
+      }
     }
   }
 
@@ -46,10 +48,13 @@ pub fn Policy.new(take config: Config) -> Policy {
   Policy { config, look_alikes, keyboard, words, banned_anywhere }
 }
 
+// The marks are ordered only after look-alikes are merged, so that a ban depends on the key alone.
 pub fn Policy.is_banned(self, password: Str) -> Bool {
   key = @look_alikes.key(folding.fold(password))
-  @words.has(key) or @banned_anywhere.has_part_of(key)
+  @bans(key) or (folding.has_marks(key) and @bans(folding.with_marks_in_order(key)))
 }
+
+fn Policy.bans(self, key: [Char]) -> Bool { @words.has(key) or @banned_anywhere.has_part_of(key) }
 
 // For each character, the patterns that begin there.
 fn Policy.find_patterns(self, characters: [Char], user_details: [Text]) -> List<List<Match>> {
@@ -177,7 +182,7 @@ pub proof fn some_words_are_banned_anywhere(
 // The passwords are compared after folding, which is what removes changes of case.
 pub proof fn a_disguise_changes_no_ban(policy: Policy, password: Str, disguised: Str) {
   require is_substitution(
-    policy.config.look_alikes.map(group => folding.fold(group)),
+    policy.config.look_alikes.map(group => folding.fold_as_scored(group)),
     folding.fold(password),
     folding.fold(disguised),
   )

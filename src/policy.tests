@@ -46,6 +46,46 @@ test "any mix of substitutions and changes of case stays banned" (
   expect shop().is_banned(if is_upper { unicode.upper(disguised) } else { disguised })
 }
 
+fn banning(word: Str, look_alikes: Str = "", scope: config.Scope = :whole) -> Policy {
+  Policy.new(Config {
+    ..shop().config,
+    banned: [WordList { words: [word], scope }],
+    look_alikes: [look_alikes],
+  })
+}
+
+test "a ban survives a swap of a letter that NFC joins to one of its marks" {
+  // Ahmad, in Arabic. The alef has a hamza, which NFC joins to it, and a vowel.
+  rest = "\u{654}\u{64e}\u{62d}\u{645}\u{62f}"
+  arabic = banning("\u{627}{rest}", look_alikes: each("\u{627}1", "1\u{627}"))
+  password = each("\u{627}{rest}", "1{rest}")
+  expect arabic.is_banned(password)
+  expect arabic.score(password)?.bits == 10
+}
+
+test "a ban survives a swap of a mark" {
+  hebrew = banning("\u{5d1}\u{5bc}\u{5b8}\u{5d0}", look_alikes: each(".\u{5bc}", "\u{5bc}."))
+  expect hebrew.is_banned("\u{5d1}.\u{5b8}\u{5d0}")
+}
+
+test "a ban survives a change of case that turns a mark into a letter" {
+  expect banning("x\u{345}\u{5b0}").is_banned(unicode.upper("x\u{345}\u{5b0}"))
+}
+
+test "a mark after a word doesn't hide it" {
+  expect banning("\u{62d}\u{628}\u{651}", scope: :anywhere)
+    .is_banned("\u{62d}\u{628}\u{651}\u{64f}")
+}
+
+test "the marks on a letter can be listed in one order and typed in another" {
+  orders = ["\u{62d}\u{628}\u{651}\u{64f}", "\u{62d}\u{628}\u{64f}\u{651}"]
+  arabic = banning(orders[each(0..2)])
+  password = orders[each(0..2)]
+  expect arabic.is_banned(password)
+  expect arabic.score(password)?.bits == 10
+  expect not arabic.is_banned("\u{62d}\u{64f}\u{628}\u{651}")
+}
+
 // Shows the pieces as in "word:dragon x", where x is a lone character.
 fn pieces(password: Str, user_details: [Text] = []) -> Text {
   score = shop().score(password, user_details) else panic("the password is too long")
