@@ -12,17 +12,44 @@ pub fn Dictionary.new() -> Dictionary {
 
 pub fn Dictionary.has(self, word: [Char]) -> Bool { @costs.has(word) }
 
+pub spec fn Dictionary.cost_of(self, word: [Char]) -> Bits? { @costs.get(word) }
+
+// This is `before` as far as `word` goes, except that it may have been added at this cost.
+pub spec fn Dictionary.gained(
+  self,
+  before: Dictionary,
+  word: [Char],
+  cost: Bits,
+  is_added: Bool,
+) -> Bool {
+  if not is_added { return @cost_of(word) == before.cost_of(word) }
+  @cost_of(word) is some(now) and now == min(cost, before.cost_of(word) else cost)
+}
+
 // A word that's added twice keeps the lower cost.
 pub fn Dictionary.add(edit self, word: [Char], cost: Bits) {
   claim every other: [Char] { @has(other) == (other == word or (old self).has(other)) }
+  claim every other: [Char] { @gained(old self, other, cost, other == word) }
 
   @costs[copy word] = min(cost, @costs.get(word) else cost)
   @longest = max(@longest, word.size)
 }
 
+pub fn Dictionary.add_all(edit self, words: [List<Char>], cost: Bits) {
+  claim every other: [Char] { @gained(old self, other, cost, words.has(other)) }
+
+  for at, word in words {
+    invariant every other: [Char] { @gained(old self, other, cost, words[..at].has(other)) }
+
+    @add(word, cost)
+  }
+}
+
 // Whether any of the words is somewhere in `key`.
 pub fn Dictionary.has_part_of(self, key: [Char]) -> Bool {
-  claim result == any start in 0..key.size { @has_start_of(key[start..]) }
+  claim result == any start in 0..key.size {
+    any size in 1..key.size - start + 1 { @has(key[start..][..size]) }
+  }
 
   for start in 0..key.size {
     if @has_start_of(key[start..]) { return true }

@@ -37,6 +37,8 @@ fn is_mark(character: Char) -> Bool {
 
 // The folded word, with its marks in each order that it's looked for in.
 pub fn spellings(word: Str) -> List<List<Char>> {
+  claim result.has(fold(word))
+
   typed = fold(word)
   if not has_marks(typed) { return [typed] }
   [with_marks_in_order(typed), fold_as_scored(word), typed]

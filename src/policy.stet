@@ -1,4 +1,6 @@
 // One organization's policy, prepared once so that it can judge many passwords.
+part ban_rules
+
 import ./advice
 import ./config { Config }
 import ./dates
@@ -6,7 +8,7 @@ import ./details
 import ./dictionary { Dictionary }
 import ./folding
 import ./keyboard { Keyboard }
-import ./look_alikes { LookAlikes, is_substitution }
+import ./look_alikes { LookAlikes, is_listed, is_substitution }
 import ./repeats
 import ./runs
 import ./scoring { Match, Score, is_a_way }
@@ -27,25 +29,97 @@ pub type Policy {
         and (list.scope == :whole or @banned_anywhere.has(@look_alikes.key(folding.fold(word))))
     }
   }
+  claim @look_alikes.changes_only(folded_groups(@config))
+  // The dictionaries have the listed words and no others.
+  claim every key: [Char] {
+    @words.has(key) == any list in @config.banned { lists(list.words, @look_alikes, key) }
+  }
+  claim every key: [Char] {
+    @banned_anywhere.has(key) == lists_anywhere(@config.banned, @look_alikes, key)
+  }
+
+spec fn is_key_of(word: Str, look_alikes: LookAlikes, key: [Char]) -> Bool {
+  any spelling in folding.spellings(word) { look_alikes.key(spelling) == key }
+}
+
+spec fn lists(words: [config.Word], look_alikes: LookAlikes, key: [Char]) -> Bool {
+  any word in words { is_key_of(word, look_alikes, key) }
+}
+
+spec fn lists_anywhere(banned: [config.WordList], look_alikes: LookAlikes, key: [Char]) -> Bool {
+  any list in banned {
+    list.scope == :anywhere and lists(list.words, look_alikes, key)
+  }
+}
+
+fn folded_groups(config: Config) -> List<List<Char>> {
+  config.look_alikes.map(group => folding.fold_as_scored(group))
+}
 
 pub fn Policy.new(take config: Config) -> Policy {
   claim result.config == old config
 
-  look_alikes = LookAlikes.new(config.look_alikes.map(group => folding.fold_as_scored(group)))
+  look_alikes = LookAlikes.new(folded_groups(config))
   var words = Dictionary.new(), banned_anywhere = Dictionary.new()
   for list in config.banned {
     cost = list.cost else config.costs.word
-    for word in list.words {
-      for spelling in folding.spellings(word) {
-        key = look_alikes.key(spelling)
-        words.add(key, cost)
-        if list.scope == :anywhere { banned_anywhere.add(key, cost) }
-      }
-    }
+    add_list(list, cost, look_alikes, edit words, edit banned_anywhere)
   }
 
   keyboard = Keyboard.new(config.keyboard)
   Policy { config, look_alikes, keyboard, words, banned_anywhere }
+}
+
+fn add_list(
+  list: config.WordList,
+  cost: scoring.Bits,
+  look_alikes: LookAlikes,
+  edit words: Dictionary,
+  edit banned_anywhere: Dictionary,
+) {
+  claim every key: [Char] {
+    words.gained(old words, key, cost, lists(list.words, look_alikes, key))
+  }
+
+  claim every key: [Char] {
+    banned_anywhere.has(key)
+      == ((old banned_anywhere).has(key)
+        or (list.scope == :anywhere and lists(list.words, look_alikes, key)))
+  }
+
+  claim every word in list.words {
+    lists(list.words, look_alikes, look_alikes.key(folding.fold(word)))
+  }
+
+  for at, word in list.words {
+    invariant every key: [Char] {
+      words.gained(old words, key, cost, any i in 0..at {
+        is_key_of(list.words[i], look_alikes, key)
+      })
+    }
+
+    invariant every key: [Char] {
+      banned_anywhere.has(key)
+        == ((old banned_anywhere).has(key)
+          or (list.scope == :anywhere
+            and any i in 0..at { is_key_of(list.words[i], look_alikes, key) }))
+    }
+
+    invariant every i in 0..at {
+      is_key_of(list.words[i], look_alikes, look_alikes.key(folding.fold(list.words[i])))
+    }
+
+    keys = keys_of(word, look_alikes)
+    words.add_all(keys, cost)
+    if list.scope == :anywhere { banned_anywhere.add_all(keys, cost) }
+  }
+}
+
+fn keys_of(word: Str, look_alikes: LookAlikes) -> List<List<Char>> {
+  claim every key: [Char] { result.has(key) == is_key_of(word, look_alikes, key) }
+  claim is_key_of(word, look_alikes, look_alikes.key(folding.fold(word)))
+
+  folding.spellings(word).map(spelling => look_alikes.key(spelling))
 }
 
 // The marks are ordered only after look-alikes are merged, so that a ban depends on the key alone.
@@ -54,7 +128,11 @@ pub fn Policy.is_banned(self, password: Str) -> Bool {
   @bans(key) or (folding.has_marks(key) and @bans(folding.with_marks_in_order(key)))
 }
 
-fn Policy.bans(self, key: [Char]) -> Bool { @words.has(key) or @banned_anywhere.has_part_of(key) }
+fn Policy.bans(self, key: [Char]) -> Bool {
+  claim result == @matches_a_word(key)
+
+  @words.has(key) or @banned_anywhere.has_part_of(key)
+}
 
 // For each character, the patterns that begin there.
 fn Policy.find_patterns(self, characters: [Char], user_details: [Text]) -> List<List<Match>> {
@@ -154,41 +232,4 @@ pub fn Policy.judge(self, password: Str, user_details: [Text] = []) -> Verdict {
   kinds = score.map(scored => scored.pieces.map(piece => piece.kind)) else []
   tips = advice.choose(unmet, band, kinds, has_room_to_grow: length < @config.max_length)
   Verdict { policy: @config.name, band, unmet, advice: tips }
-}
-
-pub proof fn listed_words_are_banned(policy: Policy, list: config.WordList, word: config.Word) {
-  require policy.config.banned.has(list) and list.words.has(word)
-
-  claim policy.is_banned(word)
-}
-
-pub proof fn some_words_are_banned_anywhere(
-  policy: Policy,
-  list: config.WordList,
-  word: config.Word,
-  password: Str,
-  start: Size,
-) {
-  require policy.config.banned.has(list) and list.words.has(word) and list.scope == :anywhere
-  require start + folding.fold(word).size <= folding.fold(password).size
-  require folding.fold(password)[start..start + folding.fold(word).size] == folding.fold(word)
-
-  claim policy.is_banned(password)
-
-  key = policy.look_alikes.key(folding.fold(password))
-  prove key[start..][..folding.fold(word).size] == policy.look_alikes.key(folding.fold(word))
-}
-
-// The passwords are compared after folding, which is what removes changes of case.
-pub proof fn a_disguise_changes_no_ban(policy: Policy, password: Str, disguised: Str) {
-  require is_substitution(
-    policy.config.look_alikes.map(group => folding.fold_as_scored(group)),
-    folding.fold(password),
-    folding.fold(disguised),
-  )
-
-  claim policy.is_banned(disguised) == policy.is_banned(password)
-
-  prove policy.look_alikes.key(folding.fold(disguised))
-    == policy.look_alikes.key(folding.fold(password))
 }
