@@ -73,3 +73,90 @@ pub proof fn a_disguise_changes_no_ban(policy: Policy, password: Str, disguised:
   prove policy.look_alikes.key(folding.fold(disguised))
     == policy.look_alikes.key(folding.fold(password))
 }
+
+// The characters differ only by case, accents or width.
+spec fn fold_alike(a: Char, b: Char) -> Bool {
+  folding.fold_character(a) == folding.fold_character(b)
+}
+
+// The group lists this character, though perhaps in another case.
+spec fn is_in_group(character: Char, group: config.LookAlikeGroup) -> Bool {
+  any member in folding.characters(group) { fold_alike(member, character) }
+}
+
+spec fn Policy.can_swap(self, a: Char, b: Char) -> Bool {
+  fold_alike(a, b)
+    or any group in @config.look_alikes { is_in_group(a, group) and is_in_group(b, group) }
+}
+
+// This starts from the two passwords as they were typed, and the groups as the policy wrote them.
+pub proof fn a_typed_disguise_changes_no_ban(policy: Policy, password: Str, disguised: Str) {
+  require password.char_list().size == disguised.char_list().size
+  require every at in 0..password.char_list().size {
+    policy.can_swap(password.char_list()[at], disguised.char_list()[at])
+  }
+
+  require folding.fold(password) returns _, folding.fold(disguised) returns _
+
+  claim policy.is_banned(disguised) == policy.is_banned(password)
+
+  swaps_keep_the_key(policy, password.char_list(), disguised.char_list())
+  prove policy.look_alikes.key(folding.fold(disguised))
+    == policy.look_alikes.key(folding.fold(password))
+}
+
+spec fn Policy.are_alike(self, a: [Char], b: [Char]) -> Bool {
+  a.size == b.size and every at in 0..a.size {
+    @look_alikes.representative(a[at]) == @look_alikes.representative(b[at])
+  }
+}
+
+proof fn swaps_keep_the_key(policy: Policy, a: [Char], b: [Char]) {
+  require a.size == b.size and every at in 0..a.size { policy.can_swap(a[at], b[at]) }
+  require every character in a { folding.fold_character(character) returns _ }
+  require every character in b { folding.fold_character(character) returns _ }
+
+  claim policy.are_alike(a.flat_map(folding.fold_character), b.flat_map(folding.fold_character))
+
+  if a.size > 0 {
+    last = a.size - 1
+    swaps_keep_the_key(policy, a[..last], b[..last])
+    a_swap_keeps_the_key(policy, a[last], b[last])
+    prove a.flat_map(folding.fold_character)
+      == a[..last].flat_map(folding.fold_character) + folding.fold_character(a[last])
+    prove b.flat_map(folding.fold_character)
+      == b[..last].flat_map(folding.fold_character) + folding.fold_character(b[last])
+  }
+}
+
+proof fn a_swap_keeps_the_key(policy: Policy, a: Char, b: Char) {
+  require policy.can_swap(a, b)
+  require folding.fold_character(a) returns _, folding.fold_character(b) returns _
+
+  claim policy.are_alike(folding.fold_character(a), folding.fold_character(b))
+
+  prove every group in policy.config.look_alikes {
+    if is_in_group(a, group) and is_in_group(b, group) {
+      policy.are_alike(folding.fold_character(a), folding.fold_character(b))
+    }
+  } by {
+    a_member_has_its_groups_key(policy, group, a)
+    a_member_has_its_groups_key(policy, group, b)
+  }
+}
+
+proof fn a_member_has_its_groups_key(policy: Policy, group: config.LookAlikeGroup, typed: Char) {
+  require policy.config.look_alikes.has(group) and is_in_group(typed, group)
+
+  spec folded = folding.fold_character(typed)
+  spec members = folding.fold_as_scored(group)
+
+  claim folded.size == 1
+    and members.size > 0
+    and policy.look_alikes.representative(folded[0])
+      == policy.look_alikes.representative(members[0])
+
+  prove every member in folding.characters(group) {
+    folding.fold_character(member).size == 1 and members.has(folding.fold_character(member)[0])
+  }
+}

@@ -23,6 +23,7 @@ pub type Policy {
   banned_anywhere: Dictionary,
 }
   claim every group in @config.look_alikes { @look_alikes.merges(folding.fold_as_scored(group)) }
+  claim every group in @config.look_alikes { folding.fold_as_scored(group) returns _ }
   claim every list in @config.banned {
     every word in list.words {
       @words.has(@look_alikes.key(folding.fold(word)))
