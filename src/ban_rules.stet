@@ -42,8 +42,8 @@ pub proof fn only_listed_words_are_banned(policy: Policy, password: Str) {
       or (folding.has_marks(key) and policy.matches_a_word(folding.with_marks_in_order(key))))
 }
 
-// So a password can only differ from the word that bans it by characters that the policy lists.
-pub proof fn keys_only_merge_look_alikes(policy: Policy, a: [Char], b: [Char]) {
+// Where two spellings with one key differ, a chain of the policy's groups links their characters.
+pub proof fn keys_only_merge_look_alikes(policy: Policy, a: [Char], b: [Char], side: [Char]) {
   require policy.look_alikes.key(a) == policy.look_alikes.key(b)
 
   spec groups = folded_groups(policy.config)
@@ -51,6 +51,10 @@ pub proof fn keys_only_merge_look_alikes(policy: Policy, a: [Char], b: [Char]) {
   claim a.size == b.size
   claim every at in 0..a.size {
     a[at] == b[at] or (is_listed(groups, a[at]) and is_listed(groups, b[at]))
+  }
+
+  claim if splits_no_group(side, groups) {
+    every at in 0..a.size { side.has(a[at]) == side.has(b[at]) }
   }
 }
 

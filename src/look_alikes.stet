@@ -8,10 +8,17 @@ pub type LookAlikes { representatives: Map<Char, Char> }
 pub fn LookAlikes.new(groups: [List<Char>]) -> LookAlikes {
   claim every group in groups { result.merges(group) }
   claim result.changes_only(groups)
+  claim result.keeps_apart(groups)
 
   var look_alikes = LookAlikes { representatives: Map() }
   for group in groups {
-    for member in group { look_alikes.merge(group[0], member) }
+    invariant look_alikes.keeps_apart(groups)
+
+    for member in group {
+      invariant look_alikes.keeps_apart(groups)
+
+      look_alikes.merge(group[0], member)
+    }
   }
 
   look_alikes
@@ -26,6 +33,22 @@ pub spec fn LookAlikes.changes_only(self, groups: [List<Char>]) -> Bool {
   every character: Char {
     chosen = @representative(character)
     chosen == character or (is_listed(groups, character) and is_listed(groups, chosen))
+  }
+}
+
+// Characters are only alike if a chain of groups links them.
+pub spec fn LookAlikes.keeps_apart(self, groups: [List<Char>]) -> Bool {
+  every side: [Char] {
+    if splits_no_group(side, groups) {
+      every character: Char { side.has(@representative(character)) == side.has(character) }
+    }
+  }
+}
+
+// No group links one of these characters to a character that isn't among them.
+pub spec fn splits_no_group(side: [Char], groups: [List<Char>]) -> Bool {
+  every group in groups {
+    every member in group { side.has(member) == side.has(group[0]) }
   }
 }
 

@@ -8,7 +8,7 @@ import ./details
 import ./dictionary { Dictionary }
 import ./folding
 import ./keyboard { Keyboard }
-import ./look_alikes { LookAlikes, is_listed, is_substitution }
+import ./look_alikes { LookAlikes, is_listed, is_substitution, splits_no_group }
 import ./repeats
 import ./runs
 import ./scoring { Match, Score, is_a_way }
@@ -31,6 +31,7 @@ pub type Policy {
     }
   }
   claim @look_alikes.changes_only(folded_groups(@config))
+  claim @look_alikes.keeps_apart(folded_groups(@config))
   // The dictionaries have the listed words and no others.
   claim every key: [Char] {
     @words.has(key) == any list in @config.banned { lists(list.words, @look_alikes, key) }
