@@ -56,6 +56,9 @@ pub proof fn keys_only_merge_look_alikes(policy: Policy, a: [Char], b: [Char], s
   claim if splits_no_group(side, groups) {
     every at in 0..a.size { side.has(a[at]) == side.has(b[at]) }
   }
+
+  // This step saves a long search.
+  prove policy.are_alike(a, b)
 }
 
 pub proof fn a_policy_with_no_words_bans_nothing(policy: Policy, password: Str) {

@@ -33,6 +33,11 @@ pub fn Checker.new(configs: [Config]) -> Checker {
       and every at in 0..configs.size { result.policies[at].config == configs[at] }
   }
 
+  claim succeeds
+    == (configs.size > 0 and every at in 0..configs.size {
+      every earlier in 0..at { configs[earlier].name != configs[at].name }
+    })
+
   if configs.is_empty() { fail SetupError.no_policies }
   var names = Set<Text>()
   for each_config in configs {
@@ -46,6 +51,20 @@ pub fn Checker.new(configs: [Config]) -> Checker {
 pub fn Checker.conflicts(self) -> List<Conflict> {
   claim result.is_empty() == every demanding in @policies {
     every limiting in @policies { not leaves_no_room(demanding.config, limiting.config) }
+  }
+
+  claim every conflict in result {
+    any demanding in @policies {
+      any limiting in @policies { conflict.describes(demanding.config, limiting.config) }
+    }
+  }
+
+  claim every demanding in @policies {
+    every limiting in @policies {
+      if leaves_no_room(demanding.config, limiting.config) {
+        any conflict in result { conflict.describes(demanding.config, limiting.config) }
+      }
+    }
   }
 
   @policies.flat_map(demanding => {
@@ -65,6 +84,9 @@ pub fn Checker.check(self, password: Str, user_details: [Text] = []) -> Report {
   // Policies that all accept some password are never said to contradict each other.
   claim if result.is_accepted() { result.conflicts.is_empty() }
 
+  // The conflicts are the same for every password.
+  claim result.conflicts == @conflicts()
+
   Report {
     verdicts: @policies.map(each_policy => each_policy.judge(password, user_details)),
     conflicts: @conflicts(),
@@ -77,6 +99,14 @@ pub fn Report.is_accepted(self) -> Bool {
 
 // The weakest band that any policy gave, or none if the password is too long for them all.
 pub fn Report.band(self) -> Band? {
+  claim (result is none) == every each_verdict in @verdicts { each_verdict.band is none }
+  claim if result is some(weakest) {
+    (any each_verdict in @verdicts { each_verdict.band == weakest })
+      and every each_verdict in @verdicts {
+        if each_verdict.band is some(band) { Int(weakest) <= Int(band) }
+      }
+  }
+
   @verdicts.filter_map(each_verdict => each_verdict.band).min_by(band => Int(band))
 }
 

@@ -12,8 +12,22 @@ pub spec fn leaves_no_room(demanding: Config, limiting: Config) -> Bool {
     or demanding.min_bits() > limiting.max_length * demanding.costs.character
 }
 
+// The conflict names these policies the right way round, and gives a demand that really doesn't
+// fit.
+pub spec fn Conflict.describes(self, demanding: Config, limiting: Config) -> Bool {
+  @demanding == demanding.name
+    and @limiting == limiting.name
+    and @max_length == limiting.max_length
+    and match @demand {
+      :length(min_length) => min_length == demanding.min_length and min_length > @max_length
+      :strength(min_bits) =>
+        min_bits == demanding.min_bits() and min_bits > @max_length * demanding.costs.character
+    }
+}
+
 pub fn between(demanding: Config, limiting: Config) -> Conflict? {
   claim (result is not none) == leaves_no_room(demanding, limiting)
+  claim if result is some(conflict) { conflict.describes(demanding, limiting) }
 
   demand: Demand = if demanding.min_length > limiting.max_length {
     :length(demanding.min_length)
