@@ -46,19 +46,19 @@ pub proof fn only_listed_words_are_banned(policy: Policy, password: Str) {
 pub proof fn keys_only_merge_look_alikes(policy: Policy, a: [Char], b: [Char], side: [Char]) {
   require policy.look_alikes.key(a) == policy.look_alikes.key(b)
 
-  spec groups = folded_groups(policy.config)
-
   claim a.size == b.size
-  claim every at in 0..a.size {
-    a[at] == b[at] or (is_listed(groups, a[at]) and is_listed(groups, b[at]))
-  }
-
-  claim if splits_no_group(side, groups) {
+  claim if splits_no_group(side, folded_groups(policy.config)) {
     every at in 0..a.size { side.has(a[at]) == side.has(b[at]) }
   }
 
+  claim every at in 0..a.size {
+    a[at] == b[at]
+      or (is_listed(folded_groups(policy.config), a[at])
+        and is_listed(folded_groups(policy.config), b[at]))
+  }
+
   // This step saves a long search.
-  prove policy.are_alike(a, b)
+  look_alikes.one_key_means_linked(policy.look_alikes, folded_groups(policy.config), a, b, side)
 }
 
 pub proof fn a_policy_with_no_words_bans_nothing(policy: Policy, password: Str) {

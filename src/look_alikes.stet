@@ -99,3 +99,23 @@ pub proof fn substitution_keeps_the_key(groups: [List<Char>], a: [Char], b: [Cha
 
   claim LookAlikes.new(groups).key(a) == LookAlikes.new(groups).key(b)
 }
+
+pub proof fn one_key_means_linked(
+  look_alikes: LookAlikes,
+  groups: [List<Char>],
+  a: [Char],
+  b: [Char],
+  side: [Char],
+) {
+  require look_alikes.changes_only(groups) and look_alikes.keeps_apart(groups)
+  require look_alikes.key(a) == look_alikes.key(b)
+
+  claim a.size == b.size
+  claim every at in 0..a.size {
+    a[at] == b[at] or (is_listed(groups, a[at]) and is_listed(groups, b[at]))
+  }
+
+  claim if splits_no_group(side, groups) {
+    every at in 0..a.size { side.has(a[at]) == side.has(b[at]) }
+  }
+}

@@ -177,6 +177,10 @@ pub fn Policy.score(self, password: Str, user_details: [Text] = []) -> Score? {
       and 0 <= score.bits <= size * @config.costs.character
   }
 
+  claim if result is some(score) {
+    every piece in score.pieces { scoring.is_worth_using(piece, @config.costs.character) }
+  }
+
   // Each character is in exactly one piece.
   claim if result is some(score) {
     every at in 0..size {
@@ -220,6 +224,19 @@ pub fn Policy.judge(self, password: Str, user_details: [Text] = []) -> Verdict {
       and bits is some(n)
       and n >= @config.min_bits())
 
+  // Each tip is given exactly when it applies, except that a strong, accepted password gets none.
+  claim every tip: verdict.Advice {
+    result.advice.has(tip)
+      == (not (result.is_accepted() and result.band == :strong) and match tip {
+        :start_over => @is_banned(password)
+        :lengthen =>
+          size < @config.max_length and (result.band != :strong or size < @config.min_length)
+        :shorten => size > @config.max_length
+        else => @score(password, user_details) is some(used)
+          and any piece in used.pieces { advice.pattern_of(tip) == piece.kind }
+      })
+  }
+
   length = folding.characters(password).size
   score = @score(password, user_details)
   var unmet = List<Unmet>()
@@ -234,4 +251,13 @@ pub fn Policy.judge(self, password: Str, user_details: [Text] = []) -> Verdict {
   kinds = score.map(scored => scored.pieces.map(piece => piece.kind)) else []
   tips = advice.choose(unmet, band, kinds, has_room_to_grow: length < @config.max_length)
   Verdict { policy: @config.name, band, unmet, advice: tips }
+}
+
+// The advice never pulls both ways, or treats an accepted password as refused.
+pub proof fn advice_can_be_followed(policy: Policy, password: Str, user_details: [Text]) {
+  claim if policy.judge(password, user_details) returns judged {
+    not (judged.advice.has(:lengthen) and judged.advice.has(:shorten))
+      and not (judged.is_accepted()
+        and (judged.advice.has(:start_over) or judged.advice.has(:shorten)))
+  }
 }

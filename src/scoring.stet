@@ -58,6 +58,11 @@ pub spec fn is_a_way(pieces: [Piece], matches: [List<Match>], character_cost: In
     and every piece in pieces { is_allowed(piece, matches, character_cost) }
 }
 
+// A pattern is only used, and so advised against, if it costs less than its characters would.
+pub spec fn is_worth_using(piece: Piece, character_cost: Int) -> Bool {
+  piece.kind == :character or piece.cost < (piece.end - piece.start) * character_cost
+}
+
 // `matches` has a list for each character, of the patterns that begin there.
 pub fn cheapest(matches: [List<Match>], character_cost: Bits) -> Score {
   claim is_a_way(result.pieces, matches, character_cost)
@@ -67,6 +72,8 @@ pub fn cheapest(matches: [List<Match>], character_cost: Bits) -> Score {
 
   claim result.bits == result.pieces.sum(piece => piece.cost)
   claim 0 <= result.bits <= matches.size * character_cost
+
+  claim every piece in result.pieces { is_worth_using(piece, character_cost) }
 
   // No other way to cover the password costs less.
   claim every other: [Piece] {
@@ -91,7 +98,10 @@ pub fn cheapest(matches: [List<Match>], character_cost: Bits) -> Score {
 
     invariant pieces.sum(piece => piece.cost) + plan.totals[at] == plan.totals[0]
 
+    invariant every piece in pieces { is_worth_using(piece, character_cost) }
+
     piece = plan.firsts[at]
+    proof lone_characters_are_an_upper_bound(plan.totals, character_cost, at + 1, piece.end)
     pieces.push(piece)
     at = piece.end
   }
@@ -125,6 +135,7 @@ spec fn is_settled(
     and is_allowed(first, matches, character_cost)
     and totals[start] == first.cost + totals[first.end]
     and totals[start] <= character_cost + totals[start + 1]
+    and (first.kind == :character or totals[start] < character_cost + totals[start + 1])
     and every found in matches[start] { cannot_beat(found, start, totals, totals[start]) }
 }
 
@@ -171,6 +182,8 @@ fn cheapest_first_piece(
   claim result == lone_character(start, character_cost)
     or any found in matches { is_cut_from(result, found) }
   claim result.cost + totals[result.end] <= character_cost + totals[start + 1]
+  claim result.kind == :character
+    or result.cost + totals[result.end] < character_cost + totals[start + 1]
   claim every found in matches {
     cannot_beat(found, start, totals, result.cost + totals[result.end])
   }
@@ -207,5 +220,21 @@ proof fn plan_is_a_lower_bound(
 
   if pieces.last() is some(last) {
     plan_is_a_lower_bound(plan, matches, character_cost, pieces[..pieces.size - 1], last.start)
+  }
+}
+
+proof fn lone_characters_are_an_upper_bound(
+  totals: [Int],
+  character_cost: Bits,
+  start: Int,
+  end: Int,
+) {
+  require 0 <= start <= end < totals.size
+  require every at in 0..totals.size - 1 { totals[at] <= character_cost + totals[at + 1] }
+
+  claim totals[start] <= (end - start) * character_cost + totals[end]
+
+  if start < end {
+    lone_characters_are_an_upper_bound(totals, character_cost, start, end - 1)
   }
 }
