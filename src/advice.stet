@@ -18,7 +18,7 @@ pub spec fn pattern_of(tip: Advice) -> Kind? {
 
 // The advice comes in a fixed order, so that it doesn't give away the order of the pieces.
 pub fn choose(unmet: [Unmet], band: Band?, kinds: [Kind], has_room_to_grow: Bool) -> List<Advice> {
-  claim every at in 1..result.size { Int(result[at - 1]) < Int(result[at]) }
+  claim result == Advice.all.filter(tip => result.has(tip))
   claim every tip: Advice {
     result.has(tip)
       == (not (unmet.is_empty() and band == :strong) and match tip {

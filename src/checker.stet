@@ -3,11 +3,13 @@
 //     checker = Checker.new([config.parse(shop_json), config.parse(bank_json)])
 //     report = checker.check(password, ["Marta Nowak", "1983-05-17"])
 //     if not report.is_accepted() { show(report.explain()) }
+part explanation_rules
+
 import ./bands { Band }
 import ./config { Config }
 import ./conflicts { Conflict, leaves_no_room }
 import ./policy { Policy }
-import ./verdict { Verdict }
+import ./verdict { Advice, Unmet, Verdict }
 
 pub type Checker { pub readonly policies: List<Policy> }
   // With no policies, every password would be accepted.
@@ -84,6 +86,8 @@ pub fn Checker.check(self, password: Str, user_details: [Text] = []) -> Report {
   // Policies that all accept some password are never said to contradict each other.
   claim if result.is_accepted() { result.conflicts.is_empty() }
 
+  claim every at in 0..@policies.size { @policies[at].could_give(result.verdicts[at]) }
+
   // The conflicts are the same for every password.
   claim result.conflicts == @conflicts()
 
@@ -110,8 +114,20 @@ pub fn Report.band(self) -> Band? {
   @verdicts.filter_map(each_verdict => each_verdict.band).min_by(band => Int(band))
 }
 
+fn Report.lines(self) -> List<Text> {
+  claim every line in result {
+    (any each_verdict in @verdicts { each_verdict.has_line(line) })
+      or any conflict in @conflicts { line == conflict.line() }
+  }
+
+  @verdicts.flat_map(each_verdict => each_verdict.lines())
+    + @conflicts.map(conflict => conflict.line())
+}
+
 pub fn Report.explain(self) -> Text {
-  var lines = @verdicts.map(each_verdict => each_verdict.explain()).join("")
-  for conflict in @conflicts { lines.add("Conflict: {conflict.message()}\n") }
-  lines
+  // Nothing is added to the lines, which are what the proof of
+  // `an_explanation_has_only_stock_lines` is about.
+  claim result == @lines().join("")
+
+  @lines().join("")
 }

@@ -45,6 +45,8 @@ pub fn between(demanding: Config, limiting: Config) -> Conflict? {
   }
 }
 
+pub fn Conflict.line(self) -> Text { "Conflict: {@message()}\n" }
+
 pub fn Conflict.message(self) -> Text {
   allowed = "{@limiting} allows at most {@max_length.with_noun("character", "characters")}"
   match @demand {

@@ -118,4 +118,7 @@ pub proof fn one_key_means_linked(
   claim if splits_no_group(side, groups) {
     every at in 0..a.size { side.has(a[at]) == side.has(b[at]) }
   }
+
+  // This step saves a long search.
+  prove every at in 0..a.size { look_alikes.key(a)[at] == look_alikes.key(b)[at] }
 }

@@ -202,6 +202,24 @@ pub fn Policy.score(self, password: Str, user_details: [Text] = []) -> Score? {
   scoring.cheapest(@find_patterns(characters, user_details), @config.costs.character)
 }
 
+// Every rule that a password could miss.
+pub spec fn Policy.rules(self) -> [Unmet] {
+  [
+    :too_short(@config.min_length),
+    :too_long(@config.max_length),
+    :banned,
+    :too_predictable(@config.min_band),
+  ]
+}
+
+// The verdict's name and numbers are the policy's own, and its rules and tips are in a fixed order,
+// with none twice. So nothing in it can spell out a password.
+pub spec fn Policy.could_give(self, judged: Verdict) -> Bool {
+  judged.policy == @config.name
+    and judged.unmet == @rules().filter(rule => judged.unmet.has(rule))
+    and judged.advice == verdict.Advice.all.filter(tip => judged.advice.has(tip))
+}
+
 pub fn Policy.judge(self, password: Str, user_details: [Text] = []) -> Verdict {
   spec size = folding.characters(password).size
   spec bits = @score(password, user_details)?.bits
@@ -218,6 +236,7 @@ pub fn Policy.judge(self, password: Str, user_details: [Text] = []) -> Verdict {
     }
   }
 
+  claim @could_give(result)
   claim result.is_accepted()
     == (@config.min_length <= size <= @config.max_length
       and not @is_banned(password)

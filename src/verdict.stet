@@ -40,11 +40,29 @@ pub table Advice      | message: Str {
 
 pub fn Verdict.is_accepted(self) -> Bool { @unmet.is_empty() }
 
+pub fn heading(policy: Str, is_accepted: Bool, band: Band?) -> Text {
+  outcome = if is_accepted { "accepted" } else { "refused" }
+  "{policy}: {outcome} ({band.map(rated => rated.name) else "not rated"})\n"
+}
+
+pub fn Unmet.line(self) -> Text { "  - {@message()}\n" }
+
+pub fn Advice.line(self) -> Text { "  Tip: {@message}\n" }
+
+pub spec fn Verdict.has_line(self, line: Text) -> Bool {
+  line == heading(@policy, @is_accepted(), @band)
+    or (any rule in @unmet { line == rule.line() })
+    or any tip in @advice { line == tip.line() }
+}
+
 // A line for the outcome, and then one for each unmet rule and each piece of advice.
-pub fn Verdict.explain(self) -> Text {
-  outcome = if @is_accepted() { "accepted" } else { "refused" }
-  var lines = "{@policy}: {outcome} ({@band.map(band => band.name) else "not rated"})\n"
-  for rule in @unmet { lines.add("  - {rule.message()}\n") }
-  for tip in @advice { lines.add("  Tip: {tip.message}\n") }
+pub fn Verdict.lines(self) -> List<Text> {
+  claim every line in result { @has_line(line) }
+
+  var lines: List<Text> = [heading(@policy, @is_accepted(), @band)]
+  lines.append(@unmet.map(rule => rule.line()))
+  lines.append(@advice.map(tip => tip.line()))
   lines
 }
+
+pub fn Verdict.explain(self) -> Text { @lines().join("") }
