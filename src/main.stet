@@ -53,6 +53,13 @@ fn read_password() -> Text {
 }
 
 fn check(files: [cli.File], user: User) -> Answer {
+  // The answer is the report's explanation, with nothing added.
+  claim if succeeds {
+    any Checker.check(_, _, _) returned report {
+      result.output == report.explain() and result.is_yes == report.is_accepted()
+    }
+  }
+
   report = read_checker(files).check(read_password(), user.details)
   Answer { output: report.explain(), is_yes: report.is_accepted() }
 }
