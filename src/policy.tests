@@ -141,6 +141,14 @@ test "repeats are found, even apart or in disguise" {
   expect pieces("dragondragon") == "word:dragon repeat:dragon"
 }
 
+test "an invisible character or a loose accent doesn't hide a repeat" {
+  expect pieces("xkqm%xk\u{200b}qm") == "x k q m % repeat:xk\u{200b}qm"
+  expect pieces("xk\u{200b}qm%xkqm") == "x k \u{200b} q m % repeat:xkqm"
+  expect pieces("xké%xk3\u{301}") == "x k é % repeat:xk3\u{301}"
+  expect pieces("xk\u{200b}xk") == "x k \u{200b} repeat:xk"
+  expect shop().score("\u{200b}".repeat(20))?.bits == 3 + 3
+}
+
 test "keyboard runs may turn, and may use Shift" {
   expect pieces("qwerty") == "keyboard_run:qwerty"
   expect pieces("1q2w3e4r") == "keyboard_run:1q2w3e4r"
