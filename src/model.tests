@@ -66,11 +66,11 @@ fn are_model_neighbors(a: u8, b: u8) -> Bool {
 fn is_model_step(a: u8, b: u8) -> Bool { Int(a) + 1 == b and (a.is_letter() or a.is_digit()) }
 
 // Writes the date in every way that's allowed.
-fn is_spelling_of(piece: Str, year: Int, month: Int, day: Int) -> Bool {
+pub fn is_spelling_of(piece: Str, year: Int, month: Int, day: Int) -> Bool {
   for y in ["{year}", (year % 100).zero_pad(2)] {
     for m in ["{month}", month.zero_pad(2)] {
       for d in ["{day}", day.zero_pad(2)] {
-        for s in ["", "."] {
+        for s in ["", ".", "-", "/", "_", " "] {
           if ["{d}{s}{m}{s}{y}", "{m}{s}{d}{s}{y}", "{y}{s}{m}{s}{d}"].has(copy piece) {
             return true
           }
@@ -82,8 +82,8 @@ fn is_spelling_of(piece: Str, year: Int, month: Int, day: Int) -> Bool {
   false
 }
 
-fn is_model_date(piece: Str) -> Bool {
-  if not (4 <= piece.size <= 10) or not piece.bytes.all(b => b.is_digit() or b == '.') {
+pub fn is_model_date(piece: Str) -> Bool {
+  if not (4 <= piece.size <= 10) or not piece.bytes.all(b => b.is_digit() or ".-/_ ".has(b)) {
     return false
   }
 
@@ -157,7 +157,7 @@ test "the score and the outcome match the model's" (parts: [Part; 6], count: u8)
 test "strings of digits score as in the model" {
   set_time_limit(120s)
   fields = ["2", "02", "13", "29", "00", "1900"]
-  separator = each("", ".")
+  separator = each("", ".", "-", "/", "_", " ", ",")
   checker = Checker.new([small_config()])
   first = fields[each(0..fields.size)]
   for second in fields {
