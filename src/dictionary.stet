@@ -1,5 +1,5 @@
 // Words and their costs. Each word is stored as a key, from `LookAlikes.key`.
-import ./scoring { Bits, Kind, Match }
+import ./scoring { Bits, Kind, Match, Piece, offer, offers }
 
 pub type Dictionary { costs: Map<List<Char>, Bits> = Map(), longest: Size = 0 }
   claim every word, _ in @costs { word.size <= @longest }
@@ -68,15 +68,88 @@ pub fn Dictionary.has_start_of(self, key: [Char]) -> Bool {
   false
 }
 
+pub spec fn joined(keys: [List<Char>], start: Int, end: Int) -> [Char] {
+  require 0 <= start <= end <= keys.size
+
+  keys[start..end].flat_map(key => key)
+}
+
+// The piece's characters spell one of the words, and it has that word's cost.
+pub spec fn Dictionary.prices(self, keys: [List<Char>], piece: Piece) -> Bool {
+  piece.start < piece.end <= keys.size
+    and @cost_of(joined(keys, piece.start, piece.end)) is some(cost)
+    and cost == piece.cost
+}
+
 // Finds every word that's made of whole characters. `keys` has the key of each character.
 pub fn Dictionary.find(self, keys: [List<Char>], kind: Kind, edit matches: [List<Match>]) {
+  require matches.size == keys.size
+
+  claim every piece: Piece {
+    offers(matches, piece)
+      == (offers(old matches, piece) or (piece.kind == kind and @prices(keys, piece)))
+  }
+
   for start in 0..keys.size {
-    var key = List<Char>()
-    for end in start + 1..=keys.size {
-      key.extend(keys[end - 1])
-      if key.size > @longest { break }
-      cost = @costs.get(key) else continue
-      matches[start].push(Match.whole(kind, end - start, cost))
+    invariant every piece: Piece {
+      offers(matches, piece)
+        == (offers(old matches, piece)
+          or (piece.start < start and piece.kind == kind and @prices(keys, piece)))
+    }
+
+    @find_at(start, keys, kind, edit matches)
+  }
+}
+
+fn Dictionary.find_at(
+  self,
+  start: Size,
+  keys: [List<Char>],
+  kind: Kind,
+  edit matches: [List<Match>],
+) {
+  require start < keys.size and matches.size == keys.size
+
+  claim every piece: Piece {
+    offers(matches, piece)
+      == (offers(old matches, piece)
+        or (piece.start == start and piece.kind == kind and @prices(keys, piece)))
+  }
+
+  var key = List<Char>()
+  for last in start..keys.size {
+    invariant key == joined(keys, start, last)
+    invariant every piece: Piece {
+      offers(matches, piece)
+        == (offers(old matches, piece)
+          or (piece.start == start
+            and piece.end <= last
+            and piece.kind == kind
+            and @prices(keys, piece)))
+    }
+
+    key.extend(keys[last])
+    prove key == joined(keys, start, last + 1) by { joined_in_two(keys, start, last, last + 1) }
+    if key.size > @longest {
+      prove every end in last + 1..keys.size + 1 { @cost_of(joined(keys, start, end)) is none } by {
+        joined_in_two(keys, start, last + 1, end)
+      }
+
+      return
+    }
+
+    if @costs.get(key) is some(cost) {
+      offer(edit matches, start, Match.whole(kind, last + 1 - start, cost))
     }
   }
+}
+
+proof fn joined_in_two(keys: [List<Char>], start: Int, middle: Int, end: Int) {
+  require 0 <= start <= middle <= end <= keys.size
+
+  claim joined(keys, start, end) == joined(keys, start, middle) + joined(keys, middle, end)
+
+  prove keys[start..end] == keys[start..middle] + keys[middle..end]
+
+  flat_map_join(keys[start..middle], keys[middle..end], key => key)
 }

@@ -44,6 +44,26 @@ pub spec fn is_cut_from(piece: Piece, found: Match) -> Bool {
     and piece.cost == found.cost + found.cost_per_character * length
 }
 
+// The piece can be cut from one of the matches.
+pub spec fn offers(matches: [List<Match>], piece: Piece) -> Bool {
+  piece.start < piece.end <= matches.size
+    and any found in matches[piece.start] { is_cut_from(piece, found) }
+}
+
+pub fn offer(edit matches: [List<Match>], start: Size, found: Match) {
+  require start < matches.size
+
+  claim every piece: Piece {
+    offers(matches, piece)
+      == (offers(old matches, piece)
+        or (piece.start == start
+          and start < piece.end <= matches.size
+          and is_cut_from(piece, found)))
+  }
+
+  matches[start].push(found)
+}
+
 // The piece is a lone character or comes from a match, and has the cost that goes with that.
 pub spec fn is_allowed(piece: Piece, matches: [List<Match>], character_cost: Int) -> Bool {
   piece.start < piece.end <= matches.size
