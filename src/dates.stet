@@ -1,7 +1,9 @@
 // Finds years, and dates that are written in digits.
+part date_rules
+
 import time { Date }
 import ./config { Costs }
-import ./scoring { Match }
+import ./scoring { Match, Piece, offer, offers }
 
 const first_year = 1900
 const last_year = 2099
@@ -10,26 +12,89 @@ const longest_date = "1990-01-01".size
 
 // A date that's one of `own_dates` is also one of the user's details, however it's written.
 pub fn find(characters: [Char], own_dates: [Date], costs: Costs, edit matches: [List<Match>]) {
+  require matches.size == characters.size
+
+  claim every piece: Piece {
+    offers(matches, piece)
+      == (offers(old matches, piece) or is_date(piece, characters, own_dates, costs))
+  }
+
   for start, first in characters {
+    invariant every piece: Piece {
+      offers(matches, piece)
+        == (offers(old matches, piece)
+          or (piece.start < start and is_date(piece, characters, own_dates, costs)))
+    }
+
     if not first.is_digit() { continue }
-    for length in shortest_date..=min(longest_date, characters.size - start) {
-      written = characters[start..start + length]
-      if full_year(written) is not none {
-        matches[start].push(Match.whole(:date, length, costs.year))
+    spec before = matches
+    for end in start + shortest_date..min(start + longest_date, characters.size) + 1 {
+      invariant every piece: Piece {
+        offers(matches, piece)
+          == (offers(before, piece)
+            or (piece.start == start
+              and piece.end < end
+              and is_date(piece, characters, own_dates, costs)))
       }
 
-      dates = readings(written)
-      if not dates.is_empty() { matches[start].push(Match.whole(:date, length, costs.date)) }
-      if dates.any(date => own_dates.has(date)) {
-        matches[start].push(Match.whole(:detail, length, costs.detail))
-      }
+      find_between(start, end, characters, own_dates, costs, edit matches)
     }
+  }
+}
+
+fn find_between(
+  start: Size,
+  end: Size,
+  characters: [Char],
+  own_dates: [Date],
+  costs: Costs,
+  edit matches: [List<Match>],
+) {
+  require start < end <= characters.size and matches.size == characters.size
+
+  claim every piece: Piece {
+    offers(matches, piece)
+      == (offers(old matches, piece)
+        or (piece.start == start
+          and piece.end == end
+          and is_date(piece, characters, own_dates, costs)))
+  }
+
+  written = characters[start..end]
+  if full_year(written) is not none {
+    offer(edit matches, start, Match.whole(:date, written.size, costs.year))
+  }
+
+  dates = readings(written)
+  if dates.is_empty() { return }
+  prove spells(written, dates[0])
+  offer(edit matches, start, Match.whole(:date, written.size, costs.date))
+  if dates.any(date => own_dates.has(date)) {
+    offer(edit matches, start, Match.whole(:detail, written.size, costs.detail))
   }
 }
 
 // Every date that this could be, with the day, the month or the year first. It has either no
 // separators or the same one twice.
 pub fn readings(written: [Char]) -> List<Date> {
+  claim every date: Date { result.has(date) == spells(written, date) }
+
+  prove every date: Date {
+    if spells_without_separators(written, date) { are_digits(written) }
+  } by {
+    has_only_digits(written, date)
+  }
+
+  prove every first in 0..written.size {
+    every second in 0..written.size {
+      every date: Date {
+        if spells_around(written, first, second, date) { are_digits_except(written, first, second) }
+      }
+    }
+  } by {
+    has_digits_around(written, first, second, date)
+  }
+
   if written.size > longest_date { return [] }
   if written.find_where(is_separator) is some(first) {
     second = written.find_last_where(character => character == written[first]) else first
@@ -37,9 +102,24 @@ pub fn readings(written: [Char]) -> List<Date> {
     return in_each_order(written[..first], written[first + 1..second], written[second + 1..])
   }
 
+  readings_without_separators(written)
+}
+
+fn readings_without_separators(written: [Char]) -> List<Date> {
+  claim every date: Date { result.has(date) == spells_without_separators(written, date) }
+
   var dates = List<Date>()
   for first in 1..written.size {
+    invariant every date: Date {
+      dates.has(date) == any cut in 1..first { spells_from(written, cut, written.size, date) }
+    }
+
+    spec before = dates
     for second in first + 1..written.size {
+      invariant every date: Date {
+        dates.has(date) == (before.has(date) or spells_from(written, first, second, date))
+      }
+
       dates.append(in_each_order(written[..first], written[first..second], written[second..]))
     }
   }
@@ -50,6 +130,8 @@ pub fn readings(written: [Char]) -> List<Date> {
 fn is_separator(character: Char) -> Bool { character is '-' | '/' | '.' | '_' | ' ' }
 
 fn in_each_order(a: [Char], b: [Char], c: [Char]) -> List<Date> {
+  claim every date: Date { result.has(date) == are_fields_in_some_order(date, a, b, c) }
+
   dates_of(year: c, month: b, day: a)
     + dates_of(year: c, month: a, day: b)
     + dates_of(year: a, month: b, day: c)
@@ -57,6 +139,8 @@ fn in_each_order(a: [Char], b: [Char], c: [Char]) -> List<Date> {
 
 // A year of two digits could be in either century.
 fn dates_of(year: [Char], month: [Char], day: [Char]) -> List<Date> {
+  claim every date: Date { result.has(date) == are_fields_of(date, year, month, day) }
+
   month_number = number(month, 1, 2) else return []
   day_number = number(day, 1, 2) else return []
   years: List<Int> = if number(year, 2, 2) is some(short) {
@@ -69,13 +153,26 @@ fn dates_of(year: [Char], month: [Char], day: [Char]) -> List<Date> {
 }
 
 fn full_year(written: [Char]) -> Int? {
+  claim (result is not none) == is_year(written)
+  claim if result is some(found) { found == value_of(written) }
+
   year = try number(written, 4, 4)
   if first_year <= year <= last_year { year } else { none }
 }
 
 fn number(digits: [Char], min_digits: Size, max_digits: Size) -> Int? {
+  require 1 <= min_digits and max_digits <= 4
+
+  claim (result is not none) == (min_digits <= digits.size <= max_digits and value_of(digits) >= 0)
+  claim if result is some(found) { found == value_of(digits) }
+
   if digits.size < min_digits or digits.size > max_digits { return none }
   var value = 0
-  for digit in digits { value = value * 10 + try digit.to_digit(10) }
+  for at, digit in digits {
+    invariant are_digits(digits[..at]) and value == if at == 0 { 0 } else { value_of(digits[..at]) }
+
+    value = value * 10 + try digit.to_digit(10)
+  }
+
   value
 }
