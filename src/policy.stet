@@ -11,7 +11,7 @@ import ./keyboard { Keyboard }
 import ./look_alikes { LookAlikes, is_listed, is_substitution, splits_no_group }
 import ./repeats
 import ./runs
-import ./scoring { Match, Score, is_a_way }
+import ./scoring { Match, Piece, Score, covers, is_a_way, offers }
 import ./verdict { Unmet, Verdict }
 
 pub type Policy {
@@ -39,6 +39,33 @@ pub type Policy {
   claim every key: [Char] {
     @banned_anywhere.has(key) == lists_anywhere(@config.banned, @look_alikes, key)
   }
+  // A word costs the least that any of its lists says.
+  claim every key: [Char] {
+    if @words.cost_of(key) is some(cost) {
+      is_least_cost(cost, @config, @config.banned.size, @look_alikes, key)
+    }
+  }
+
+// Only the first `count` lists are looked at.
+spec fn is_least_cost(
+  cost: Int,
+  config: Config,
+  count: Int,
+  look_alikes: LookAlikes,
+  key: [Char],
+) -> Bool {
+  require 0 <= count <= config.banned.size
+
+  (any at in 0..count {
+    lists(config.banned[at].words, look_alikes, key)
+      and cost == (config.banned[at].cost else config.costs.word)
+  })
+    and every at in 0..count {
+      if lists(config.banned[at].words, look_alikes, key) {
+        cost <= (config.banned[at].cost else config.costs.word)
+      }
+    }
+}
 
 spec fn is_key_of(word: Str, look_alikes: LookAlikes, key: [Char]) -> Bool {
   any spelling in folding.spellings(word) { look_alikes.key(spelling) == key }
@@ -63,7 +90,15 @@ pub fn Policy.new(take config: Config) -> Policy {
 
   look_alikes = LookAlikes.new(folded_groups(config))
   var words = Dictionary.new(), banned_anywhere = Dictionary.new()
-  for list in config.banned {
+  for at, list in config.banned {
+    invariant every key: [Char] {
+      words.has(key) == any i in 0..at { lists(config.banned[i].words, look_alikes, key) }
+    }
+
+    invariant every key: [Char] {
+      if words.cost_of(key) is some(least) { is_least_cost(least, config, at, look_alikes, key) }
+    }
+
     cost = list.cost else config.costs.word
     add_list(list, cost, look_alikes, edit words, edit banned_anywhere)
   }
@@ -136,11 +171,55 @@ fn Policy.bans(self, key: [Char]) -> Bool {
   @words.has(key) or @banned_anywhere.has_part_of(key)
 }
 
+fn Policy.character_keys(self, characters: [Char]) -> List<List<Char>> {
+  claim result.size == characters.size
+  claim every at in 0..characters.size {
+    result[at] == @look_alikes.key(folding.fold_character(characters[at]))
+  }
+
+  characters.map(character => @look_alikes.key(folding.fold_character(character)))
+}
+
+// The piece is a predictable stretch of these characters, at the policy's cost for it.
+pub spec fn Policy.is_pattern(
+  self,
+  piece: Piece,
+  characters: [Char],
+  user_details: [Text],
+) -> Bool {
+  opaque
+
+  keys = @character_keys(characters)
+  (piece.kind == :detail and @details_dictionary(user_details).prices(keys, piece))
+    or (piece.kind == :word and @words.prices(keys, piece))
+    or dates.is_date(piece, characters, details.dates_in(user_details), @config.costs)
+    or repeats.is_repeat(piece, keys, @config.costs.repeat)
+    or runs.is_sequence(piece, characters, @config.costs.sequence)
+    or runs.is_keyboard_run(piece, characters, @keyboard, @config.costs)
+}
+
+spec fn Policy.may_be_hidden_repeat(self, piece: Piece, characters: [Char]) -> Bool {
+  repeats.may_be_hidden_repeat(piece, @character_keys(characters), @config.costs.repeat)
+}
+
+spec fn Policy.is_lone_character(self, piece: Piece) -> Bool {
+  piece.kind == :character
+    and piece.end == piece.start + 1
+    and piece.cost == @config.costs.character
+}
+
 // For each character, the patterns that begin there.
 fn Policy.find_patterns(self, characters: [Char], user_details: [Text]) -> List<List<Match>> {
   claim result.size == characters.size
+  claim every piece: Piece {
+    if @is_pattern(piece, characters, user_details) {
+      offers(result, piece)
+    } else {
+      not offers(result, piece) or @may_be_hidden_repeat(piece, characters)
+    }
+  }
 
-  keys = characters.map(character => @look_alikes.key(folding.fold_character(character)))
+  keys = @character_keys(characters)
   var matches = List.filled(characters.size, List<Match>())
   @details_dictionary(user_details).find(keys, :detail, edit matches)
   @words.find(keys, :word, edit matches)
@@ -152,14 +231,36 @@ fn Policy.find_patterns(self, characters: [Char], user_details: [Text]) -> List<
 }
 
 fn Policy.details_dictionary(self, user_details: [Text]) -> Dictionary {
+  claim every key: [Char] {
+    result.cost_of(key)
+      == if any detail in user_details { @is_key_of_detail(detail, key) } {
+        some(@config.costs.detail)
+      } else {
+        none
+      }
+  }
+
   var spellings = Dictionary.new()
-  for detail in user_details {
-    for spelling in details.spellings(detail) {
-      spellings.add(@look_alikes.key(spelling), @config.costs.detail)
+  for at, detail in user_details {
+    invariant every key: [Char] {
+      spellings.cost_of(key)
+        == if any i in 0..at { @is_key_of_detail(user_details[i], key) } {
+          some(@config.costs.detail)
+        } else {
+          none
+        }
     }
+
+    keys = details.spellings(detail).map(spelling => @look_alikes.key(spelling))
+    prove every key: [Char] { keys.has(key) == @is_key_of_detail(detail, key) }
+    spellings.add_all(keys, @config.costs.detail)
   }
 
   spellings
+}
+
+spec fn Policy.is_key_of_detail(self, detail: Str, key: [Char]) -> Bool {
+  any spelling in details.spellings(detail) { @look_alikes.key(spelling) == key }
 }
 
 // The most predictable way to piece the password together. Scoring takes quadratic time at worst,
@@ -190,8 +291,28 @@ pub fn Policy.score(self, password: Str, user_details: [Text] = []) -> Score? {
 
   // No other way to use the patterns that were found costs less.
   claim if result is some(score) {
-    every other: [scoring.Piece] {
+    every other: [Piece] {
       if is_a_way(other, found, @config.costs.character) {
+        score.bits <= other.sum(piece => piece.cost)
+      }
+    }
+  }
+
+  // Each piece is what it says it is.
+  claim if result is some(score) {
+    every piece in score.pieces {
+      @is_lone_character(piece)
+        or @is_pattern(piece, folding.characters(password), user_details)
+        or @may_be_hidden_repeat(piece, folding.characters(password))
+    }
+  }
+
+  // No way to piece the password together from its patterns costs less, so none was overlooked.
+  claim if result is some(score) {
+    every other: [Piece] {
+      if covers(other, size) and every piece in other {
+        @is_lone_character(piece) or @is_pattern(piece, folding.characters(password), user_details)
+      } {
         score.bits <= other.sum(piece => piece.cost)
       }
     }
