@@ -32,6 +32,7 @@ pub type Policy {
   }
   claim @look_alikes.changes_only(folded_groups(@config))
   claim @look_alikes.keeps_apart(folded_groups(@config))
+  claim @keyboard.is_laid_out_as(@config.keyboard)
   // The dictionaries have the listed words and no others.
   claim every key: [Char] {
     @words.has(key) == any list in @config.banned { lists(list.words, @look_alikes, key) }
