@@ -22,11 +22,11 @@ pub fn fold(text: Str) -> List<Char> { text.char_list().flat_map(fold_character)
 // Folds the characters that are scored. Only the order of its marks can differ from `fold`'s.
 pub fn fold_as_scored(text: Str) -> List<Char> { characters(text).flat_map(fold_character) }
 
-// The marks on a letter can be typed in any order. This puts them in Unicode's.
+// The marks on a letter can be typed in any order. This puts them in the one that's scored.
 pub fn with_marks_in_order(folded: [Char]) -> List<Char> {
   var text = ""
   for character in folded { text.push_char(character) }
-  unicode.nfd(text).char_list()
+  fold_as_scored(text)
 }
 
 pub fn has_marks(folded: [Char]) -> Bool { folded.any(is_mark) }
@@ -41,7 +41,7 @@ pub fn spellings(word: Str) -> List<List<Char>> {
 
   typed = fold(word)
   if not has_marks(typed) { return [typed] }
-  [with_marks_in_order(typed), fold_as_scored(word), typed]
+  [fold(unicode.nfd(word)), fold_as_scored(word), typed]
 }
 
 // Accents have to go, since a change of case can add one or take one away, as between İ and i.

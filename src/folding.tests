@@ -35,8 +35,8 @@ test "only marks are ever put in another order" {
     if unicode.nfd("{character}") != "{character}" { continue }
 
     // These marks sort last and first, so whatever can move at all would pass one of them.
-    between = ['\u{345}', character, '\u{334}']
-    expect with_marks_in_order(between) == between
+    between = "\u{345}{character}\u{334}"
+    expect unicode.nfd(between) == between
   }
 }
 

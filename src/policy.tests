@@ -77,6 +77,16 @@ test "a mark after a word doesn't hide it" {
     .is_banned("\u{62d}\u{628}\u{651}\u{64f}")
 }
 
+test "a mark that's typed before the last mark of a word doesn't hide it" {
+  arabic = banning("\u{642}\u{631}\u{623}", scope: :anywhere)
+  expect arabic.is_banned("\u{642}\u{631}\u{627}\u{64e}\u{654}")
+}
+
+test "a letter's look-alike doesn't stop its marks from being typed in another order" {
+  arabic = banning("\u{623}\u{64e}\u{62d}", look_alikes: each("\u{627}1", "1\u{627}"))
+  expect arabic.is_banned("\u{627}\u{64e}\u{654}\u{62d}")
+}
+
 test "the marks on a letter can be listed in one order and typed in another" {
   orders = ["\u{62d}\u{628}\u{651}\u{64f}", "\u{62d}\u{628}\u{64f}\u{651}"]
   arabic = banning(orders[each(0..2)])
