@@ -15,6 +15,12 @@ pub fn fold_character(character: Char) -> List<Char> {
   unicode.nfkd(caseless).char_list().filter(each => not is_ignored(each))
 }
 
+// Takes away the case and nothing else. It goes by capitals, for the sake of Turkish ı and İ.
+pub fn without_case(character: Char) -> Char {
+  if Int(character) < 128 { return character.lower_ascii() }
+  unicode.lower_char(unicode.upper_char(unicode.fold_char(character)))
+}
+
 // Folds each code point where it was typed. Normalizing first would move marks, such as Arabic
 // vowels, according to the letter that they're on, and so swapping that letter could undo a ban.
 pub fn fold(text: Str) -> List<Char> { text.char_list().flat_map(fold_character) }

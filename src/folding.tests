@@ -48,3 +48,13 @@ test "every character folds the same when it's typed as a letter and its marks" 
     if parts != "{character}" { expect fold(parts) == fold_character(character) }
   }
 }
+
+test "every character in Unicode is the same key in every case" {
+  set_time_limit(120s)
+  for code in 0..=0x10ffff {
+    character = Char.of(u32(code)) else continue
+    for changed in [unicode.upper_char(character), unicode.lower_char(character)] {
+      if changed != character { expect without_case(changed) == without_case(character) }
+    }
+  }
+}

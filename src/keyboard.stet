@@ -1,5 +1,5 @@
 // A keyboard layout, and which of its keys touch.
-import unicode
+import ./folding { without_case }
 
 pub data Row {
   keys: Text,
@@ -28,7 +28,7 @@ pub type Keyboard { places: Map<Char, List<Place>> }
 // One of the layer's first `count` keys is at this place, and types this folded character.
 spec fn layer_has(layer: [Char], count: Int, first: Place, folded: Char, place: Place) -> Bool {
   count <= layer.size and place.row == first.row and any column in 0..count {
-    unicode.fold_char(layer[column]) == folded and place.left == first.left + 4 * column
+    without_case(layer[column]) == folded and place.left == first.left + 4 * column
   }
 }
 
@@ -91,7 +91,7 @@ fn Keyboard.add_layer(edit self, layer: [Char], first: Place) {
     }
 
     key = Place { ..first, left: first.left + column * quarters_per_key }
-    @places.get_or_insert(unicode.fold_char(character), []).push_unique(key)
+    @places.get_or_insert(without_case(character), []).push_unique(key)
   }
 }
 
@@ -99,15 +99,15 @@ fn Keyboard.add_layer(edit self, layer: [Char], first: Place) {
 pub fn Keyboard.are_neighbors(self, a: Char, b: Char) -> Bool {
   claim result == any first: Place {
     any second: Place {
-      @has(unicode.fold_char(a), first)
-        and @has(unicode.fold_char(b), second)
+      @has(without_case(a), first)
+        and @has(without_case(b), second)
         and -1 <= first.row - second.row <= 1
         and -4 <= first.left - second.left <= 4
     }
   }
 
-  a_places = @places.get(unicode.fold_char(a)) else return false
-  b_places = @places.get(unicode.fold_char(b)) else return false
+  a_places = @places.get(without_case(a)) else return false
+  b_places = @places.get(without_case(b)) else return false
   a_places.any(first => b_places.any(second => touches(first, second)))
 }
 

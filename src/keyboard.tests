@@ -21,3 +21,9 @@ test "keys in a grid touch at their corners too" {
 test "a character on two keys has the neighbors of both" {
   expect neighbors([Row { keys: "axbcdxe" }], 'x', "abcde") == "abde"
 }
+
+test "a Turkish key is found by its capital" {
+  turkish = [Row { keys: "uıo şi," }]
+  expect neighbors(turkish, each('u', 'U'), "ıI") == "ıI"
+  expect neighbors(turkish, each('ş', 'Ş'), "iİ") == "iİ"
+}

@@ -1,6 +1,7 @@
 // Finds runs, in which each character follows from the one before it.
 import unicode
 import ./config { Costs }
+import ./folding { without_case }
 import ./keyboard { Keyboard }
 import ./scoring { Bits, Kind, Match, Piece, offer, offers }
 
@@ -66,7 +67,7 @@ pub fn find_sequences(characters: [Char], cost: Bits, edit matches: [List<Match>
 }
 
 fn comes_next(a: Char, b: Char) -> Bool {
-  Int(unicode.fold_char(b)) == Int(unicode.fold_char(a)) + 1
+  Int(without_case(b)) == Int(without_case(a)) + 1
     and ((unicode.is_letter(a) and unicode.is_letter(b))
       or (unicode.is_digit(a) and unicode.is_digit(b)))
 }
