@@ -4,6 +4,7 @@
 - **Does a coincidence count as quoting?** An explanation is made of fixed sentences and the policy's own name and limits. Someone whose password is "least" will still see that word in "Use at least 12 characters". We take that not to be quoting, since hiding the word would give the password away.
 - **Is a banned word banned inside a longer password?** The spec can be read either way, so each list says. By default only the whole password is banned, and the word is discounted elsewhere.
 - **Do substitutions work both ways, and chain?** We take it that they do, or a banned password could be unbanned by a second substitution. So if 1 looks like both i and l, a ban on "fail" also bans "fall".
+- **Is "MASSE" a repeat of "maße"?** Repeats ignore case, but they're compared a character at a time, so this one isn't found, and it scores too high. Comparing folded text would find it, but one character can fold to 18, and the search is quadratic. Bans, words and details do match ß with SS.
 
 ## What must always hold
 1. Every character of my password is scored exactly once.
@@ -16,6 +17,7 @@
 ## Other rules
 - A character is a Unicode code point, after accents are joined to their letters (NFC). Spaces count, and nothing is trimmed.
 - Words, details and repeats are matched without regard to case, Latin, Greek or Cyrillic accents, width or invisible characters. A disguised word costs no more than a plain one.
+- Other marks, such as Arabic and Hebrew vowels, are part of a word. It's banned whatever order they're typed in on each letter, unless the policy lists one of them as a look-alike. Then only the list's order and Unicode's are sure to be banned.
 - Dates, sequences and keyboard runs are found in the characters as typed, in any case, and not through look-alikes.
 - A look-alike is one character. One that becomes several in another case, as ß does, is an error in the policy. So is an empty word.
 - A word that's on several lists costs the least that any of them says.
@@ -23,7 +25,7 @@
 - A detail is matched whole, without its separators, and by each run of three or more letters or digits. One that's a date is matched in every way of writing it.
 - A date is a real day from 1900 to 2099, written day-month-year, month-day-year or year-month-day, with a year of two or four digits. It has no separators, or twice the same one of `- / . _` and space. Month names are only found if a list has them.
 - A repeat has three or more characters, or two if it follows at once, as in "abab".
-- Keys touch if they share an edge or a corner, and a key touches itself.
+- Keys touch if they share an edge or a corner, and a key touches itself. Turkish ı and İ count as i, on a keyboard and in a sequence.
 - Sequences such as "abcd" are discounted too, though the spec doesn't list them.
 - A pattern is used, and advised against, only where it lowers the score. A strong password that's accepted gets no advice.
 - Policies contradict each other if one's least length, or the score that it needs, doesn't fit in another's longest password. A policy can contradict itself. It still loads, and every report lists the conflict.
