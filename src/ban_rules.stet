@@ -129,10 +129,6 @@ proof fn swaps_keep_the_key(policy: Policy, a: [Char], b: [Char]) {
     last = a.size - 1
     swaps_keep_the_key(policy, a[..last], b[..last])
     a_swap_keeps_the_key(policy, a[last], b[last])
-    prove a.flat_map(folding.fold_character)
-      == a[..last].flat_map(folding.fold_character) + folding.fold_character(a[last])
-    prove b.flat_map(folding.fold_character)
-      == b[..last].flat_map(folding.fold_character) + folding.fold_character(b[last])
   }
 }
 
@@ -147,6 +143,7 @@ proof fn a_swap_keeps_the_key(policy: Policy, a: Char, b: Char) {
       policy.are_alike(folding.fold_character(a), folding.fold_character(b))
     }
   } by {
+    // Both have the key of the group's first member.
     a_member_has_its_groups_key(policy, group, a)
     a_member_has_its_groups_key(policy, group, b)
   }

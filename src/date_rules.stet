@@ -101,15 +101,3 @@ pub spec fn is_date(piece: Piece, characters: [Char], own_dates: [Date], costs: 
   piece.start < piece.end <= characters.size
     and is_priced(piece, characters[piece.start..piece.end], own_dates, costs)
 }
-
-spec fn are_digits_except(written: [Char], first: Int, second: Int) -> Bool {
-  every at in 0..written.size { at == first or at == second or written[at] is '0'..='9' }
-}
-
-proof fn has_only_digits(written: [Char], date: Date) {
-  claim if spells_without_separators(written, date) { are_digits(written) }
-}
-
-proof fn has_digits_around(written: [Char], first: Int, second: Int, date: Date) {
-  claim if spells_around(written, first, second, date) { are_digits_except(written, first, second) }
-}

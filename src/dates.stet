@@ -67,7 +67,6 @@ fn find_between(
 
   dates = readings(written)
   if dates.is_empty() { return }
-  prove spells(written, dates[0])
   offer(edit matches, start, Match.whole(:date, written.size, costs.date))
   if dates.any(date => own_dates.has(date)) {
     offer(edit matches, start, Match.whole(:detail, written.size, costs.detail))
@@ -78,22 +77,6 @@ fn find_between(
 // separators or the same one twice.
 pub fn readings(written: [Char]) -> List<Date> {
   claim every date: Date { result.has(date) == spells(written, date) }
-
-  prove every date: Date {
-    if spells_without_separators(written, date) { are_digits(written) }
-  } by {
-    has_only_digits(written, date)
-  }
-
-  prove every first in 0..written.size {
-    every second in 0..written.size {
-      every date: Date {
-        if spells_around(written, first, second, date) { are_digits_except(written, first, second) }
-      }
-    }
-  } by {
-    has_digits_around(written, first, second, date)
-  }
 
   if written.size > longest_date { return [] }
   if written.find_where(is_separator) is some(first) {

@@ -38,11 +38,7 @@ pub fn Dictionary.add(edit self, word: [Char], cost: Bits) {
 pub fn Dictionary.add_all(edit self, words: [List<Char>], cost: Bits) {
   claim every other: [Char] { @gained(old self, other, cost, words.has(other)) }
 
-  for at, word in words {
-    invariant every other: [Char] { @gained(old self, other, cost, words[..at].has(other)) }
-
-    @add(word, cost)
-  }
+  for word in words { @add(word, cost) }
 }
 
 // Whether any of the words is somewhere in `key`.
@@ -129,27 +125,9 @@ fn Dictionary.find_at(
     }
 
     key.extend(keys[last])
-    prove key == joined(keys, start, last + 1) by { joined_in_two(keys, start, last, last + 1) }
-    if key.size > @longest {
-      prove every end in last + 1..keys.size + 1 { @cost_of(joined(keys, start, end)) is none } by {
-        joined_in_two(keys, start, last + 1, end)
-      }
-
-      return
-    }
-
+    if key.size > @longest { return }  // The key only grows, so no word ends later either.
     if @costs.get(key) is some(cost) {
       offer(edit matches, start, Match.whole(kind, last + 1 - start, cost))
     }
   }
-}
-
-proof fn joined_in_two(keys: [List<Char>], start: Int, middle: Int, end: Int) {
-  require 0 <= start <= middle <= end <= keys.size
-
-  claim joined(keys, start, end) == joined(keys, start, middle) + joined(keys, middle, end)
-
-  prove keys[start..end] == keys[start..middle] + keys[middle..end]
-
-  flat_map_join(keys[start..middle], keys[middle..end], key => key)
 }

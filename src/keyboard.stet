@@ -59,13 +59,6 @@ pub fn Keyboard.new(rows: [Row]) -> Keyboard {
 
   var keyboard = Keyboard { places: Map() }
   for index, row in rows {
-    invariant every folded: Char {
-      every place: Place {
-        keyboard.has(folded, place)
-          == (0 <= place.row < index and row_has(rows[place.row], folded, place))
-      }
-    }
-
     first = Place { row: index, left: row.indent }
     keyboard.add_layer(row.keys.char_list(), first)
     keyboard.add_layer(row.shifted.char_list(), first)

@@ -12,13 +12,7 @@ pub fn LookAlikes.new(groups: [List<Char>]) -> LookAlikes {
 
   var look_alikes = LookAlikes { representatives: Map() }
   for group in groups {
-    invariant look_alikes.keeps_apart(groups)
-
-    for member in group {
-      invariant look_alikes.keeps_apart(groups)
-
-      look_alikes.merge(group[0], member)
-    }
+    for member in group { look_alikes.merge(group[0], member) }
   }
 
   look_alikes

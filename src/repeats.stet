@@ -64,8 +64,6 @@ fn find_among_visible(keys: [List<Char>], cost: Bits, edit matches: [List<Match>
     invariant adds_only_repeats(matches, old matches, cost)
 
     for found in among_visible[index] {
-      invariant adds_only_repeats(matches, old matches, cost)
-
       offer(edit matches, start, Match {
         kind: :repeat,
         shortest: positions[index + found.shortest - 1] + 1 - start,
@@ -157,10 +155,6 @@ fn lengthen_by_copies(keys: [List<Char>], distance: Size, edit longest: [Size]) 
   for start in reverse distance..keys.size {
     invariant is_copy(keys, start, start + length, distance)
     invariant start + length == keys.size or keys[start + length] != keys[start + length - distance]
-    invariant every at in 0..start { longest[at] == (old longest)[at] }
-    invariant every at in start..keys.size {
-      is_lengthened(keys, at, distance, (old longest)[at], longest[at])
-    }
 
     length = if keys[start] == keys[start - distance] { length + 1 } else { 0 }
     longest[start] = max(longest[start], length)

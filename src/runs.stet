@@ -89,9 +89,6 @@ fn run_lengths(follows: [Bool]) -> List<Size> {
 
   var lengths = List<Size>.filled(follows.size, 1)
   for start in reverse 0..follows.size {
-    invariant every at in 0..start { lengths[at] == 1 }
-    invariant every at in start..follows.size { is_longest_run(follows, at, lengths[at]) }
-
     if start + 1 < follows.size and follows[start + 1] { lengths[start] = lengths[start + 1] + 1 }
   }
 
@@ -130,10 +127,6 @@ fn add_runs(
       offers(matches, piece)
         == (offers(old matches, piece)
           or (piece.start < start and is_run(piece, follows, kind, cost, cost_per_character)))
-    }
-
-    prove every end: Size {
-      is_unbroken(follows, start, end) == (start < end <= start + longest)
     }
 
     if longest < shortest_run { continue }

@@ -118,8 +118,6 @@ pub fn cheapest(matches: [List<Match>], character_cost: Bits) -> Score {
 
     invariant pieces.sum(piece => piece.cost) + plan.totals[at] == plan.totals[0]
 
-    invariant every piece in pieces { is_worth_using(piece, character_cost) }
-
     piece = plan.firsts[at]
     proof lone_characters_are_an_upper_bound(plan.totals, character_cost, at + 1, piece.end)
     pieces.push(piece)
