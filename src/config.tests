@@ -37,3 +37,12 @@ expect with_fields(`, "keyboard": [{"keys": "123", "shifted": "!@"}]`) fails jso
   path: "keyboard[0]",
   ..,
 }
+
+test "a look-alike that Unicode writes as a letter and a mark is refused, and not split in two" {
+  // Hebrew shin with its dot, and Devanagari za.
+  letter = each("\u{fb2a}", "\u{95b}")
+  expect with_fields(", \"look_alikes\": [\"w{letter}\"]") fails json.Error {
+    path: "look_alikes[0]",
+    ..,
+  }
+}
