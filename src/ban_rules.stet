@@ -86,9 +86,11 @@ spec fn fold_alike(a: Char, b: Char) -> Bool {
   folding.fold_character(a) == folding.fold_character(b)
 }
 
-// The group lists this character, though perhaps in another case.
+// The group lists this character, though perhaps in another case. Its members are the code points
+// that its author wrote, apart from any accents on them.
 spec fn is_in_group(character: Char, group: config.LookAlikeGroup) -> Bool {
-  any member in folding.characters(group) { fold_alike(member, character) }
+  not folding.fold_character(character).is_empty()
+    and any member in group.char_list() { fold_alike(member, character) }
 }
 
 spec fn Policy.can_swap(self, a: Char, b: Char) -> Bool {
@@ -160,7 +162,9 @@ proof fn a_member_has_its_groups_key(policy: Policy, group: config.LookAlikeGrou
     and policy.look_alikes.representative(folded[0])
       == policy.look_alikes.representative(members[0])
 
-  prove every member in folding.characters(group) {
-    folding.fold_character(member).size == 1 and members.has(folding.fold_character(member)[0])
+  prove every member in group.char_list() {
+    if not folding.fold_character(member).is_empty() {
+      folding.fold_character(member).size == 1 and members.has(folding.fold_character(member)[0])
+    }
   }
 }
