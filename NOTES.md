@@ -19,7 +19,7 @@
 - Words, details and repeats are matched without regard to case, Latin, Greek or Cyrillic accents, width or invisible characters. A disguised word costs no more than a plain one.
 - Other marks, such as Arabic and Hebrew vowels, are part of a word. It's banned whatever order they're typed in on each letter, unless the policy lists one of them as a look-alike. Then only the list's order and Unicode's are sure to be banned.
 - Dates, sequences and keyboard runs are found in the characters as typed, in any case, and not through look-alikes.
-- A look-alike is one character. One that becomes several in another case, as ß does, is an error in the policy. So is an empty word.
+- A look-alike is one character. One that becomes several in another case or form, as ß, が and U+FB2A do, is an error in the policy. So is an empty word. A letter and a mark that are written as two code points, and don't join, are two look-alikes.
 - A word that's on several lists costs the least that any of them says.
 - A ban refuses a password but doesn't change its band. The user's details only lower the score.
 - A detail is matched whole, without its separators, and by each run of three or more letters or digits. One that's a date is matched in every way of writing it.

@@ -70,7 +70,7 @@ pub proof fn a_policy_with_no_words_bans_nothing(policy: Policy, password: Str) 
 // The passwords are compared after folding, which is what removes changes of case.
 pub proof fn a_disguise_changes_no_ban(policy: Policy, password: Str, disguised: Str) {
   require is_substitution(
-    policy.config.look_alikes.map(group => folding.fold_as_scored(group)),
+    policy.config.look_alikes.map(group => folding.fold(group)),
     folding.fold(password),
     folding.fold(disguised),
   )
@@ -155,7 +155,7 @@ proof fn a_member_has_its_groups_key(policy: Policy, group: config.LookAlikeGrou
   require policy.config.look_alikes.has(group) and is_in_group(typed, group)
 
   spec folded = folding.fold_character(typed)
-  spec members = folding.fold_as_scored(group)
+  spec members = folding.fold(group)
 
   claim folded.size == 1
     and members.size > 0

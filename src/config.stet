@@ -48,10 +48,14 @@ pub type Word = Text where not folding.fold(it).is_empty(), "can't be empty"
 // Characters that can stand in for one another, such as "a@4". One such as ß is refused, since its
 // capital is SS, and so a change of case would undo the substitution.
 pub type LookAlikeGroup = Text
-  where has_only_single_characters(it), "can only have characters that stay single in every case"
+  where has_only_single_characters(it),
+    "can only have characters that stay single in every case and form"
 
+// NFC splits some letters as well as joining others, so the group is tested both ways. As it's
+// written, an accent may be a code point of its own, which folds to nothing.
 fn has_only_single_characters(group: Str) -> Bool {
-  folding.characters(group).all(character => folding.fold_character(character).size == 1)
+  group.char_list().all(written => folding.fold_character(written).size <= 1)
+    and folding.characters(group).all(character => folding.fold_character(character).size == 1)
 }
 
 // The least score that the policy accepts.

@@ -10,6 +10,7 @@ expect with_fields(`, "banned": [{"words": ["acme"], "scope": "anywhere"}]`).ban
   == [WordList { words: ["acme"], scope: :anywhere }]
 
 expect with_fields(`, "look_alikes": ["aä@4"]`).look_alikes == ["aä@4"]
+expect with_fields(", \"look_alikes\": [\"e\u{301}3\"]").look_alikes == ["e\u{301}3"]
 
 expect with_fields(`, "baned": []`) fails json.Error { .. }
 

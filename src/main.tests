@@ -91,7 +91,7 @@ test "a missing or mistaken policy is an error" with scenarios {
     expect run_command("check gone.json", input: "x")
       == failure("gone.json: no such file or folder")
     expect run_command("check bad.json", input: "x") == failure(
-      `bad.json: "look_alikes[0]": can only have characters that stay single in every case`
+      `bad.json: "look_alikes[0]": can only have characters that stay single in every case and form`
     )
     expect run_command("check shop.json shop.json", input: "x")
       == failure("two policies are named shop")

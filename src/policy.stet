@@ -22,8 +22,8 @@ pub type Policy {
   words: Dictionary,
   banned_anywhere: Dictionary,
 }
-  claim every group in @config.look_alikes { @look_alikes.merges(folding.fold_as_scored(group)) }
-  claim every group in @config.look_alikes { folding.fold_as_scored(group) returns _ }
+  claim every group in @config.look_alikes { @look_alikes.merges(folding.fold(group)) }
+  claim every group in @config.look_alikes { folding.fold(group) returns _ }
   claim every list in @config.banned {
     every word in list.words {
       @words.has(@look_alikes.key(folding.fold(word)))
@@ -83,7 +83,7 @@ spec fn lists_anywhere(banned: [config.WordList], look_alikes: LookAlikes, key: 
 }
 
 fn folded_groups(config: Config) -> List<List<Char>> {
-  config.look_alikes.map(group => folding.fold_as_scored(group))
+  config.look_alikes.map(group => folding.fold(group))
 }
 
 pub fn Policy.new(take config: Config) -> Policy {
