@@ -96,6 +96,16 @@ test "the marks on a letter can be listed in one order and typed in another" {
   expect not arabic.is_banned("\u{62d}\u{64f}\u{628}\u{651}")
 }
 
+test "a letter's marks can be in either order when NFC joins one to the letter's look-alike" {
+  // A hamza joins the Arabic yeh, and not the dotless one that's often typed in its place.
+  arabic = banning("\u{634}\u{649}\u{64e}\u{654}", each("\u{64a}\u{649}", "\u{649}\u{64a}"))
+  expect arabic.is_banned("\u{634}\u{649}\u{654}\u{64e}")
+}
+
+test "an invisible character between a listed word's marks doesn't fix their order" {
+  expect banning("\u{5dc}\u{5b7}\u{34f}\u{5b4}\u{5dd}").is_banned("\u{5dc}\u{5b4}\u{5b7}\u{5dd}")
+}
+
 // Shows the pieces as in "word:dragon x", where x is a lone character.
 fn pieces(password: Str, user_details: [Text] = []) -> Text {
   score = shop().score(password, user_details) else panic("the password is too long")
