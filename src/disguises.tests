@@ -61,3 +61,49 @@ test "one disguise after another changes no ban" (
   expect scope == :whole or drawn.is_banned(longer)
   expect drawn.is_banned(disguise(disguise(longer, groups), groups)) == drawn.is_banned(longer)
 }
+
+// NFC joins a hamza to the first two, and a dakuten to the last.
+const letters = "\u{627}\u{64a}\u{649}\u{5d1}1xか".char_list()
+
+// Each has its own combining class, so Unicode counts any order of them as the same text.
+const marks = "\u{654}\u{64e}\u{651}\u{5bc}\u{3099}".char_list()
+
+data MarkedLetter { letter: u8, has_mark: [Bool; 5] }
+
+// The marks come in any order, and some have an invisible character before them.
+fn type_out(word: [MarkedLetter]) -> Text {
+  var typed = ""
+  for marked in word {
+    typed.add(spell([marked.letter], letters))
+    var left = List<Char>()
+    for at, mark in marks {
+      if marked.has_mark[at] { left.push(mark) }
+    }
+
+    while not left.is_empty() {
+      if Sim.below(8) == 0 { typed.push_char('\u{34f}') }
+      typed.push_char(left.remove(Sim.below(left.size)))
+    }
+  }
+
+  typed
+}
+
+test "a word is banned with its marks in any order, whatever its letters look like" (
+  word: [MarkedLetter; 2],
+  drawn_groups: [[u8; 2]; 2],
+  scope: Scope,
+) {
+  var groups = List<config.LookAlikeGroup>()
+  for picks in drawn_groups { groups.push(spell(picks, letters)) }
+  drawn = Policy.new(Config {
+    name: "drawn",
+    min_length: 1,
+    max_length: 8,
+    banned: [WordList { words: [type_out(word)], scope }],
+    look_alikes: groups,
+  })
+
+  padding = if scope == :whole { "" } else { "z" }
+  expect drawn.is_banned(padding + disguise(type_out(word), groups) + padding)
+}
