@@ -17,7 +17,7 @@
 ## Other rules
 - A character is a Unicode code point, after accents are joined to their letters (NFC). Spaces count, and nothing is trimmed.
 - Words, details and repeats are matched without regard to case, Latin, Greek or Cyrillic accents, width or invisible characters. A disguised word costs no more than a plain one.
-- Other marks, such as Arabic and Hebrew vowels, are part of a word. It's banned whatever order they're typed in on each letter, unless the policy lists one of them as a look-alike. Then only the list's order and Unicode's are sure to be banned.
+- Other marks, such as Arabic and Hebrew vowels, are part of a word. It's banned with each letter's marks in any order that Unicode counts as the same text, unless the policy lists a mark as a look-alike. Then only the list's order and Unicode's are sure to be banned.
 - Dates, sequences and keyboard runs are found in the characters as typed, in any case, and not through look-alikes.
 - A look-alike is one character. One that becomes several in another case or form, as ß, が and U+FB2A do, is an error in the policy. So is an empty word. A letter and a mark that are written as two code points, and don't join, are two look-alikes.
 - A word that's on several lists costs the least that any of them says.

@@ -39,7 +39,9 @@ pub proof fn only_listed_words_are_banned(policy: Policy, password: Str) {
 
   claim policy.is_banned(password)
     == (policy.matches_a_word(key)
-      or (folding.has_marks(key) and policy.matches_a_word(folding.with_marks_in_order(key))))
+      or (folding.has_marks(key)
+        and (policy.matches_a_word(folding.with_marks_as_scored(key))
+          or policy.matches_a_word(folding.with_marks_sorted(key)))))
 }
 
 // Where two spellings with one key differ, a chain of the policy's groups links their characters.

@@ -28,11 +28,17 @@ pub fn fold(text: Str) -> List<Char> { text.char_list().flat_map(fold_character)
 // Folds the characters that are scored. Only the order of its marks can differ from `fold`'s.
 pub fn fold_as_scored(text: Str) -> List<Char> { characters(text).flat_map(fold_character) }
 
-// The marks on a letter can be typed in any order. This puts them in the one that's scored.
-pub fn with_marks_in_order(folded: [Char]) -> List<Char> {
+// The marks on a letter can be typed in any order. This puts them in the one that's scored, where a
+// mark that joins its letter comes first.
+pub fn with_marks_as_scored(folded: [Char]) -> List<Char> { fold_as_scored(text_of(folded)) }
+
+// Puts the marks in NFD's order, which is the same whatever letter they're on.
+pub fn with_marks_sorted(folded: [Char]) -> List<Char> { fold(unicode.nfd(text_of(folded))) }
+
+fn text_of(folded: [Char]) -> Text {
   var text = ""
   for character in folded { text.push_char(character) }
-  fold_as_scored(text)
+  text
 }
 
 pub fn has_marks(folded: [Char]) -> Bool { folded.any(is_mark) }
@@ -47,7 +53,7 @@ pub fn spellings(word: Str) -> List<List<Char>> {
 
   typed = fold(word)
   if not has_marks(typed) { return [typed] }
-  [fold(unicode.nfd(word)), fold_as_scored(word), typed]
+  [fold(unicode.nfd(word)), fold_as_scored(word), with_marks_sorted(typed), typed]
 }
 
 // Accents have to go, since a change of case can add one or take one away, as between İ and i.

@@ -163,7 +163,9 @@ fn keys_of(word: Str, look_alikes: LookAlikes) -> List<List<Char>> {
 // The marks are ordered only after look-alikes are merged, so that a ban depends on the key alone.
 pub fn Policy.is_banned(self, password: Str) -> Bool {
   key = @look_alikes.key(folding.fold(password))
-  @bans(key) or (folding.has_marks(key) and @bans(folding.with_marks_in_order(key)))
+  if @bans(key) { return true }
+  folding.has_marks(key)
+    and (@bans(folding.with_marks_as_scored(key)) or @bans(folding.with_marks_sorted(key)))
 }
 
 fn Policy.bans(self, key: [Char]) -> Bool {
