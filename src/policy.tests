@@ -212,6 +212,10 @@ test "the user's own details are found, even in disguise" {
   expect pieces("5/18/83", user) == "date:5/18/83"
 }
 
+test "a user name that mixes letters and digits is found" {
+  expect pieces("mk77xq42", ["mk77xq42@post.example"]) == "detail:mk77xq42"
+}
+
 test "a password that's good for one user is too predictable for another" {
   expect shop().judge("MartaNowak1983").is_accepted()
   expect shop().judge("MartaNowak1983", ["Marta Nowak"]).unmet == [:too_predictable(:fair)]
