@@ -22,7 +22,7 @@
 - A look-alike is one character. One that becomes several in another case or form, as ß, が and U+FB2A do, is an error in the policy. So is an empty word. A letter and a mark that are written as two code points, and don't join, are two look-alikes.
 - A word that's on several lists costs the least that any of them says.
 - A ban refuses a password but doesn't change its band. The user's details only lower the score.
-- A detail is matched whole, without its separators, and by each run of three or more letters or digits. One that's a date is matched in every way of writing it.
+- A detail is matched whole, without its separators, and by each run of three or more letters, digits or both. One that's a date is matched in every way of writing it.
 - A date is a real day from 1900 to 2099, written day-month-year, month-day-year or year-month-day, with a year of two or four digits. It has no separators, or twice the same one of `- / . _` and space. Month names are only found if a list has them.
 - A repeat has three or more characters, or two if it follows at once, as in "abab".
 - Keys touch if they share an edge or a corner, and a key touches itself. Turkish ı and İ count as i, on a keyboard and in a sequence.

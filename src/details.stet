@@ -11,9 +11,8 @@ const shortest_part = 3
 // The detail as it is, the same without its separators, and each of its parts. All are folded.
 pub fn spellings(detail: Str) -> List<List<Char>> {
   whole = folding.fold_as_scored(unicode.trim(detail))
-  parts =
-    whole.chunks_by(class_of).filter(part => class_of(part[0]) != :separator).map(part => copy part)
-  var found = parts.filter(part => part.size >= shortest_part)
+  parts = whole.split_where(is_separator).map(part => copy part)
+  var found = parts.flat_map(part => with_its_runs(part)).filter(part => part.size >= shortest_part)
   found.push(parts.flat_map(part => part))
   found.push(whole)
   found.retain(spelling => not spelling.is_empty())
@@ -24,9 +23,13 @@ pub fn dates_in(details: [Text]) -> List<Date> {
   details.flat_map(detail => dates.readings(unicode.trim(detail).char_list()))
 }
 
-type Class = letter | digit | separator
+// A part such as "ann1990" also stands for its letters alone, and its digits alone.
+fn with_its_runs(part: [Char]) -> List<List<Char>> {
+  var runs = part.chunks_by(unicode.is_digit).map(run => copy run)
+  if runs.size > 1 { runs.push(copy part) }
+  runs
+}
 
-fn class_of(character: Char) -> Class {
-  if character.is_space() or unicode.is_punctuation_or_symbol(character) { return :separator }
-  if unicode.is_digit(character) { :digit } else { :letter }
+fn is_separator(character: Char) -> Bool {
+  character.is_space() or unicode.is_punctuation_or_symbol(character)
 }
