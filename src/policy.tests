@@ -216,6 +216,11 @@ test "a user name that mixes letters and digits is found" {
   expect pieces("mk77xq42", ["mk77xq42@post.example"]) == "detail:mk77xq42"
 }
 
+test "a date of birth is known in wide digits, or with marks for the direction of text" {
+  birthday = each("１９８３－０５－１７", "17\u{200f}/5\u{200f}/1983", "\u{200e} 17.05.1983")
+  expect pieces("170583", [birthday]) == "detail:170583"
+}
+
 test "a password that's good for one user is too predictable for another" {
   expect shop().judge("MartaNowak1983").is_accepted()
   expect shop().judge("MartaNowak1983", ["Marta Nowak"]).unmet == [:too_predictable(:fair)]
