@@ -10,7 +10,7 @@ const shortest_part = 3
 
 // The detail as it is, the same without its separators, and each of its parts. All are folded.
 pub fn spellings(detail: Str) -> List<List<Char>> {
-  whole = folding.fold_as_scored(unicode.trim(detail))
+  whole = folded(detail)
   parts = whole.split_where(is_separator).map(part => copy part)
   var found = parts.flat_map(part => with_its_runs(part)).filter(part => part.size >= shortest_part)
   found.push(parts.flat_map(part => part))
@@ -20,7 +20,13 @@ pub fn spellings(detail: Str) -> List<List<Char>> {
 }
 
 pub fn dates_in(details: [Text]) -> List<Date> {
-  details.flat_map(detail => dates.readings(unicode.trim(detail).char_list()))
+  details.flat_map(detail => dates.readings(folded(detail)))
+}
+
+fn folded(detail: Str) -> List<Char> {
+  trimmed =
+    unicode.trim_where(detail, each => each.is_space() or unicode.is_default_ignorable(each))
+  folding.fold_as_scored(trimmed)
 }
 
 // A part such as "ann1990" also stands for its letters alone, and its digits alone.
