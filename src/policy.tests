@@ -125,6 +125,13 @@ test "words are found in disguise, and the cheapest ones are used" {
   expect pieces("") == ""
 }
 
+test "a word between invisible characters doesn't need a match for every pair of them" {
+  padding = "\u{200b}".repeat(100)
+  characters = folding.characters("{padding}dragon{padding}")
+  matches = shop().find_patterns(characters, []).sum(here => here.size)
+  expect matches <= 5 * characters.size
+}
+
 test "a word costs what its cheapest list says" {
   expect shop().score("password")?.bits == 10
   expect shop().score("acme")?.bits == 8
