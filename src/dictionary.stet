@@ -81,6 +81,8 @@ pub spec fn Dictionary.prices(self, keys: [List<Char>], piece: Piece) -> Bool {
 pub fn Dictionary.find(self, keys: [List<Char>], kind: Kind, edit matches: [List<Match>]) {
   require matches.size == keys.size
 
+  // However long the password is, a position gets at most one match for each size of word.
+  claim every at in 0..keys.size { matches[at].size <= (old matches)[at].size + @longest + 1 }
   claim every piece: Piece {
     offers(matches, piece)
       == (offers(old matches, piece) or (piece.kind == kind and @prices(keys, piece)))
