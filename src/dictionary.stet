@@ -89,6 +89,10 @@ pub fn Dictionary.find(self, keys: [List<Char>], kind: Kind, edit matches: [List
   }
 
   for start in 0..keys.size {
+    invariant every at in 0..keys.size {
+      matches[at].size <= (old matches)[at].size + if at < start { @longest + 1 } else { 0 }
+    }
+
     invariant every piece: Piece {
       offers(matches, piece)
         == (offers(old matches, piece)
@@ -108,28 +112,61 @@ fn Dictionary.find_at(
 ) {
   require start < keys.size and matches.size == keys.size
 
+  claim every at in 0..keys.size {
+    matches[at].size <= (old matches)[at].size + if at == start { @longest + 1 } else { 0 }
+  }
+
   claim every piece: Piece {
     offers(matches, piece)
       == (offers(old matches, piece)
         or (piece.start == start and piece.kind == kind and @prices(keys, piece)))
   }
 
-  var key = List<Char>()
-  for last in start..keys.size {
-    invariant key == joined(keys, start, last)
+  var key = List<Char>(), end = start
+  while end < keys.size {
+    invariant start <= end <= keys.size and key == joined(keys, start, end) and key.size <= @longest
+    invariant end == start or end == keys.size or not keys[end].is_empty()
+    invariant every at in 0..keys.size {
+      matches[at].size
+        <= (old matches)[at].size + if at == start and end > start { key.size + 1 } else { 0 }
+    }
+
     invariant every piece: Piece {
       offers(matches, piece)
         == (offers(old matches, piece)
           or (piece.start == start
-            and piece.end <= last
+            and piece.end <= end
             and piece.kind == kind
             and @prices(keys, piece)))
     }
 
-    key.extend(keys[last])
+    key.extend(keys[end])
     if key.size > @longest { return }  // The key only grows, so no word ends later either.
+
+    // One match stands for the word with any number of the invisible characters after it.
+    shortest = end + 1 - start
+    end = skip_invisible(keys, start, end + 1)
     if @costs.get(key) is some(cost) {
-      offer(edit matches, start, Match.whole(kind, last + 1 - start, cost))
+      offer(edit matches, start, Match { kind, shortest, longest: end - start, cost })
     }
   }
+}
+
+// The first visible character from `from` on. A word that begins at `start` can end anywhere
+// between the two.
+fn skip_invisible(keys: [List<Char>], start: Size, from: Size) -> Size {
+  require start <= from <= keys.size
+
+  claim from <= result <= keys.size and (result == keys.size or not keys[result].is_empty())
+  claim every end in from..result + 1 { joined(keys, start, end) == joined(keys, start, from) }
+
+  var at = from
+  while at < keys.size and keys[at].is_empty() {
+    invariant from <= at <= keys.size
+    invariant every end in from..at + 1 { joined(keys, start, end) == joined(keys, start, from) }
+
+    at += 1
+  }
+
+  at
 }

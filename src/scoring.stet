@@ -53,6 +53,10 @@ pub spec fn offers(matches: [List<Match>], piece: Piece) -> Bool {
 pub fn offer(edit matches: [List<Match>], start: Size, found: Match) {
   require start < matches.size
 
+  claim every at in 0..matches.size {
+    matches[at].size == (old matches)[at].size + if at == start { 1 } else { 0 }
+  }
+
   claim every piece: Piece {
     offers(matches, piece)
       == (offers(old matches, piece)
