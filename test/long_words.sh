@@ -21,3 +21,11 @@ expect_weak() {
 long="$(run_of 10000 x) one two three four five six seven eight nine ten"
 
 expect_weak '' --detail "$long"
+
+# A list that's made from leaked passwords can have a line of any length.
+words="$(seq -f '"word%g",' 20 | tr -d '\n') \"$long\""
+expect_weak "{\"words\": [$words]}"
+expect_weak "{\"words\": [$words], \"scope\": \"anywhere\"}"
+
+# These parts have many sizes, and all of them match.
+expect_weak '' --detail "$(for size in $(seq 3 140); do run_of "$size" 1; printf ' '; done)"
