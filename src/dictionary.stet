@@ -1,8 +1,13 @@
 // Words and their costs. Each word is stored as a key, from `LookAlikes.key`.
 import ./scoring { Bits, Kind, Match, Piece, offer, offers }
 
-pub type Dictionary { costs: Map<List<Char>, Bits> = Map(), longest: Size = 0 }
-  claim every word, _ in @costs { word.size <= @longest }
+pub type Dictionary {
+  costs: Map<List<Char>, Bits> = Map(),
+  // A lookup hashes its whole key, so a search only tries the sizes that some word has.
+  sizes: Set<Size> = Set(),
+  longest: Size = 0,
+}
+  claim every word, _ in @costs { word.size <= @longest and @sizes.has(word.size) }
 
 pub fn Dictionary.new() -> Dictionary {
   claim every word: [Char] { not result.has(word) }
@@ -32,6 +37,7 @@ pub fn Dictionary.add(edit self, word: [Char], cost: Bits) {
   claim every other: [Char] { @gained(old self, other, cost, other == word) }
 
   @costs[copy word] = min(cost, @costs.get(word) else cost)
+  @sizes.add(word.size)
   @longest = max(@longest, word.size)
 }
 
@@ -57,8 +63,8 @@ pub fn Dictionary.has_part_of(self, key: [Char]) -> Bool {
 pub fn Dictionary.has_start_of(self, key: [Char]) -> Bool {
   claim result == any size in 1..key.size + 1 { @has(key[..size]) }
 
-  for size in 1..min(@longest, key.size) + 1 {
-    if @has(key[..size]) { return true }
+  for size in @sizes {
+    if 1 <= size <= key.size and @has(key[..size]) { return true }
   }
 
   false
@@ -146,7 +152,7 @@ fn Dictionary.find_at(
     // One match stands for the word with any number of the invisible characters after it.
     shortest = end + 1 - start
     end = skip_invisible(keys, start, end + 1)
-    if @costs.get(key) is some(cost) {
+    if @sizes.has(key.size) and @costs.get(key) is some(cost) {
       offer(edit matches, start, Match { kind, shortest, longest: end - start, cost })
     }
   }
