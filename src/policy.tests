@@ -176,6 +176,12 @@ test "an invisible character or a loose accent doesn't hide a repeat" {
   expect shop().score("\u{200b}".repeat(20))?.bits == 3 + 3
 }
 
+test "a repeat is found when its case or width gives it more characters, or fewer" {
+  expect pieces("maßeMASSE") == "m a ß e repeat:MASSE"
+  expect pieces("MXSSEmxße") == "M X S S E repeat:mxße"
+  expect pieces("ガズボｶﾞｽﾞﾎﾞ") == "ガ ズ ボ repeat:ｶﾞｽﾞﾎﾞ"
+}
+
 test "keyboard runs may turn, and may use Shift" {
   expect pieces("qwerty") == "keyboard_run:qwerty"
   expect pieces("1q2w3e4r") == "keyboard_run:1q2w3e4r"
