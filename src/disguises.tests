@@ -107,3 +107,32 @@ test "a word is banned with its marks in any order, whatever its letters look li
   padding = if scope == :whole { "" } else { "z" }
   expect drawn.is_banned(padding + disguise(type_out(word), groups) + padding)
 }
+
+// Each row has spellings that differ only in case, width or how they're put together.
+const variants: List<List<Text>> = [
+  ["ß", "SS", "ẞ"],
+  ["ﬃ", "FFI", "fﬁ"],
+  ["ガ", "ｶﾞ"],
+  ["ᾳ", "ΑΙ"],
+  ["각", "ᄀ\u{200b}ᅡᆨ"],
+  ["x", "Ｘ", "x\u{200b}"],
+  ["\u{fdfa}"],
+]
+
+fn spell_some_way(picks: [u8]) -> Text {
+  picks
+    .map(pick => {
+      row = variants[Int(pick) % variants.size]
+      row[Sim.below(row.size)]
+    })
+    .join("")
+}
+
+test "a copy costs no more than a repeat, however it's spelled" (first: [u8; 3], rest: Picks) {
+  plain = Policy.new(Config { name: "plain", min_length: 1, max_length: 128 })
+  picks = concat([first, rest])
+  original = spell_some_way(picks) + "%"
+  alone = plain.score(original) else panic("the password is too long")
+  doubled = plain.score(original + spell_some_way(picks)) else panic("the password is too long")
+  expect doubled.bits <= alone.bits + plain.config.costs.repeat
+}
