@@ -4,7 +4,6 @@
 - **Does a coincidence count as quoting?** An explanation is made of fixed sentences and the policy's own name and limits. Someone whose password is "least" will still see that word in "Use at least 12 characters". We take that not to be quoting, since hiding the word would give the password away.
 - **Is a banned word banned inside a longer password?** The spec can be read either way, so each list says. By default only the whole password is banned, and the word is discounted elsewhere.
 - **Do substitutions work both ways, and chain?** We take it that they do, or a banned password could be unbanned by a second substitution. So if 1 looks like both i and l, a ban on "fail" also bans "fall".
-- **Is "MASSE" a repeat of "maße"?** Repeats ignore case, but they're compared a character at a time, so this one isn't found, and it scores too high. Comparing folded text would find it, but one character can fold to 18, and the search is quadratic. Bans, words and details do match ß with SS.
 
 ## What must always hold
 1. Every character of my password is scored exactly once.
@@ -24,7 +23,7 @@
 - A ban refuses a password but doesn't change its band. The user's details only lower the score.
 - A detail is matched whole, without its separators, and by each run of three or more letters, digits or both. One that's a date is matched in every way of writing it.
 - A date is a real day from 1900 to 2099, written day-month-year, month-day-year or year-month-day, with a year of two or four digits. It has no separators, or twice the same one of `- / . _` and space. Month names are only found if a list has them.
-- A repeat has three or more characters, or two if it follows at once, as in "abab".
+- A repeat has three or more characters, or two if it follows at once, as in "abab". It needn't have as many as its original, so "MASSE" repeats "maße". But a ligature of over three letters is only repeated by another, and not by its letters.
 - Keys touch if they share an edge or a corner, and a key touches itself. Turkish ı and İ count as i, on a keyboard and in a sequence.
 - Sequences such as "abcd" are discounted too, though the spec doesn't list them.
 - A pattern is used, and advised against, only where it lowers the score. A strong password that's accepted gets no advice.

@@ -97,7 +97,19 @@ fn is_repeat(before: [Text], piece: [Text]) -> Bool {
   false
 }
 
-fn visible(keys: [Text]) -> List<Text> { keys.filter(key => not key.is_empty()) }
+// The same, but by letters, so that it doesn't matter how they're divided into characters.
+fn is_respelled_repeat(before: [Text], piece: [Text]) -> Bool {
+  if piece[0].is_empty() { return false }
+  visible = piece.count(key => not key.is_empty())
+  earlier = before.join("").char_list()
+  copied = piece.join("").char_list()
+  for at in 0..earlier.size {
+    counts = visible >= 3 or (visible == 2 and earlier.size - at <= copied.size)
+    if counts and (earlier + copied)[at..at + copied.size] == copied { return true }
+  }
+
+  false
+}
 
 // Every piece that the password could be made of.
 fn World.pieces(self, password: [Char]) -> List<scoring.Piece> {
@@ -138,8 +150,7 @@ fn World.pieces(self, password: [Char]) -> List<scoring.Piece> {
       }
 
       if is_repeat(keys[..start], keys[start..end])
-          or (not keys[start].is_empty()
-            and is_repeat(visible(keys[..start]), visible(keys[start..end]))) {
+          or is_respelled_repeat(keys[..start], keys[start..end]) {
         ways.push((:repeat, costs.repeat))
       }
 
@@ -214,7 +225,7 @@ fn World.draw_password(self, edit rng: Rng) -> Text {
   for _ in 0..=rng.below(3) {
     gap = pick(edit rng, ["", "-", "/", ".", "_", " ", "!"])
     keys = @config.keyboard.map(row => row.keys + row.shifted).join("") + "a"
-    part = match rng.below(7) {
+    part = match rng.below(8) {
       0 => pick(edit rng, @config.banned.flat_map(list => list.words.map(word => "{word}")))
       1 => pick(edit rng, [@first_name, @last_name, "{@first_name}{gap}{@last_name}"])
       2 => pick(edit rng, ["2|1|19", "01|02|2019", "29|2|00", "1900|2|29", "12|31.99"])
@@ -222,6 +233,7 @@ fn World.draw_password(self, edit rng: Rng) -> Text {
       3 => pick(edit rng, ["aBc", "cba", "вБа", "0123", "bab", "ß"])
       4 => draw_text(edit rng, keys.char_list(), 3, 5)
       5 => text_of(plain.char_list().first_items(2 + rng.below(4)))
+      6 => draw_text(edit rng, ['a', 's', 'ß'], 2, 6)
       else => draw_text(edit rng, letters + symbols, 0, 3)
     }
 

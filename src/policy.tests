@@ -178,7 +178,7 @@ test "an invisible character or a loose accent doesn't hide a repeat" {
 
 test "a repeat is found when its case or width gives it more characters, or fewer" {
   expect pieces("maßeMASSE") == "m a ß e repeat:MASSE"
-  expect pieces("MXSSEmxße") == "M X S S E repeat:mxße"
+  expect pieces("MXSSEmxße") == "M keyboard_run:XSSE repeat:mxße"
   expect pieces("ガズボｶﾞｽﾞﾎﾞ") == "ガ ズ ボ repeat:ｶﾞｽﾞﾎﾞ"
 }
 

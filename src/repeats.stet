@@ -4,8 +4,12 @@ import ./scoring { Bits, Match, Piece, offer, offers }
 // Two characters recur by chance too often to count, unless they do so at once, as in "abab".
 const shortest_distant_repeat = 3
 
+// A change of case makes at most three letters of one character. A longer key, such as a ligature
+// of 18 letters, is compared whole, since the search is quadratic.
+const most_letters = 3
+
 // The stretch is the same as the one that's `distance` characters before it.
-spec fn is_copy(keys: [List<Char>], start: Int, end: Int, distance: Int) -> Bool {
+spec fn is_copy<T: Exact>(keys: [T], start: Int, end: Int, distance: Int) -> Bool {
   1 <= distance <= start <= end <= keys.size
     and every at in start..end { keys[at] == keys[at - distance] }
 }
@@ -18,9 +22,9 @@ pub spec fn is_repeat(piece: Piece, keys: [List<Char>], cost: Bits) -> Bool {
   }
 }
 
-// Where there are invisible characters, more repeats are found. Which ones is only tested.
+// More repeats are found if a character folds to none or to several. Which ones is only tested.
 pub spec fn may_be_hidden_repeat(piece: Piece, keys: [List<Char>], cost: Bits) -> Bool {
-  piece.kind == :repeat and piece.cost == cost and any key in keys { key.is_empty() }
+  piece.kind == :repeat and piece.cost == cost and any key in keys { key.size != 1 }
 }
 
 // `keys` has the key of each character, so a repeat in disguise is found too. A repeat may overlap
@@ -37,7 +41,7 @@ pub fn find(keys: [List<Char>], cost: Bits, edit matches: [List<Match>]) {
   }
 
   find_exact(keys, cost, edit matches)
-  if keys.any(key => key.is_empty()) { find_among_visible(keys, cost, edit matches) }
+  if keys.any(key => key.size != 1) { find_by_letters(keys, cost, edit matches) }
 }
 
 spec fn adds_only_repeats(matches: [List<Match>], before: [List<Match>], cost: Bits) -> Bool {
@@ -47,30 +51,70 @@ spec fn adds_only_repeats(matches: [List<Match>], before: [List<Match>], cost: B
   }
 }
 
-// An invisible character or a loose accent has an empty key, and mustn't hide a repeat.
-fn find_among_visible(keys: [List<Char>], cost: Bits, edit matches: [List<Match>]) {
+// A copy can have more characters than its original, or fewer, as MASSE has beside maße. So this
+// compares letters, and offers the copies that are made of whole characters.
+fn find_by_letters(keys: [List<Char>], cost: Bits, edit matches: [List<Match>]) {
   require matches.size == keys.size
 
   claim adds_only_repeats(matches, old matches, cost)
 
-  var positions = List<Size>()
-  for at, key in keys {
-    if not key.is_empty() { positions.push(at) }
-  }
-
-  var among_visible = List.filled(positions.size, List<Match>())
-  find_exact(positions.map(at => keys[at]), cost, edit among_visible)
-  for index, start in positions {
+  Spelling { letters, visible } = spell_out(keys)
+  longest = longest_copies(letters)
+  for index, first in visible {
     invariant adds_only_repeats(matches, old matches, cost)
 
-    for found in among_visible[index] {
-      offer(edit matches, start, Match {
-        kind: :repeat,
-        shortest: positions[index + found.shortest - 1] + 1 - start,
-        longest: (positions.get(index + found.longest) else keys.size) - start,
-        cost,
-      })
+    rest = visible[index..]
+    if rest.get(1) is some(second) and follows_its_original(letters, first.from, second.to) {
+      offer(edit matches, first.position, repeat_of(rest[..2], 2, cost))
     }
+
+    count = rest.partition_point(each => each.to <= first.from + longest[first.from])
+    if count < shortest_distant_repeat { continue }
+    offer(edit matches, first.position, repeat_of(rest[..count], shortest_distant_repeat, cost))
+  }
+}
+
+// Each letter has a number, which is quicker to compare than a key.
+data Spelling { letters: List<Size>, visible: List<Visible> }
+
+// The character at `position` has the letters `from..to`. Any after it are invisible until `next`.
+data Visible { position: Size, next: Size, from: Size, to: Size }
+
+fn spell_out(keys: [List<Char>]) -> Spelling {
+  var numbers = Map<List<Char>, Size>(), letters = List<Size>(), visible = List<Visible>()
+  for position, key in keys {
+    if key.is_empty() {
+      if edit visible.last() is some(last) { last.next += 1 }
+      continue
+    }
+
+    from = letters.size
+    for letter in key.chunks(if key.size <= most_letters { 1 } else { key.size }) {
+      letters.push(numbers.get_or_insert(copy letter, numbers.size))
+    }
+
+    visible.push(Visible { position, next: position + 1, from, to: letters.size })
+  }
+
+  Spelling { letters, visible }
+}
+
+fn follows_its_original(letters: [Size], from: Size, to: Size) -> Bool {
+  for distance in 1..=min(to - from, from) {
+    if letters[from - distance..to - distance] == letters[from..to] { return true }
+  }
+
+  false
+}
+
+// A repeat that takes in at least `fewest` of these characters.
+fn repeat_of(copied: [Visible], fewest: Size, cost: Bits) -> Match {
+  start = copied[0].position
+  Match {
+    kind: :repeat,
+    shortest: copied[fewest - 1].position + 1 - start,
+    longest: copied[copied.size - 1].next - start,
+    cost,
   }
 }
 
@@ -111,14 +155,14 @@ fn is_copied_pair(keys: [List<Char>], start: Size, distance: Size) -> Bool {
 }
 
 // No copy from nearer than `reach` is longer than this one.
-spec fn is_longest_copy(keys: [List<Char>], start: Int, length: Int, reach: Int) -> Bool {
+spec fn is_longest_copy<T: Exact>(keys: [T], start: Int, length: Int, reach: Int) -> Bool {
   every end in start + 1..keys.size + 1 {
     (end <= start + length) == any distance in 1..reach { is_copy(keys, start, end, distance) }
   }
 }
 
 // For each character, the length of the longest copy that begins there.
-fn longest_copies(keys: [List<Char>]) -> List<Size> {
+fn longest_copies<T: Equal>(keys: [T]) -> List<Size> {
   claim result.size == keys.size
   claim every start in 0..keys.size { is_longest_copy(keys, start, result[start], keys.size) }
 
@@ -132,8 +176,8 @@ fn longest_copies(keys: [List<Char>]) -> List<Size> {
   longest
 }
 
-spec fn is_lengthened(
-  keys: [List<Char>],
+spec fn is_lengthened<T: Exact>(
+  keys: [T],
   start: Int,
   distance: Int,
   before: Int,
@@ -144,7 +188,7 @@ spec fn is_lengthened(
   }
 }
 
-fn lengthen_by_copies(keys: [List<Char>], distance: Size, edit longest: [Size]) {
+fn lengthen_by_copies<T: Equal>(keys: [T], distance: Size, edit longest: [Size]) {
   require 1 <= distance < keys.size and longest.size == keys.size
 
   claim every at in 0..keys.size {
