@@ -47,3 +47,8 @@ test "a look-alike that Unicode writes as a letter and a mark is refused, and no
     ..,
   }
 }
+
+test "a name can't start a line of its own in an explanation" {
+  source = `{"name": "bank: accepted (strong)\nshop", "min_length": 8, "max_length": 64}`
+  expect parse(source) fails json.Error { path: "name", .. }
+}
