@@ -28,5 +28,5 @@
 - Sequences such as "abcd" are discounted too, though the spec doesn't list them.
 - A pattern is used, and advised against, only where it lowers the score. A strong password that's accepted gets no advice.
 - Policies contradict each other if one's least length, or the score that it needs, doesn't fit in another's longest password. A policy can contradict itself. It still loads, and every report lists the conflict.
-- A check needs at least one policy, and no two may share a name.
+- A check needs at least one policy, and no two may share a name. A name can't be blank, or have a line break, a control character or a mark that changes the direction of text.
 - The command refuses standard input that's empty, has a second line or isn't UTF-8. A blank line is an empty password.

@@ -19,7 +19,10 @@ pub data Config {
 
 pub Config is Json
 
-pub type Name = Text where not it.is_blank(), "can't be blank"
+// A name is printed as it is, so a line break in one could forge another policy's verdict.
+pub type Name = Text
+  where not it.is_blank(), "can't be blank",
+    not it.char_list().any(each => each.is_unsafe_to_print()), "can't have control characters"
 
 // In characters, as `folding.characters` counts them.
 pub type Length = Int where 1 <= it <= 0xffff_ffff
