@@ -32,14 +32,13 @@ A library, with a small command, that judges a password against several organiza
 The exit code is 0 for yes, 1 for a refusal, a conflict or a password that's too long to score, and 2 for an error.
 
 ## The library
-It's all of src/ but main.stet, and does no input or output. Make a Checker once, and use it for many passwords.
+Add it to a project with `stet add DIR acme/passcheck`, where DIR is this folder and acme is any scope. passcheck.stet lists what it offers, and it does no input or output. Make a Checker once, and use it for many passwords.
 
 ```stet
-import ./checker { Checker }
-import ./config
+import acme/passcheck { Checker }
 
 fn refusal(policy_json: Str, password: Str) -> Text? {
-  checker = Checker.new([config.parse(policy_json)])
+  checker = Checker.new([passcheck.parse(policy_json)])
   report = checker.check(password, ["Marta Nowak", "1983-05-17"])
   if report.is_accepted() { none } else { report.explain() }
 }

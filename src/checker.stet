@@ -1,8 +1,4 @@
-// The library's way in: one check of a password against several policies.
-//
-//     checker = Checker.new([config.parse(shop_json), config.parse(bank_json)])
-//     report = checker.check(password, ["Marta Nowak", "1983-05-17"])
-//     if not report.is_accepted() { show(report.explain()) }
+// One check of a password against several policies.
 part explanation_rules
 
 import ./bands { Band }
@@ -29,7 +25,7 @@ SetupError is Shown {
 // A verdict for each policy, in the order that they were given.
 pub data Report { verdicts: List<Verdict>, conflicts: List<Conflict> }
 
-pub fn Checker.new(configs: [Config]) -> Checker {
+pub fn Checker.new(configs: [Config]) -> Checker fails SetupError {
   claim if succeeds {
     result.policies.size == configs.size
       and every at in 0..configs.size { result.policies[at].config == configs[at] }
