@@ -116,6 +116,13 @@ fn Report.lines(self) -> List<Text> {
       or any conflict in @conflicts { line == conflict.line() }
   }
 
+  // Nothing is left out.
+  claim every each_verdict in @verdicts {
+    every line in each_verdict.lines() { result.has(line) }
+  }
+
+  claim every conflict in @conflicts { result.has(conflict.line()) }
+
   @verdicts.flat_map(each_verdict => each_verdict.lines())
     + @conflicts.map(conflict => conflict.line())
 }

@@ -59,6 +59,10 @@ pub spec fn Verdict.has_line(self, line: Text) -> Bool {
 pub fn Verdict.lines(self) -> List<Text> {
   claim every line in result { @has_line(line) }
 
+  // The outcome is never left out, and nor is any rule that was missed.
+  claim result.has(heading(@policy, @is_accepted(), @band))
+  claim every rule in @unmet { result.has(rule.line()) }
+
   var lines: List<Text> = [heading(@policy, @is_accepted(), @band)]
   lines.append(@unmet.map(rule => rule.line()))
   lines.append(@advice.map(tip => tip.line()))
