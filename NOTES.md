@@ -1,9 +1,13 @@
 # Notes
 
 ## Open questions
-- **Does a coincidence count as quoting?** An explanation is made of fixed sentences and the policy's own name and limits. Someone whose password is "least" will still see that word in "Use at least 12 characters". We take that not to be quoting, since hiding the word would give the password away.
+- **Does a coincidence count as quoting?** An explanation is made of fixed sentences and the policy's own name and limits. Someone whose password is "least" will still see that word in "It needs at least 12 characters". We take that not to be quoting, since hiding the word would give the password away.
 - **Is a banned word banned inside a longer password?** The spec can be read either way, so each list says. By default only the whole password is banned, and the word is discounted elsewhere.
 - **Do substitutions work both ways, and chain?** We take it that they do, or a banned password could be unbanned by a second substitution. So if 1 looks like both i and l, a ban on "fail" also bans "fall".
+- **Should Arabic and Hebrew vowels be ignored, as accents are?** Today they're part of a word, so adding one gets past a ban, and so can reordering them if the policy lists a mark as a look-alike. Ignoring them would close both, but would ban more words, and a mark couldn't be a look-alike.
+- **Should dates, sequences and keyboard runs be found through disguises?** Today they aren't, so full-width "ｑｗｅｒｔｙｕｉｏｐ" scores 30 and not 14, an invisible character breaks a run, and a date in Arabic or full-width digits isn't found. Finding them would refuse more passwords.
+- **Should a ban stop at the edge of a character?** Today it doesn't, so an `anywhere` ban on 사과 also bans 사관학교, and one on たか bans たが. Stopping there would depend on how the password was typed, and so could let a disguise through.
+- **Should advice take the other policies into account?** Today each gives its own, so one can say "Make it longer" while another says "Make it shorter", even if they don't conflict.
 
 ## What must always hold
 1. Every character of my password is scored exactly once.
@@ -15,17 +19,18 @@
 
 ## Other rules
 - A character is a Unicode code point, after accents are joined to their letters (NFC). Spaces count, and nothing is trimmed.
-- Words, details and repeats are matched without regard to case, Latin, Greek or Cyrillic accents, width or invisible characters. A disguised word costs no more than a plain one.
+- Words, details and repeats are matched without regard to case, Latin, Greek or Cyrillic accents, width or invisible characters. A disguised word costs no more than a plain one, unless the disguise changes the order of its marks. An accent that stands alone, such as ´, counts as a space.
 - Other marks, such as Arabic and Hebrew vowels, are part of a word. It's banned with each letter's marks in any order that Unicode counts as the same text, unless the policy lists a mark as a look-alike. Then only the list's order and Unicode's are sure to be banned.
 - Dates, sequences and keyboard runs are found in the characters as typed, in any case, and not through look-alikes.
 - A look-alike is one character. One that becomes several in another case or form, as ß, が and U+FB2A do, is an error in the policy. So is an empty word. A letter and a mark that are written as two code points, and don't join, are two look-alikes.
 - A word that's on several lists costs the least that any of them says.
 - A ban refuses a password but doesn't change its band. The user's details only lower the score.
-- A detail is matched whole, without its separators, and by each run of three or more letters, digits or both. One that's a date is matched in every way of writing it.
+- A detail is matched whole, without its separators, and by each run of three or more letters, digits or both. One that can be read as a date, even a postcode such as 90210, is matched in every way of writing that date.
 - A date is a real day from 1900 to 2099, written day-month-year, month-day-year or year-month-day, with a year of two or four digits. It has no separators, or twice the same one of `- / . _` and space. Month names are only found if a list has them.
 - A repeat has three or more characters, or two if it follows at once, as in "abab". It needn't have as many as its original, so "MASSE" repeats "maße". But a ligature of over three letters is only repeated by another, and not by its letters.
+- Each code point in a keyboard's row is a key, since some layouts have keys for marks. So ö has to be written there as one.
 - Keys touch if they share an edge or a corner, and a key touches itself. Turkish ı and İ count as i, on a keyboard and in a sequence.
-- Sequences such as "abcd" are discounted too, though the spec doesn't list them.
+- Sequences such as "abcd" are discounted too, though the spec doesn't list them. The order is Unicode's, so "ρστ" and "еёж" aren't sequences.
 - A pattern is used, and advised against, only where it lowers the score. A strong password that's accepted gets no advice.
 - Policies contradict each other if one's least length, or the score that it needs, doesn't fit in another's longest password. A policy can contradict itself. It still loads, and every report lists the conflict.
 - A check needs at least one policy, and no two may share a name. A name can't be blank, or have a line break, a control character or a mark that changes the direction of text.
