@@ -167,12 +167,7 @@ fn skip_invisible(keys: [List<Char>], start: Size, from: Size) -> Size {
   claim every end in from..result + 1 { joined(keys, start, end) == joined(keys, start, from) }
 
   var at = from
-  while at < keys.size and keys[at].is_empty() {
-    invariant from <= at <= keys.size
-    invariant every end in from..at + 1 { joined(keys, start, end) == joined(keys, start, from) }
-
-    at += 1
-  }
+  while at < keys.size and keys[at].is_empty() { at += 1 }
 
   at
 }

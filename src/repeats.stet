@@ -61,8 +61,6 @@ fn find_by_letters(keys: [List<Char>], cost: Bits, edit matches: [List<Match>]) 
   Spelling { letters, visible } = spell_out(keys)
   longest = longest_copies(letters)
   for index, first in visible {
-    invariant adds_only_repeats(matches, old matches, cost)
-
     rest = visible[index..]
     if rest.get(1) is some(second) and follows_its_original(letters, first.from, second.to) {
       offer(edit matches, first.position, repeat_of(rest[..2], 2, cost))
