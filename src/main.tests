@@ -98,3 +98,38 @@ test "a missing or mistaken policy is an error" with scenarios {
     expect run_command("check", input: "x").exit_code == 2
   })
 }
+
+fn write_policy_with_marks(look_alikes: Str = "") {
+  write_file(
+    "marks.json",
+    """
+      \{"name": "marks", "min_length": 1, "max_length": 64, "look_alikes": ["{look_alikes}"],
+       "banned": [\{"words": ["محمد", "احمد", "שלום", "काम"]}]}
+      """,
+  )
+}
+
+test "an Arabic or Hebrew vowel doesn't lift a ban, but another script's is part of a word"
+    with scenarios {
+  with_tool(() => {
+    write_policy_with_marks()
+    for password in ["مُحَمَّد", "محـــمد", "أحمد", "שָׁלוֹם"] {
+      expect run_command("check marks.json", input: password).stdout.contains("It is banned")
+      expect run_command("score marks.json", input: password).stdout.ends_with("total 10\n")
+    }
+
+    expect not run_command("check marks.json", input: "कम").stdout.contains("It is banned")
+    expect run_command("score marks.json", input: "कम").stdout.ends_with("total 6\n")
+  })
+}
+
+test "a mark can't be a look-alike, but an accented letter can" with scenarios {
+  with_tool(() => {
+    write_policy_with_marks(look_alikes: "\u{e48}\u{e49}")
+    expect run_command("conflicts marks.json")
+      == failure(`marks.json: "look_alikes[0]": can't have a mark as a look-alike of its own`)
+
+    write_policy_with_marks(look_alikes: each("x\u{e9}", "xe\u{301}"))
+    expect run_command("conflicts marks.json").exit_code == 0
+  })
+}
