@@ -1,4 +1,5 @@
 import json
+import unicode
 
 fn with_fields(fields: Str) -> Config {
   parse("\{\"name\": \"shop\", \"min_length\": 8, \"max_length\": 64{fields}}")
@@ -45,6 +46,18 @@ test "a look-alike that Unicode writes as a letter and a mark is refused, and no
   expect with_fields(", \"look_alikes\": [\"w{letter}\"]") fails json.Error {
     path: "look_alikes[0]",
     ..,
+  }
+}
+
+test "no mark in Unicode can be a look-alike, and nor can a mark's other forms" {
+  set_time_limit(120s)
+  for code in 0..=0x10ffff {
+    character = Char.of(u32(code)) else continue
+    if unicode.category(character) is :unassigned | :private_use { continue }
+    parts = unicode.nfkd("{character}").char_list()
+    if parts.all(part => unicode.category(part).label.starts_with("M")) {
+      expect (code, LookAlikeGroup.of("#{character}")) == (code, none)
+    }
   }
 }
 

@@ -108,6 +108,62 @@ test "a word is banned with its marks in any order, whatever its letters look li
   expect drawn.is_banned(padding + disguise(type_out(word), groups) + padding)
 }
 
+// Hebrew's and Arabic's nonspacing marks, and the tatweel, from Unicode's charts.
+const optional_ranges: List<(u32, u32)> = [
+  (0x591, 0x5bd),
+  (0x5bf, 0x5bf),
+  (0x5c1, 0x5c2),
+  (0x5c4, 0x5c5),
+  (0x5c7, 0x5c7),
+  (0x610, 0x61a),
+  (0x640, 0x640),
+  (0x64b, 0x65f),
+  (0x670, 0x670),
+  (0x6d6, 0x6dc),
+  (0x6df, 0x6e4),
+  (0x6e7, 0x6e8),
+  (0x6ea, 0x6ed),
+]
+
+fn with_any_vowels(word: Str) -> Text {
+  var written = ""
+  for letter in word.chars {
+    written.push_char(letter)
+    for _ in 0..Sim.below(3) {
+      (first, last) = optional_ranges[Sim.below(optional_ranges.size)]
+      code = first + u32(Sim.below(last - first + 1))
+      written.push_char(Char.of(code) else panic("the ranges have only characters"))
+    }
+  }
+
+  if Sim.below(2) == 0 { unicode.nfc(written) } else { written }
+}
+
+test "a word is banned with or without its vowels, and vowels ban no other word" (
+  picks: [u8; 3],
+  other_picks: [u8; 3],
+  drawn_groups: [[u8; 2]; 2],
+  scope: Scope,
+) {
+  alphabet = "اويىحשבx1".char_list()
+  word = spell(picks, alphabet)
+  other = spell(other_picks, alphabet)
+  var groups = List<config.LookAlikeGroup>()
+  for members in drawn_groups { groups.push(spell(members, alphabet)) }
+  drawn = Policy.new(Config {
+    name: "drawn",
+    min_length: 1,
+    max_length: 64,
+    banned: [WordList { words: [with_any_vowels(word)], scope, cost: 1 }],
+    look_alikes: groups,
+  })
+
+  password = with_any_vowels(disguise(word, groups))
+  expect drawn.is_banned(password)
+  expect drawn.score(password)?.bits == 1
+  expect drawn.is_banned(with_any_vowels(other)) == drawn.is_banned(other)
+}
+
 // Each row has spellings that differ only in case, width or how they're put together.
 const variants: List<List<Text>> = [
   ["ß", "SS", "ẞ"],
