@@ -4,7 +4,6 @@
 - **Does a coincidence count as quoting?** An explanation is made of fixed sentences and the policy's own name and limits. Someone whose password is "least" will still see that word in "It needs at least 12 characters". We take that not to be quoting, since hiding the word would give the password away.
 - **Is a banned word banned inside a longer password?** The spec can be read either way, so each list says. By default only the whole password is banned, and the word is discounted elsewhere.
 - **Do substitutions work both ways, and chain?** We take it that they do, or a banned password could be unbanned by a second substitution. So if 1 looks like both i and l, a ban on "fail" also bans "fall".
-- **Should Arabic and Hebrew vowels be ignored, as accents are?** Today they're part of a word, so adding one gets past a ban, and so can reordering them if the policy lists a mark as a look-alike. Ignoring them would close both, but would ban more words, and a mark couldn't be a look-alike.
 - **Should dates, sequences and keyboard runs be found through disguises?** Today they aren't, so full-width "ｑｗｅｒｔｙｕｉｏｐ" scores 30 and not 14, an invisible character breaks a run, and a date in Arabic or full-width digits isn't found. Finding them would refuse more passwords.
 - **Should a ban stop at the edge of a character?** Today it doesn't, so an `anywhere` ban on 사과 also bans 사관학교, and one on たか bans たが. Stopping there would depend on how the password was typed, and so could let a disguise through.
 - **Should advice take the other policies into account?** Today each gives its own, so one can say "Make it longer" while another says "Make it shorter", even if they don't conflict.
@@ -12,7 +11,7 @@
 ## What must always hold
 1. Every character of my password is scored exactly once.
 2. My score is that of the most predictable way to piece my password together.
-3. A banned password stays banned, whatever its case and whichever listed look-alikes it uses.
+3. A banned password stays banned, whatever its case, whichever listed look-alikes it uses, and with or without its Arabic or Hebrew vowels.
 4. No explanation quotes my password, or a piece taken from it.
 5. A password is accepted exactly when it meets every rule of every policy, and a refusal says which rules it missed.
 6. Policies are said to contradict each other only when no password could satisfy them.
@@ -20,9 +19,10 @@
 ## Other rules
 - A character is a Unicode code point, after accents are joined to their letters (NFC). Spaces count, and nothing is trimmed.
 - Words, details and repeats are matched without regard to case, Latin, Greek or Cyrillic accents, width or invisible characters. A disguised word costs no more than a plain one, unless the disguise changes the order of its marks. An accent that stands alone, such as ´, counts as a space.
-- Other marks, such as Arabic and Hebrew vowels, are part of a word. It's banned with each letter's marks in any order that Unicode counts as the same text, unless the policy lists a mark as a look-alike. Then only the list's order and Unicode's are sure to be banned.
+- The nonspacing marks from U+0590 to U+06FF (Hebrew's and Arabic's, with hamza and madda) and the tatweel are ignored wherever accents are. They still count toward a password's length.
+- Other scripts' marks are part of a word. It's banned with each letter's marks in any order that Unicode counts as the same text.
 - Dates, sequences and keyboard runs are found in the characters as typed, in any case, and not through look-alikes.
-- A look-alike is one character. One that becomes several in another case or form, as ß, が and U+FB2A do, is an error in the policy. So is an empty word. A letter and a mark that are written as two code points, and don't join, are two look-alikes.
+- A look-alike is one character. One that becomes several in another case or form, as ß, が and U+FB2A do, is an error in the policy. So is one that's ignored, is a mark of any script or folds to one, though an accent may be written after a letter that it joins. A word that's empty, or has only ignored characters, is an error too.
 - A word that's on several lists costs the least that any of them says.
 - A ban refuses a password but doesn't change its band. The user's details only lower the score.
 - A detail is matched whole, without its separators, and by each run of three or more letters, digits or both. One that can be read as a date, even a postcode such as 90210, is matched in every way of writing that date.

@@ -72,13 +72,13 @@ policies/bank.json uses every field. Its word lists are only samples: a word is 
 Scoring takes quadratic time at worst: about half a second for 10,000 characters, or three times that if they fold to none or to several. A password that's over `max_length` is refused without a score, but it's still searched for bans, at about ten million characters a second. The user's details add work too, up to their total size times the password's. So a server should limit the size of a request. A million words take about a second and 180 MB to load.
 
 ## What's proved, and what's only tested
-The proofs cover every call that returns. That a call doesn't panic is only tested, and indexes and sums are checked at run time. To *fold* a character is to take away its case, accents and width.
+The proofs cover every call that returns. That a call doesn't panic is only tested, and indexes and sums are checked at run time. To *fold* a character is to take away its case, accents and width. One that folds to nothing is *ignored*, as an invisible character or an Arabic or Hebrew vowel is.
 
 | | Proved | Where the proof stops, and tests take over |
 |-|-|-|
 | Acceptance | A password is accepted exactly when, under every policy, its length is within the limits, it isn't banned and its score reaches the required band. A verdict lists exactly the rules that it missed. A report's band is the weakest of its verdicts'. | Joining accents to their letters, to count the characters. |
 | Bans | Every listed word is banned, and one from an `anywhere` list is banned inside any password that has it once both are folded. Nothing else is banned, apart from spellings that match one of those after folding, merging look-alikes and ordering a letter's marks. Two characters are only merged if a chain of the policy's groups links them. | What each character folds to, and the ordering of marks. |
-| Disguises | Take a password as it was typed. Swapping any of its characters for look-alikes as the policy wrote them, or for characters that fold the same, never changes whether it's banned. | That a character folds the same in every case, which is tested on all of Unicode. |
+| Disguises | Take a password as it was typed. Swapping any of its characters for look-alikes as the policy wrote them, or for characters that fold the same, never changes whether it's banned. Nor does adding or removing ignored characters. | That a character folds the same in every case, which is tested on all of Unicode, and which characters are ignored. |
 | Score | The pieces cover every character exactly once, and the score is the sum of their costs. No other way to piece the password together from its patterns costs less. A pattern is only used if it costs less than its characters would. | See the next row. |
 | Patterns | Every word, detail, date, year, repeat, sequence and keyboard run is found, at the policy's cost for it, and nothing else is, unless a character folds to none or to several, as an invisible one, ß or a Korean syllable does. Dates are proved against a separate definition, and keys against the policy's rows. | The further repeats that are then found letter by letter: only their kind and cost are proved. Folding, which spellings and dates a detail stands for, and which letter or digit comes next. |
 | Explanations | Every line of an explanation is one of a fixed stock, which depends only on the policies and not on the password or the user. It has every policy's outcome, every rule that was missed and every conflict. A verdict's rules and tips come in a fixed order, with none twice. The `check` command's answer is the explanation, with nothing added. | The wording, the printing of that answer, and the command's errors and other output. |

@@ -116,6 +116,31 @@ pub proof fn a_typed_disguise_changes_no_ban(policy: Policy, password: Str, disg
     == policy.look_alikes.key(folding.fold(password))
 }
 
+spec fn without_ignored(typed: [Char]) -> [Char] {
+  typed.filter(character => not folding.fold_character(character).is_empty())
+}
+
+// Such as vowels in Arabic and Hebrew, wherever they're added or left out.
+pub proof fn ignored_characters_change_no_ban(policy: Policy, password: Str, disguised: Str) {
+  require without_ignored(password.char_list()) == without_ignored(disguised.char_list())
+  require folding.fold(password) returns _, folding.fold(disguised) returns _
+
+  claim policy.is_banned(disguised) == policy.is_banned(password)
+
+  ignored_characters_fold_away(password.char_list())
+  ignored_characters_fold_away(disguised.char_list())
+  prove folding.fold(disguised) == folding.fold(password)
+}
+
+proof fn ignored_characters_fold_away(typed: [Char]) {
+  require every character in typed { folding.fold_character(character) returns _ }
+
+  claim without_ignored(typed).flat_map(folding.fold_character)
+    == typed.flat_map(folding.fold_character)
+
+  if typed.size > 0 { ignored_characters_fold_away(typed[..typed.size - 1]) }
+}
+
 spec fn Policy.are_alike(self, a: [Char], b: [Char]) -> Bool {
   a.size == b.size and every at in 0..a.size {
     @look_alikes.representative(a[at]) == @look_alikes.representative(b[at])

@@ -52,13 +52,19 @@ pub type Word = Text where not folding.fold(it).is_empty(), "can't be empty"
 // capital is SS, and so a change of case would undo the substitution.
 pub type LookAlikeGroup = Text
   where has_only_single_characters(it),
-    "can only have characters that stay single in every case and form"
+    "can only have characters that stay single in every case and form",
+    not has_a_lone_mark(it), "can't have a mark as a look-alike of its own"
 
 // NFC splits some letters as well as joining others, so the group is tested both ways. As it's
 // written, an accent may be a code point of its own, which folds to nothing.
 fn has_only_single_characters(group: Str) -> Bool {
   group.char_list().all(written => folding.fold_character(written).size <= 1)
     and folding.characters(group).all(character => folding.fold_character(character).size == 1)
+}
+
+// A letter's marks can be typed in any order, which can't be undone once one has been swapped.
+fn has_a_lone_mark(group: Str) -> Bool {
+  folding.has_marks(folding.characters(group)) or folding.has_marks(folding.fold(group))
 }
 
 // The least score that the policy accepts.

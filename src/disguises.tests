@@ -4,11 +4,14 @@ import unicode
 import ./config { Config, Scope, WordList }
 import ./policy { Policy }
 
-// Each of these can be a look-alike. NFC joins or reorders the marks at the end.
-const singles = "aAé@ıİςΣ\u{212a}Ｋ1.か\u{627}\u{654}\u{64e}\u{5bc}\u{3099}\u{345}".char_list()
+// Each of these can be a look-alike.
+const singles = "aAé@ıİςΣ\u{212a}Ｋ1.か\u{627}".char_list()
+
+// These can't, but they're part of a word. NFC joins or reorders them.
+const word_marks = "\u{93c}\u{e38}\u{3099}\u{345}".char_list()
 
 // These fold to several characters, or to none.
-const others = "ßﬁ가\u{301}\u{200b}".char_list()
+const others = "ßﬁ가\u{301}\u{200b}\u{654}\u{64e}\u{5bc}".char_list()
 
 type Picks = List<u8> where it.size <= 6
 
@@ -39,13 +42,10 @@ test "one disguise after another changes no ban" (
   after: Picks,
   scope: Scope,
 ) {
-  word = spell(first, singles) + spell(rest, singles + others)
+  alphabet = singles + word_marks + others
+  word = spell(first, singles + word_marks) + spell(rest, alphabet)
   var groups = List<config.LookAlikeGroup>()
-  for picks in drawn_groups {
-    // A letter and a mark that join are one character, and not two members.
-    group = spell(picks, singles)
-    if unicode.nfc(group).char_count() == picks.size { groups.push(group) }
-  }
+  for picks in drawn_groups { groups.push(spell(picks, singles)) }
 
   drawn = Policy.new(Config {
     name: "drawn",
@@ -57,18 +57,18 @@ test "one disguise after another changes no ban" (
 
   expect drawn.is_banned(disguise(disguise(word, groups), groups))
 
-  longer = spell(before, singles + others) + word + spell(after, singles + others)
+  longer = spell(before, alphabet) + word + spell(after, alphabet)
   expect scope == :whole or drawn.is_banned(longer)
   expect drawn.is_banned(disguise(disguise(longer, groups), groups)) == drawn.is_banned(longer)
 }
 
-// NFC joins a hamza to the first two, and a dakuten to the last.
-const letters = "\u{627}\u{64a}\u{649}\u{5d1}1xか".char_list()
+// NFC joins a hamza to the first two, a nukta to न and a dakuten to the last.
+const letters = "\u{627}\u{64a}\u{649}\u{5d1}1xनか".char_list()
 
 // Each has its own combining class, so Unicode counts any order of them as the same text.
-const marks = "\u{654}\u{64e}\u{651}\u{5bc}\u{3099}".char_list()
+const marks = "\u{654}\u{64e}\u{651}\u{5bc}\u{3099}\u{93c}\u{e38}\u{e48}".char_list()
 
-data MarkedLetter { letter: u8, has_mark: [Bool; 5] }
+data MarkedLetter { letter: u8, has_mark: [Bool; 8] }
 
 // The marks come in any order, and some have an invisible character before them.
 fn type_out(word: [MarkedLetter]) -> Text {

@@ -21,8 +21,8 @@ pub fn without_case(character: Char) -> Char {
   unicode.lower_char(unicode.upper_char(unicode.fold_char(character)))
 }
 
-// Folds each code point where it was typed. Normalizing first would move marks, such as Arabic
-// vowels, according to the letter that they're on, and so swapping that letter could undo a ban.
+// Folds each code point where it was typed. Normalizing first would move marks, such as a
+// dakuten, according to the letter that they're on, and so swapping that letter could undo a ban.
 pub fn fold(text: Str) -> List<Char> { text.char_list().flat_map(fold_character) }
 
 // Folds the characters that are scored. Only the order of its marks can differ from `fold`'s.
@@ -44,7 +44,8 @@ fn text_of(folded: [Char]) -> Text {
 pub fn has_marks(folded: [Char]) -> Bool { folded.any(is_mark) }
 
 fn is_mark(character: Char) -> Bool {
-  Int(character) >= 128 and unicode.category(character) is :nonspacing_mark | :spacing_mark
+  Int(character) >= 128
+    and unicode.category(character) is :nonspacing_mark | :spacing_mark | :enclosing_mark
 }
 
 // The folded word, with its marks in each order that it's looked for in.
@@ -58,5 +59,15 @@ pub fn spellings(word: Str) -> List<List<Char>> {
 
 // Accents have to go, since a change of case can add one or take one away, as between İ and i.
 fn is_ignored(character: Char) -> Bool {
-  character is '\u{300}'..='\u{36f}' or unicode.is_default_ignorable(character)
+  is_accent(character) or unicode.is_default_ignorable(character)
+}
+
+// Hebrew's and Arabic's marks are optional, and the tatweel (U+0640) only stretches a word, so they
+// count as accents. Other scripts' marks are part of a word.
+fn is_accent(character: Char) -> Bool {
+  match character {
+    '\u{300}'..='\u{36f}' | '\u{640}' => true
+    '\u{590}'..='\u{6ff}' => unicode.category(character) == :nonspacing_mark
+    else => false
+  }
 }

@@ -11,6 +11,15 @@ expect fold("ΟΔΥΣΣΕΥΣ") == fold("Οδυσσευς")
 expect fold("Ｐáss\u{200b}") == "pass".char_list()
 expect fold("कि") != fold("का")
 
+test "of Hebrew, Arabic and their neighbors, only those two's marks and the tatweel are ignored" {
+  for code in 0x370..0x1000 {
+    character = Char.of(u32(code)) else continue
+    if unicode.is_default_ignorable(character) { continue }
+    is_optional = 0x590 <= code <= 0x6ff and unicode.category(character).label == "Mn"
+    expect fold_character(character).is_empty() == (is_optional or character == 'ـ')
+  }
+}
+
 test "every character in Unicode folds the same in every case" {
   set_time_limit(120s)
   for code in 0..=0x10ffff {
