@@ -133,3 +133,19 @@ test "a mark can't be a look-alike, but an accented letter can" with scenarios {
     expect run_command("conflicts marks.json").exit_code == 0
   })
 }
+
+// What `score` prints for the password, given a policy and any details.
+fn scored(password: Str, arguments: Str = "shop.json") -> Text {
+  run_command("score {arguments}", input: password).stdout
+}
+
+test "a short name in an e-mail address is one of the user's details" with scenarios {
+  with_tool(() => {
+    for password in ["jo.li#x7", "joli#x7"] {
+      expect scored(password, "shop.json -d jo.li@post.example").ends_with("total 11\n")
+    }
+
+    expect run_command("check shop.json -d jo.li@post.example", input: "jo.li#x7").exit_code == 1
+    expect scored("jo#x7", "shop.json -d jo@post.example").ends_with("total 15\n")
+  })
+}
