@@ -26,6 +26,7 @@
 - A word that's on several lists costs the least that any of them says.
 - A ban refuses a password but doesn't change its band. The user's details only lower the score.
 - A detail is matched whole, without its separators, and by each run of three or more letters, digits or both. One that can be read as a date, even a postcode such as 90210, is matched in every way of writing that date.
+- If a detail has three or more characters before its first @, those are also a detail of their own. They're counted once folded, as a part's are, and a wide ＠ is an @.
 - A date is a real day from 1900 to 2099, written day-month-year, month-day-year or year-month-day, with a year of two or four digits. It has no separators, or twice the same one of `- / . _` and space. Month names are only found if a list has them.
 - A repeat has three or more characters, or two if it follows at once, as in "abab". It needn't have as many as its original, so "MASSE" repeats "maße". But a ligature of over three letters is only repeated by another, and not by its letters.
 - Each code point in a keyboard's row is a key, since some layouts have keys for marks. So ö has to be written there as one.

@@ -8,9 +8,13 @@ import ./folding
 // A shorter part, such as an initial, would be found in too many passwords by chance.
 const shortest_part = 3
 
-// The detail as it is, the same without its separators, and each of its parts. All are folded.
+// Each folded spelling that the detail stands for.
 pub fn spellings(detail: Str) -> List<List<Char>> {
-  whole = folded(detail)
+  with_user_name(detail).flat_map(whole => spellings_of(whole))
+}
+
+// The detail as it is, the same without its separators, and each of its parts.
+fn spellings_of(whole: [Char]) -> List<List<Char>> {
   parts = whole.split_where(is_separator).map(part => copy part)
   var found = parts.flat_map(part => with_its_runs(part)).filter(part => part.size >= shortest_part)
   found.push(parts.flat_map(part => part))
@@ -20,7 +24,14 @@ pub fn spellings(detail: Str) -> List<List<Char>> {
 }
 
 pub fn dates_in(details: [Text]) -> List<Date> {
-  details.flat_map(detail => dates.readings(folded(detail)))
+  details.flat_map(detail => with_user_name(detail)).flat_map(whole => dates.readings(whole))
+}
+
+// What comes before the first @, of any width, is a detail of its own. Both are folded.
+fn with_user_name(detail: Str) -> List<List<Char>> {
+  (name, rest) = unicode.split_prefix_where(detail, each => folding.fold_character(each) != ['@'])
+  if rest.is_empty() or folding.fold(name).size < shortest_part { return [folded(detail)] }
+  [folded(detail), folded(name)]
 }
 
 fn folded(detail: Str) -> List<Char> {

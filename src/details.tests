@@ -3,7 +3,10 @@ fn spelled(detail: Str) -> List<Text> {
 }
 
 expect spelled("José O. Núñez") == ["jose", "nunez", "joseonunez", "jose o. nunez"]
-expect spelled("ann1990@x.org") == ["ann", "1990", "ann1990", "org", "ann1990xorg", "ann1990@x.org"]
+
+expect Set.of(spelled("ann1990@x.org"))
+  == Set<Text>.of(["ann", "1990", "ann1990", "org", "ann1990xorg", "ann1990@x.org"])
+
 expect spelled(" Li Wu ") == ["liwu", "li wu"]
 expect spelled(each("", " ")) == []
 
