@@ -149,3 +149,14 @@ test "a short name in an e-mail address is one of the user's details" with scena
     expect scored("jo#x7", "shop.json -d jo@post.example").ends_with("total 15\n")
   })
 }
+
+test "no policy says to lengthen a password that another has no room for" with scenarios {
+  with_tool(() => {
+    (password, longer, shorter) =
+      each(("password123", 0, 1), ("password12", 0, 0), ("password1", 2, 0))
+    together = run_command("check shop.json legacy.json", input: password).stdout
+    expect together.count("Make it longer") == longer
+    expect together.count("Make it shorter") == shorter
+    expect run_command("check shop.json", input: password).stdout.contains("Make it longer")
+  })
+}
