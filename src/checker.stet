@@ -4,6 +4,7 @@ part explanation_rules
 import ./bands { Band }
 import ./config { Config }
 import ./conflicts { Conflict, leaves_no_room }
+import ./folding
 import ./policy { Policy }
 import ./verdict { Advice, Unmet, Verdict }
 
@@ -91,6 +92,25 @@ pub fn Checker.check(self, password: Str, user_details: [Text] = []) -> Report {
     verdicts: @policies.map(each_policy => each_policy.judge(password, user_details)),
     conflicts: @conflicts(),
   }
+}
+
+// A report's advice never pulls both ways, or leads to a password that's too long for some policy.
+pub proof fn a_reports_advice_can_be_followed(
+  checker: Checker,
+  password: Str,
+  user_details: [Text],
+) {
+  claim if checker.check(password, user_details) returns report {
+    if report.advises(:lengthen) {
+      not report.advises(:shorten) and every each_policy in checker.policies {
+        folding.characters(password).size < each_policy.config.max_length
+      }
+    }
+  }
+}
+
+spec fn Report.advises(self, tip: Advice) -> Bool {
+  any each_verdict in @verdicts { each_verdict.advice.has(tip) }
 }
 
 pub fn Report.is_accepted(self) -> Bool {
