@@ -6,7 +6,6 @@
 - **Do substitutions work both ways, and chain?** We take it that they do, or a banned password could be unbanned by a second substitution. So if 1 looks like both i and l, a ban on "fail" also bans "fall".
 - **Should dates, sequences and keyboard runs be found through disguises?** Today they aren't, so full-width "ｑｗｅｒｔｙｕｉｏｐ" scores 30 and not 14, an invisible character breaks a run, and a date in Arabic or full-width digits isn't found. Finding them would refuse more passwords.
 - **Should a ban stop at the edge of a character?** Today it doesn't, so an `anywhere` ban on 사과 also bans 사관학교, and one on たか bans たが. Stopping there would depend on how the password was typed, and so could let a disguise through.
-- **Should advice take the other policies into account?** Today each gives its own, so one can say "Make it longer" while another says "Make it shorter", even if they don't conflict.
 
 ## What must always hold
 1. Every character of my password is scored exactly once.
@@ -15,6 +14,7 @@
 4. No explanation quotes my password, or a piece taken from it.
 5. A password is accepted exactly when it meets every rule of every policy, and a refusal says which rules it missed.
 6. Policies are said to contradict each other only when no password could satisfy them.
+7. One report never tells me both to lengthen and to shorten my password.
 
 ## Other rules
 - A character is a Unicode code point, after accents are joined to their letters (NFC). Spaces count, and nothing is trimmed.
@@ -33,6 +33,7 @@
 - Keys touch if they share an edge or a corner, and a key touches itself. Turkish ı and İ count as i, on a keyboard and in a sequence.
 - Sequences such as "abcd" are discounted too, though the spec doesn't list them. The order is Unicode's, so "ρστ" and "еёж" aren't sequences.
 - A pattern is used, and advised against, only where it lowers the score. A strong password that's accepted gets no advice.
+- "Make it longer" is only given if the password is shorter than the longest that each policy in the check allows. So it can be missing even beside "It needs at least 12 characters".
 - Policies contradict each other if one's least length, or the score that it needs, doesn't fit in another's longest password. A policy can contradict itself. It still loads, and every report lists the conflict.
 - A check needs at least one policy, and no two may share a name. A name can't be blank, or have a line break, a control character or a mark that changes the direction of text.
 - The command refuses standard input that's empty, has a second line or isn't UTF-8. A blank line is an empty password.

@@ -71,14 +71,24 @@ pub fn Checker.conflicts(self) -> List<Conflict> {
   })
 }
 
+// The longest password that every policy allows.
+fn Checker.max_length(self) -> config.Length {
+  claim every each_policy in @policies { result <= each_policy.config.max_length }
+  claim any each_policy in @policies { result == each_policy.config.max_length }
+
+  @policies.map(each_policy => each_policy.config.max_length).min()
+    else panic("a checker has a policy")
+}
+
 pub fn Checker.check(self, password: Str, user_details: [Text] = []) -> Report {
   claim result.verdicts.size == @policies.size
   claim every at in 0..@policies.size {
-    result.verdicts[at] == @policies[at].judge(password, user_details)
+    result.verdicts[at] == @policies[at].judge(password, user_details, @max_length())
   }
 
-  claim result.is_accepted()
-    == every each_policy in @policies { each_policy.judge(password, user_details).is_accepted() }
+  claim result.is_accepted() == every each_policy in @policies {
+    each_policy.judge(password, user_details, @max_length()).is_accepted()
+  }
 
   // Policies that all accept some password are never said to contradict each other.
   claim if result.is_accepted() { result.conflicts.is_empty() }
@@ -88,8 +98,9 @@ pub fn Checker.check(self, password: Str, user_details: [Text] = []) -> Report {
   // The conflicts are the same for every password.
   claim result.conflicts == @conflicts()
 
+  max_length = @max_length()
   Report {
-    verdicts: @policies.map(each_policy => each_policy.judge(password, user_details)),
+    verdicts: @policies.map(each_policy => each_policy.judge(password, user_details, max_length)),
     conflicts: @conflicts(),
   }
 }

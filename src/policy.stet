@@ -344,7 +344,14 @@ pub spec fn Policy.could_give(self, judged: Verdict) -> Bool {
     and judged.advice == verdict.Advice.all.filter(tip => judged.advice.has(tip))
 }
 
-pub fn Policy.judge(self, password: Str, user_details: [Text] = []) -> Verdict {
+// In a check of several policies, `shared_max_length` is the longest password that they all allow.
+// It only affects the advice to lengthen.
+pub fn Policy.judge(
+  self,
+  password: Str,
+  user_details: [Text] = [],
+  shared_max_length: config.Length? = none,
+) -> Verdict {
   spec size = folding.characters(password).size
   spec bits = @score(password, user_details)?.bits
 
@@ -372,8 +379,9 @@ pub fn Policy.judge(self, password: Str, user_details: [Text] = []) -> Verdict {
     result.advice.has(tip)
       == (not (result.is_accepted() and result.band == :strong) and match tip {
         :start_over => @is_banned(password)
-        :lengthen =>
-          size < @config.max_length and (result.band != :strong or size < @config.min_length)
+        :lengthen => size < @config.max_length
+          and size < (shared_max_length else @config.max_length)
+          and (result.band != :strong or size < @config.min_length)
         :shorten => size > @config.max_length
         else => @score(password, user_details) is some(used)
           and any piece in used.pieces { advice.pattern_of(tip) == piece.kind }
@@ -392,13 +400,19 @@ pub fn Policy.judge(self, password: Str, user_details: [Text] = []) -> Verdict {
 
   band = score.map(scored => @config.bands.band_of(scored.bits))
   kinds = score.map(scored => scored.pieces.map(piece => piece.kind)) else []
-  tips = advice.choose(unmet, band, kinds, has_room_to_grow: length < @config.max_length)
+  has_room_to_grow = length < min(@config.max_length, shared_max_length else @config.max_length)
+  tips = advice.choose(unmet, band, kinds, has_room_to_grow)
   Verdict { policy: @config.name, band, unmet, advice: tips }
 }
 
 // The advice never pulls both ways, or treats an accepted password as refused.
-pub proof fn advice_can_be_followed(policy: Policy, password: Str, user_details: [Text]) {
-  claim if policy.judge(password, user_details) returns judged {
+pub proof fn advice_can_be_followed(
+  policy: Policy,
+  password: Str,
+  user_details: [Text],
+  shared_max_length: config.Length?,
+) {
+  claim if policy.judge(password, user_details, shared_max_length) returns judged {
     not (judged.advice.has(:lengthen) and judged.advice.has(:shorten))
       and not (judged.is_accepted()
         and (judged.advice.has(:start_over) or judged.advice.has(:shorten)))
