@@ -160,3 +160,44 @@ test "no policy says to lengthen a password that another has no room for" with s
     expect run_command("check shop.json", input: password).stdout.contains("Make it longer")
   })
 }
+
+test "width and accents don't hide a run, and look-alikes don't make one" with scenarios {
+  with_tool(() => {
+    expect scored("ｑｗｅｒｔｙｕｉｏｐ") == "1-10 keyboard_run 14\ntotal 14\n"
+    expect scored("qwértyuíop") == "1-10 keyboard_run 14\ntotal 14\n"
+    expect scored("abcdéfghíj") == "1-10 sequence 6\ntotal 6\n"
+    expect scored("qw3rtyu10p").ends_with("total 24\n")
+  })
+}
+
+test "a run through the ö key is found, plain or in disguise" with scenarios {
+  with_tool(() => {
+    password = each("jklöä", "ｊｋｌöä", "jkl\u{200b}öä", "jḱlȫä", "jklｏ\u{308}ä")
+    expect scored(password, "bank.json") == "1-{password.char_count()} keyboard_run 9\ntotal 9\n"
+
+    // An o isn't on the ö key, and one ö can't be on both keys at once.
+    expect scored("jkloa", "bank.json").ends_with("total 11\n")
+    expect scored("iöä", "bank.json").ends_with("total 9\n")
+  })
+}
+
+test "invisible characters inside a run cost nothing, and don't count toward its three"
+    with scenarios {
+  with_tool(() => {
+    spread = "q w e r t y".replace(" ", "\u{200b}")
+    expect scored(spread) == "1-11 keyboard_run 10\ntotal 10\n"
+    expect run_command("check shop.json", input: spread).stdout.contains("It is too easy to guess")
+    expect scored("q\u{200b}w").ends_with("total 9\n")
+    expect scored("\u{200b}stuvw\u{200b}")
+      == "1-1 character 3\n2-6 sequence 6\n7-7 character 3\ntotal 12\n"
+  })
+}
+
+test "every script's digits count as 0 to 9" with scenarios {
+  with_tool(() => {
+    expect scored("۱۷۰۵۱۹۸۳") == "1-8 date 12\ntotal 12\n"
+    expect scored("١٧٠٥١٩٨٣", "shop.json -d 1983-05-17") == "1-8 detail 2\ntotal 2\n"
+    expect scored("17051983", "shop.json -d ١٩٨٣-٠٥-١٧") == "1-8 detail 2\ntotal 2\n"
+    expect run_command("check shop.json", input: "trustno\u{661}").stdout.contains("It is banned")
+  })
+}
