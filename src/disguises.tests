@@ -2,6 +2,7 @@
 import sim
 import unicode
 import ./config { Config, Scope, WordList }
+import ./keyboard { Row }
 import ./policy { Policy }
 
 // Each of these can be a look-alike.
@@ -191,4 +192,66 @@ test "a copy costs no more than a repeat, however it's spelled" (first: [u8; 3],
   alone = plain.score(original) else panic("the password is too long")
   doubled = plain.score(original + spell_some_way(picks)) else panic("the password is too long")
   expect doubled.bits <= alone.bits + plain.config.costs.repeat
+}
+
+// The character in another width or script, if it has one.
+fn in_any_form(character: Char) -> Char {
+  code = Int(character)
+  var codes: List<Int> = [code]
+  if character is '!'..='~' { codes.push(code + 0xfee0) }
+  if unicode.digit_value(character) is some(value) {
+    for zero in [0x30, 0x660, 0x6f0, 0x966, 0xe50, 0x1e950] { codes.push(zero + value) }
+  }
+
+  Char.of(u32(codes[Sim.below(codes.size)])) else panic("each code is a character's")
+}
+
+// Changes the form of any character, and puts accents and invisible characters between them.
+fn hide(pattern: Str) -> Text {
+  extras =
+    "\u{301}\u{304}\u{308}\u{323}\u{328}\u{5b8}\u{640}\u{64e}\u{655}\u{200b}\u{ad}".char_list()
+  var hidden = ""
+  for at, character in pattern.char_list() {
+    for _ in 0..if at == 0 { 0 } else { Sim.below(3) } {
+      hidden.push_char(extras[Sim.below(extras.size)])
+    }
+
+    hidden.push_char(in_any_form(character))
+  }
+
+  hidden
+}
+
+test "a disguise adds nothing to the cost of a date, a sequence or a keyboard run" (
+  from: u8,
+  size: u8,
+) {
+  rows = ["asdfghjklöä#", "ёйцукенгшщзх", "ئءؤرلاىةوزظ", "۱۲۳ضصث۴۵۶قف"]
+  drawn = Policy.new(Config {
+    name: "drawn",
+    min_length: 1,
+    max_length: 64,
+    keyboard: rows.map(keys => Row { keys }),
+  })
+
+  length = 3 + Int(size) % 4
+  start = Int(from) % 5
+  var patterns: List<(Text, Int)> = [
+    ("{1900 + Int(from) % 200}", 6),
+    ("17.5.83", 2),
+    ("2031-07-{10 + start}", 12),
+  ]
+  for row in rows { patterns.push((stretch(row, start, length), 4 + length)) }
+  for order in ["klmnopqrst", "9876543210", "жзийклмноп", "éèçæåäãâáà"] {
+    patterns.push((stretch(order, start, length), 6))
+  }
+
+  for (pattern, cost) in patterns {
+    score = drawn.score(hide(pattern), ["1983-05-17"]) else panic("the password is too long")
+    expect score.bits <= cost
+  }
+}
+
+fn stretch(text: Str, start: Int, length: Int) -> Text {
+  text.char_list()[start..start + length].map(character => "{character}").join("")
 }

@@ -7,8 +7,8 @@ import ./model { is_model_date, is_spelling_of }
 import ./policy { Policy }
 import ./scoring { Kind }
 
-const letters = "abcsABSéÉабвБ".char_list()
-const symbols = "0129@!€-".char_list()
+const letters = "abcsABSéÉáｂабвБ".char_list()
+const symbols = "0129١@!€-".char_list()
 const invisible = '\u{200b}'
 
 table lower(character: Char) -> Char {
@@ -19,6 +19,9 @@ table lower(character: Char) -> Char {
 
 table folded(character: Char) -> Text {
   'é' or 'É' => "e"
+  'á'        => "a"
+  'ｂ'       => "b"
+  '١'        => "1"
   'ß'        => "ss"
   '\u{200b}' => ""
   else       => "{lower(character)}"
@@ -56,13 +59,17 @@ fn World.is_banned(self, password: Str) -> Bool {
   }))
 }
 
+fn on_key(character: Char) -> Char {
+  if character == '١' { '1' } else { lower(character) }
+}
+
 // The row and the left edge of each key that types the character.
 fn World.places(self, character: Char) -> List<(Int, Int)> {
   var places = List<(Int, Int)>()
   for y, row in @config.keyboard {
     for x, unshifted in row.keys.char_list() {
       shifted = row.shifted.char_list().get(x) else unshifted
-      if [lower(unshifted), lower(shifted)].has(lower(character)) {
+      if [on_key(unshifted), on_key(shifted)].has(on_key(character)) {
         places.push((y, 4 * x + row.indent))
       }
     }
@@ -81,6 +88,22 @@ fn is_run(piece: [Char], follows: fn(Char, Char) -> Bool) -> Bool {
   }
 
   piece.size >= 3
+}
+
+// One that folds to none is left out, and one that folds to several stays as it is.
+fn once_folded(piece: [Char]) -> Text {
+  piece.map(character => if character == 'ß' { "ß" } else { folded(character) }).join("")
+}
+
+// Tries each character both as typed and folded.
+fn is_disguised_run(piece: [Char], follows: fn(Char, Char) -> Bool) -> Bool {
+  visible = piece.filter(character => character != invisible)
+  var ends = List<Char>()
+  for at, plain in once_folded(piece).char_list() {
+    ends = [visible[at], plain].filter(next => at == 0 or ends.any(last => follows(last, next)))
+  }
+
+  visible.size >= 3 and not ends.is_empty()
 }
 
 fn is_step(a: Char, b: Char) -> Bool {
@@ -126,7 +149,8 @@ fn World.pieces(self, password: [Char]) -> List<scoring.Piece> {
   for start in 0..password.size {
     for end in start + 1..=password.size {
       piece = password[start..end]
-      text = text_of(piece)
+      has_visible_ends = password[start] != invisible and password[end - 1] != invisible
+      text = if has_visible_ends { once_folded(piece) } else { text_of(piece) }
       key = keys[start..end].join("")
       var ways = List<(Kind, Int)>()
       if piece.size == 1 { ways.push((:character, costs.character)) }
@@ -146,6 +170,15 @@ fn World.pieces(self, password: [Char]) -> List<scoring.Piece> {
       }
 
       if is_run(piece, is_step) or is_run(piece.reversed(), is_step) {
+        ways.push((:sequence, costs.sequence))
+      }
+
+      if has_visible_ends and is_disguised_run(piece, (a, b) => @touch(a, b)) {
+        ways.push((:keyboard_run, costs.keyboard_run + costs.keyboard_key * text.char_count()))
+      }
+
+      if has_visible_ends
+          and (is_disguised_run(piece, is_step) or is_disguised_run(piece.reversed(), is_step)) {
         ways.push((:sequence, costs.sequence))
       }
 
@@ -247,6 +280,7 @@ fn World.draw_password(self, edit rng: Rng) -> Text {
       0 => "{character}{invisible}"
       1..=3 if group is some(members) => draw_text(edit rng, members.char_list(), 1, 1)
       4 => "{lower(character)}"
+      5 | 6 => "{character}".replace("a", "á").replace("b", "ｂ").replace("1", "١")
       else => "{character}"
     })
   }

@@ -20,6 +20,17 @@ test "of Hebrew, Arabic and their neighbors, only those two's marks and the tatw
   }
 }
 
+test "every decimal digit in Unicode folds to its value, and nothing folds to another digit" {
+  set_time_limit(120s)
+  for code in 0..=0x10ffff {
+    character = Char.of(u32(code)) else continue
+    if unicode.category(character) is :unassigned | :private_use { continue }
+    folded = fold_character(character)
+    if unicode.digit_value(character) is some(value) { expect text_of(folded) == "{value}" }
+    expect folded.all(each_part => each_part.is_digit() == unicode.is_digit(each_part))
+  }
+}
+
 test "every character in Unicode folds the same in every case" {
   set_time_limit(120s)
   for code in 0..=0x10ffff {
