@@ -20,6 +20,7 @@
 - A character is a Unicode code point, after accents are joined to their letters (NFC). Spaces count, and nothing is trimmed.
 - Words, details and repeats are matched without regard to case, Latin, Greek or Cyrillic accents, width or invisible characters. A disguised word costs no more than a plain one, unless the disguise changes the order of its marks. An accent that stands alone, such as ´, counts as a space.
 - The nonspacing marks from U+0590 to U+06FF (Hebrew's and Arabic's, with hamza and madda) and the tatweel are ignored wherever accents are. They still count toward a password's length.
+- Every script's decimal digits count as 0 to 9 wherever width is ignored, and on a keyboard's keys. So a look-alike of ٤ is one of 4.
 - Other scripts' marks are part of a word. It's banned with each letter's marks in any order that Unicode counts as the same text.
 - Dates, sequences and keyboard runs are found in the characters as typed, in any case, and not through look-alikes.
 - A look-alike is one character. One that becomes several in another case or form, as ß, が and U+FB2A do, is an error in the policy. So is one that's ignored, is a mark of any script or folds to one, though an accent may be written after a letter that it joins. A word that's empty, or has only ignored characters, is an error too.

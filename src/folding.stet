@@ -5,14 +5,21 @@ import unicode
 // typed as one code point or as two.
 pub fn characters(text: Str) -> List<Char> { unicode.nfc(text).char_list() }
 
-// The character without its case, accents or width. That can be several characters, as ß is ss, or
-// none, as for a zero-width space.
+// The character without its case, accents or width, or a digit's script. That can be several
+// characters, as ß is ss, or none, as for a zero-width space.
 pub fn fold_character(character: Char) -> List<Char> {
   if Int(character) < 128 { return [character.lower_ascii()] }
 
   // Unicode's folding alone keeps the dotless ı apart from its capital I, so this goes by capitals.
   caseless = unicode.fold_full(unicode.upper(unicode.nfkd("{character}")))
-  unicode.nfkd(caseless).char_list().filter(each => not is_ignored(each))
+  unicode.nfkd(caseless).char_list().filter(each => not is_ignored(each)).map(with_plain_digit)
+}
+
+// Any script's decimal digit as one of 0 to 9, and any other character as it is.
+pub fn with_plain_digit(character: Char) -> Char {
+  if Int(character) < 128 { return character }
+  value = unicode.digit_value(character) else return character
+  Char("0123456789"[value])
 }
 
 // Takes away the case and nothing else. It goes by capitals, for the sake of Turkish ı and İ.

@@ -1,5 +1,5 @@
 // A keyboard layout, and which of its keys touch.
-import ./folding { without_case }
+import ./folding
 
 pub data Row {
   keys: Text,
@@ -25,10 +25,13 @@ data Place { row: Int, left: Int }
 // A character can be on several keys, as a digit is on a keyboard with a number pad.
 pub type Keyboard { places: Map<Char, List<Place>> }
 
+// A key stands for its letter in any case, or its digit in any script.
+fn key_label(character: Char) -> Char { folding.with_plain_digit(folding.without_case(character)) }
+
 // One of the layer's first `count` keys is at this place, and types this folded character.
 spec fn layer_has(layer: [Char], count: Int, first: Place, folded: Char, place: Place) -> Bool {
   count <= layer.size and place.row == first.row and any column in 0..count {
-    without_case(layer[column]) == folded and place.left == first.left + 4 * column
+    key_label(layer[column]) == folded and place.left == first.left + 4 * column
   }
 }
 
@@ -84,7 +87,7 @@ fn Keyboard.add_layer(edit self, layer: [Char], first: Place) {
     }
 
     key = Place { ..first, left: first.left + column * quarters_per_key }
-    @places.get_or_insert(without_case(character), []).push_unique(key)
+    @places.get_or_insert(key_label(character), []).push_unique(key)
   }
 }
 
@@ -92,15 +95,15 @@ fn Keyboard.add_layer(edit self, layer: [Char], first: Place) {
 pub fn Keyboard.are_neighbors(self, a: Char, b: Char) -> Bool {
   claim result == any first: Place {
     any second: Place {
-      @has(without_case(a), first)
-        and @has(without_case(b), second)
+      @has(key_label(a), first)
+        and @has(key_label(b), second)
         and -1 <= first.row - second.row <= 1
         and -4 <= first.left - second.left <= 4
     }
   }
 
-  a_places = @places.get(without_case(a)) else return false
-  b_places = @places.get(without_case(b)) else return false
+  a_places = @places.get(key_label(a)) else return false
+  b_places = @places.get(key_label(b)) else return false
   a_places.any(first => b_places.any(second => touches(first, second)))
 }
 
