@@ -4,7 +4,6 @@
 - **Does a coincidence count as quoting?** An explanation is made of fixed sentences and the policy's own name and limits. Someone whose password is "least" will still see that word in "It needs at least 12 characters". We take that not to be quoting, since hiding the word would give the password away.
 - **Is a banned word banned inside a longer password?** The spec can be read either way, so each list says. By default only the whole password is banned, and the word is discounted elsewhere.
 - **Do substitutions work both ways, and chain?** We take it that they do, or a banned password could be unbanned by a second substitution. So if 1 looks like both i and l, a ban on "fail" also bans "fall".
-- **Should dates, sequences and keyboard runs be found through disguises?** Today they aren't, so full-width "ｑｗｅｒｔｙｕｉｏｐ" scores 30 and not 14, an invisible character breaks a run, and a date in Arabic or full-width digits isn't found. Finding them would refuse more passwords.
 - **Should a ban stop at the edge of a character?** Today it doesn't, so an `anywhere` ban on 사과 also bans 사관학교, and one on たか bans たが. Stopping there would depend on how the password was typed, and so could let a disguise through.
 
 ## What must always hold
@@ -15,6 +14,7 @@
 5. A password is accepted exactly when it meets every rule of every policy, and a refusal says which rules it missed.
 6. Policies are said to contradict each other only when no password could satisfy them.
 7. One report never tells me both to lengthen and to shorten my password.
+8. A date, sequence or keyboard run costs no more for wide characters, added accents, another script's digits or invisible characters inside it.
 
 ## Other rules
 - A character is a Unicode code point, after accents are joined to their letters (NFC). Spaces count, and nothing is trimmed.
@@ -22,7 +22,9 @@
 - The nonspacing marks from U+0590 to U+06FF (Hebrew's and Arabic's, with hamza and madda) and the tatweel are ignored wherever accents are. They still count toward a password's length.
 - Every script's decimal digits count as 0 to 9 wherever width is ignored, and on a keyboard's keys. So a look-alike of ٤ is one of 4.
 - Other scripts' marks are part of a word. It's banned with each letter's marks in any order that Unicode counts as the same text.
-- Dates, sequences and keyboard runs are found in the characters as typed, in any case, and not through look-alikes.
+- Dates, years, sequences and keyboard runs are found as typed, in any case, and also once folded. A character that folds to several stays as typed for this, and look-alikes play no part.
+- One that's found once folded begins and ends with characters that aren't ignored. Ignored ones between them belong to the piece, add nothing to its cost, and don't count toward a run's three.
+- In a run, each letter may keep some of its accents and lose the rest, so that one through the ö key is still found in disguise. A letter is read one way in each run, and a plain o is never on the ö key.
 - A look-alike is one character. One that becomes several in another case or form, as ß, が and U+FB2A do, is an error in the policy. So is one that's ignored, is a mark of any script or folds to one, though an accent may be written after a letter that it joins. A word that's empty, or has only ignored characters, is an error too.
 - A word that's on several lists costs the least that any of them says.
 - A ban refuses a password but doesn't change its band. The user's details only lower the score.

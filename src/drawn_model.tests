@@ -164,7 +164,7 @@ fn World.pieces(self, password: [Char]) -> List<scoring.Piece> {
         ways.push((:detail, costs.detail))
       }
 
-      if piece.size == 4 and text.to_u64() is some(1900..=2099) { ways.push((:date, costs.year)) }
+      if text.size == 4 and text.to_u64() is some(1900..=2099) { ways.push((:date, costs.year)) }
       if is_run(piece, (a, b) => @touch(a, b)) {
         ways.push((:keyboard_run, costs.keyboard_run + costs.keyboard_key * piece.size))
       }

@@ -9,9 +9,10 @@ import ./dictionary { Dictionary }
 import ./folding
 import ./keyboard { Keyboard }
 import ./look_alikes { LookAlikes, is_listed, is_substitution, splits_no_group }
+import ./readings { Readings }
 import ./repeats
 import ./runs
-import ./scoring { Match, Piece, Score, covers, is_a_way, offers }
+import ./scoring { Match, Patterns, Piece, Score, covers, is_a_way, offers }
 import ./verdict { Unmet, Verdict }
 
 pub type Policy {
@@ -193,12 +194,24 @@ pub spec fn Policy.is_pattern(
   opaque
 
   keys = @character_keys(characters)
+  Readings { visible, visible_before } = Readings.new(characters)
   (piece.kind == :detail and @details_dictionary(user_details).prices(keys, piece))
     or (piece.kind == :word and @words.prices(keys, piece))
-    or dates.is_date(piece, characters, details.dates_in(user_details), @config.costs)
     or repeats.is_repeat(piece, keys, @config.costs.repeat)
-    or runs.is_sequence(piece, characters, @config.costs.sequence)
-    or runs.is_keyboard_run(piece, characters, @keyboard, @config.costs)
+    or @is_date_or_run(piece, readings.as_typed(characters), user_details)
+    or (scoring.has_visible_ends(piece, visible_before)
+      and @is_date_or_run(scoring.closed_up(piece, visible_before), visible, user_details))
+}
+
+spec fn Policy.is_date_or_run(
+  self,
+  piece: Piece,
+  read_as: [List<Char>],
+  user_details: [Text],
+) -> Bool {
+  dates.is_date(piece, readings.plainest(read_as), details.dates_in(user_details), @config.costs)
+    or runs.is_sequence(piece, read_as, @config.costs.sequence)
+    or runs.is_keyboard_run(piece, read_as, @keyboard, @config.costs)
 }
 
 spec fn Policy.may_be_hidden_repeat(self, piece: Piece, characters: [Char]) -> Bool {
@@ -211,26 +224,36 @@ spec fn Policy.is_lone_character(self, piece: Piece) -> Bool {
     and piece.cost == @config.costs.character
 }
 
-// For each character, the patterns that begin there.
-fn Policy.find_patterns(self, characters: [Char], user_details: [Text]) -> List<List<Match>> {
-  claim result.size == characters.size
+fn Policy.find_patterns(self, characters: [Char], user_details: [Text]) -> Patterns {
+  claim result.size() == characters.size
   claim every piece: Piece {
     if @is_pattern(piece, characters, user_details) {
-      offers(result, piece)
+      result.has(piece)
     } else {
-      not offers(result, piece) or @may_be_hidden_repeat(piece, characters)
+      not result.has(piece) or @may_be_hidden_repeat(piece, characters)
     }
   }
 
   keys = @character_keys(characters)
-  var matches = List.filled(characters.size, List<Match>())
-  @details_dictionary(user_details).find(keys, :detail, edit matches)
-  @words.find(keys, :word, edit matches)
-  dates.find(characters, details.dates_in(user_details), @config.costs, edit matches)
-  repeats.find(keys, @config.costs.repeat, edit matches)
-  runs.find_sequences(characters, @config.costs.sequence, edit matches)
-  runs.find_keyboard_runs(characters, @keyboard, @config.costs, edit matches)
-  matches
+  typed = readings.as_typed(characters)
+  var as_typed = List.filled(characters.size, List<Match>())
+  @details_dictionary(user_details).find(keys, :detail, edit as_typed)
+  @words.find(keys, :word, edit as_typed)
+  own_dates = details.dates_in(user_details)
+  dates.find(readings.plainest(typed), own_dates, @config.costs, edit as_typed)
+  repeats.find(keys, @config.costs.repeat, edit as_typed)
+  runs.find_sequences(typed, @config.costs.sequence, edit as_typed)
+  runs.find_keyboard_runs(typed, @keyboard, @config.costs, edit as_typed)
+
+  Readings { visible, visible_before } = Readings.new(characters)
+  var folded = List.filled(visible.size, List<Match>())
+  if visible != typed {
+    dates.find(readings.plainest(visible), own_dates, @config.costs, edit folded)
+    runs.find_sequences(visible, @config.costs.sequence, edit folded)
+    runs.find_keyboard_runs(visible, @keyboard, @config.costs, edit folded)
+  }
+
+  Patterns { as_typed, folded, visible_before }
 }
 
 fn Policy.details_dictionary(self, user_details: [Text]) -> Dictionary {

@@ -129,11 +129,20 @@ test "words are found in disguise, and the cheapest ones are used" {
   expect pieces("") == ""
 }
 
+fn match_count(characters: [Char]) -> Int {
+  found = shop().find_patterns(characters, [])
+  (found.as_typed + found.folded).sum(here => here.size)
+}
+
 test "a word between invisible characters doesn't need a match for every pair of them" {
   padding = "\u{200b}".repeat(100)
   characters = folding.characters("{padding}dragon{padding}")
-  matches = shop().find_patterns(characters, []).sum(here => here.size)
-  expect matches <= 5 * characters.size
+  expect match_count(characters) <= 5 * characters.size
+}
+
+test "a run that's full of invisible characters doesn't need a match for every pair of its keys" {
+  characters = folding.characters("q\u{200b}".repeat(100))
+  expect match_count(characters) <= 5 * characters.size
 }
 
 test "a word costs what its cheapest list says" {

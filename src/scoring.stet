@@ -68,18 +68,56 @@ pub fn offer(edit matches: [List<Match>], start: Size, found: Match) {
   matches[start].push(found)
 }
 
+// All the patterns in a password.
+pub data Patterns {
+  // For each character, the patterns that begin there.
+  as_typed: List<List<Match>>,
+  // The same for the password without its ignored characters, which add nothing to these matches'
+  // lengths or costs.
+  folded: List<List<Match>>,
+  // For each position, and for the end, how many characters before it aren't ignored.
+  visible_before: List<Size>,
+}
+  where visible_before.size == as_typed.size + 1,
+    visible_before.is_sorted(),
+    visible_before.last() == folded.size
+
+// The number of characters.
+pub fn Patterns.size(self) -> Size { @as_typed.size }
+
+pub spec fn has_visible_ends(piece: Piece, visible_before: [Size]) -> Bool {
+  piece.start < piece.end < visible_before.size
+    and visible_before[piece.start] < visible_before[piece.start + 1]
+    and visible_before[piece.end - 1] < visible_before[piece.end]
+}
+
+// Where the piece would be if the password had no ignored characters.
+pub spec fn closed_up(piece: Piece, visible_before: [Size]) -> Piece {
+  require piece.start < piece.end < visible_before.size
+
+  Piece { ..piece, start: visible_before[piece.start], end: visible_before[piece.end] }
+}
+
+spec fn Patterns.has_folded(self, piece: Piece) -> Bool {
+  has_visible_ends(piece, @visible_before) and offers(@folded, closed_up(piece, @visible_before))
+}
+
+pub spec fn Patterns.has(self, piece: Piece) -> Bool {
+  offers(@as_typed, piece) or @has_folded(piece)
+}
+
 // The piece is a lone character or comes from a match, and has the cost that goes with that.
-pub spec fn is_allowed(piece: Piece, matches: [List<Match>], character_cost: Int) -> Bool {
-  piece.start < piece.end <= matches.size
+pub spec fn is_allowed(piece: Piece, patterns: Patterns, character_cost: Int) -> Bool {
+  piece.start < piece.end <= patterns.size()
     and ((piece.kind == :character
         and piece.end == piece.start + 1
         and piece.cost == character_cost)
-      or any found in matches[piece.start] { is_cut_from(piece, found) })
+      or patterns.has(piece))
 }
 
-pub spec fn is_a_way(pieces: [Piece], matches: [List<Match>], character_cost: Int) -> Bool {
-  covers(pieces, matches.size)
-    and every piece in pieces { is_allowed(piece, matches, character_cost) }
+pub spec fn is_a_way(pieces: [Piece], patterns: Patterns, character_cost: Int) -> Bool {
+  covers(pieces, patterns.size())
+    and every piece in pieces { is_allowed(piece, patterns, character_cost) }
 }
 
 // A pattern is only used, and so advised against, if it costs less than its characters would.
@@ -87,35 +125,36 @@ pub spec fn is_worth_using(piece: Piece, character_cost: Int) -> Bool {
   piece.kind == :character or piece.cost < (piece.end - piece.start) * character_cost
 }
 
-// `matches` has a list for each character, of the patterns that begin there.
-pub fn cheapest(matches: [List<Match>], character_cost: Bits) -> Score {
-  claim is_a_way(result.pieces, matches, character_cost)
-  claim every at in 0..matches.size {
+pub fn cheapest(patterns: Patterns, character_cost: Bits) -> Score {
+  claim is_a_way(result.pieces, patterns, character_cost)
+  claim every at in 0..patterns.size() {
     result.pieces.count(piece => piece.start <= at < piece.end) == 1
   }
 
   claim result.bits == result.pieces.sum(piece => piece.cost)
-  claim 0 <= result.bits <= matches.size * character_cost
+  claim 0 <= result.bits <= patterns.size() * character_cost
 
   claim every piece in result.pieces { is_worth_using(piece, character_cost) }
 
   // No other way to cover the password costs less.
   claim every other: [Piece] {
-    if is_a_way(other, matches, character_cost) { result.bits <= other.sum(piece => piece.cost) }
+    if is_a_way(other, patterns, character_cost) { result.bits <= other.sum(piece => piece.cost) }
   }
 
-  plan = plan_from_the_end(matches, character_cost)
+  plan = plan_from_the_end(patterns, character_cost)
   prove every other: [Piece] {
-    if is_a_way(other, matches, character_cost) { plan.totals[0] <= other.sum(piece => piece.cost) }
+    if is_a_way(other, patterns, character_cost) {
+      plan.totals[0] <= other.sum(piece => piece.cost)
+    }
   } by {
-    plan_is_a_lower_bound(plan, matches, character_cost, other, matches.size)
+    plan_is_a_lower_bound(plan, patterns, character_cost, other, patterns.size())
   }
 
   var pieces = List<Piece>(), at = 0
-  while at < matches.size {
-    invariant 0 <= at <= matches.size and covers(pieces, at)
-    invariant every piece in pieces { is_allowed(piece, matches, character_cost) }
-    invariant every position in 0..matches.size {
+  while at < patterns.size() {
+    invariant 0 <= at <= patterns.size() and covers(pieces, at)
+    invariant every piece in pieces { is_allowed(piece, patterns, character_cost) }
+    invariant every position in 0..patterns.size() {
       pieces.count(piece => piece.start <= position < piece.end)
         == if position < at { 1 } else { 0 }
     }
@@ -148,38 +187,43 @@ spec fn is_settled(
   start: Int,
   totals: [Int],
   first: Piece,
-  matches: [List<Match>],
+  patterns: Patterns,
   character_cost: Int,
 ) -> Bool {
-  0 <= start < matches.size
-    and totals.size == matches.size + 1
+  0 <= start < patterns.size()
+    and totals.size == patterns.size() + 1
     and first.start == start
-    and is_allowed(first, matches, character_cost)
+    and is_allowed(first, patterns, character_cost)
     and totals[start] == first.cost + totals[first.end]
     and totals[start] <= character_cost + totals[start + 1]
     and (first.kind == :character or totals[start] < character_cost + totals[start + 1])
-    and every found in matches[start] { cannot_beat(found, start, totals, totals[start]) }
+    and every piece: Piece {
+      if piece.start == start and patterns.has(piece) {
+        totals[start] <= piece.cost + totals[piece.end]
+      }
+    }
 }
 
-fn plan_from_the_end(matches: [List<Match>], character_cost: Bits) -> Plan {
-  claim result.totals.size == matches.size + 1 and result.firsts.size == matches.size
-  claim result.totals[matches.size] == 0
-  claim 0 <= result.totals[0] <= matches.size * character_cost
-  claim every at in 0..matches.size {
-    is_settled(at, result.totals, result.firsts[at], matches, character_cost)
+fn plan_from_the_end(patterns: Patterns, character_cost: Bits) -> Plan {
+  claim result.totals.size == patterns.size() + 1 and result.firsts.size == patterns.size()
+  claim result.totals[patterns.size()] == 0
+  claim 0 <= result.totals[0] <= patterns.size() * character_cost
+  claim every at in 0..patterns.size() {
+    is_settled(at, result.totals, result.firsts[at], patterns, character_cost)
   }
 
-  size = matches.size
+  size = patterns.size()
   var totals = List.filled(size + 1, 0)
   var firsts = List.filled_by(size, start => lone_character(start, character_cost))
   for start in reverse 0..size {
     invariant every total in totals { total >= 0 }
     invariant totals[start] <= (size - start) * character_cost
     invariant every at in start..size {
-      is_settled(at, totals, firsts[at], matches, character_cost)
+      is_settled(at, totals, firsts[at], patterns, character_cost)
     }
 
-    piece = cheapest_first_piece(start, matches[start], totals, character_cost)
+    as_typed = cheapest_first_piece(start, patterns.as_typed[start], totals, character_cost)
+    piece = cheapest_once_folded(as_typed, patterns, totals)
     totals[start] = piece.cost + totals[piece.end]
     firsts[start] = piece
   }
@@ -223,25 +267,94 @@ fn cheapest_first_piece(
   best
 }
 
+// No cut of this folded match that ends before `reach` is a cheaper way on than `total`.
+spec fn cannot_beat_folded(
+  found: Match,
+  start: Int,
+  reach: Int,
+  visible_before: [Size],
+  totals: [Int],
+  total: Int,
+) -> Bool {
+  require 0 <= start and reach <= totals.size and totals.size == visible_before.size
+
+  every end in start + 1..reach {
+    length = visible_before[end] - visible_before[start]
+    if found.shortest <= length <= found.longest and visible_before[end - 1] < visible_before[end] {
+      total <= found.cost + found.cost_per_character * length + totals[end]
+    }
+  }
+}
+
+// The cheapest way on from where `rival` starts, which is `rival` unless a folded match beats it.
+fn cheapest_once_folded(rival: Piece, patterns: Patterns, totals: [Int]) -> Piece {
+  require rival.start < rival.end < totals.size and totals.size == patterns.size() + 1
+
+  claim result.start == rival.start
+  claim result == rival
+    or (patterns.has_folded(result)
+      and result.cost >= 0
+      and result.cost + totals[result.end] < rival.cost + totals[rival.end])
+  claim every piece: Piece {
+    if piece.start == rival.start and patterns.has_folded(piece) {
+      result.cost + totals[result.end] <= piece.cost + totals[piece.end]
+    }
+  }
+
+  start = rival.start
+  before = patterns.visible_before
+  if before[start] == before[start + 1] { return rival }
+  var best = rival
+  matches = patterns.folded[before[start]]
+  for at, found in matches {
+    invariant every i in 0..at {
+      cannot_beat_folded(
+        matches[i],
+        start,
+        totals.size,
+        before,
+        totals,
+        best.cost + totals[best.end],
+      )
+    }
+
+    spec total_so_far = best.cost + totals[best.end]
+    for end in start + 1..totals.size {
+      invariant best.cost + totals[best.end] <= total_so_far
+      invariant cannot_beat_folded(found, start, end, before, totals, best.cost + totals[best.end])
+
+      length = before[end] - before[start]
+      if length > found.longest { break }
+      if length < found.shortest or before[end - 1] == before[end] { continue }
+      cost = found.cost + found.cost_per_character * length
+      if cost + totals[end] < best.cost + totals[best.end] {
+        best = Piece { kind: found.kind, start, end, cost }
+      }
+    }
+  }
+
+  best
+}
+
 proof fn plan_is_a_lower_bound(
   plan: Plan,
-  matches: [List<Match>],
+  patterns: Patterns,
   character_cost: Bits,
   pieces: [Piece],
   end: Int,
 ) {
-  require plan.totals.size == matches.size + 1 and plan.firsts.size == matches.size
-  require every at in 0..matches.size {
-    is_settled(at, plan.totals, plan.firsts[at], matches, character_cost)
+  require plan.totals.size == patterns.size() + 1 and plan.firsts.size == patterns.size()
+  require every at in 0..patterns.size() {
+    is_settled(at, plan.totals, plan.firsts[at], patterns, character_cost)
   }
 
-  require 0 <= end <= matches.size and covers(pieces, end)
-  require every piece in pieces { is_allowed(piece, matches, character_cost) }
+  require 0 <= end <= patterns.size() and covers(pieces, end)
+  require every piece in pieces { is_allowed(piece, patterns, character_cost) }
 
   claim plan.totals[0] <= pieces.sum(piece => piece.cost) + plan.totals[end]
 
   if pieces.last() is some(last) {
-    plan_is_a_lower_bound(plan, matches, character_cost, pieces[..pieces.size - 1], last.start)
+    plan_is_a_lower_bound(plan, patterns, character_cost, pieces[..pieces.size - 1], last.start)
   }
 }
 
