@@ -201,3 +201,15 @@ test "every script's digits count as 0 to 9" with scenarios {
     expect run_command("check shop.json", input: "trustno\u{661}").stdout.contains("It is banned")
   })
 }
+
+test "many different characters after an ß aren't a repeat" with scenarios {
+  with_tool(() => {
+    var password = "ß"
+    for code in 0x4e00..=0x4e9c by 2 {
+      password.push_char(Char.of(u32(code)) else panic("it's a character"))
+    }
+
+    pieces = scored(password, "bank.json")
+    expect pieces.count("character") == 80 and pieces.ends_with("total 240\n")
+  })
+}
