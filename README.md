@@ -80,7 +80,7 @@ The proofs cover every call that returns. That a call doesn't panic is only test
 | Bans | Every listed word is banned, and one from an `anywhere` list is banned inside any password that has it once both are folded. Nothing else is banned, apart from spellings that match one of those after folding, merging look-alikes and ordering a letter's marks. Two characters are only merged if a chain of the policy's groups links them. | What each character folds to, and the ordering of marks. |
 | Disguises | Take a password as it was typed. Swapping any of its characters for look-alikes as the policy wrote them, or for characters that fold the same, never changes whether it's banned. Nor does adding or removing ignored characters. | That a character folds the same in every case, which is tested on all of Unicode, and which characters are ignored. |
 | Score | The pieces cover every character exactly once, and the score is the sum of their costs. No other way to piece the password together from its patterns costs less. A pattern is only used if it costs less than its characters would. | See the next row. |
-| Patterns | Every word, detail, date, year, repeat, sequence and keyboard run is found, at the policy's cost for it, and nothing else is, unless a character folds to none or to several, as an invisible one, ß or a Korean syllable does. Dates are proved against a separate definition, and keys against the policy's rows. | The further repeats that are then found letter by letter: only their kind and cost are proved. Folding, which spellings and dates a detail stands for, and which letter or digit comes next. |
+| Patterns | Every word, detail, date, year, repeat, sequence and keyboard run is found, at the policy's cost for it, and nothing else is. That includes repeats that only match letter by letter, as MASSE does maße, and dates and runs in the folded password, where ignored characters cost nothing. Dates and repeats are proved against separate definitions, and keys against the policy's rows. | Folding, and what a character can be read as in a date or a run, and so that a disguise adds nothing to their cost. Which spellings and dates a detail stands for, and which letter or digit comes next. |
 | Explanations | Every line of an explanation is one of a fixed stock, which depends only on the policies and not on the password or the user. It has every policy's outcome, every rule that was missed and every conflict. A verdict's rules and tips come in a fixed order, with none twice. The `check` command's answer is the explanation, with nothing added. | The wording, the printing of that answer, and the command's errors and other output. |
 | Advice | Each tip is given exactly when it applies, except that a strong password that's accepted gets none. A report only says to lengthen a password that every policy would allow to be longer, so it never also says to shorten it. | The wording. |
 | Conflicts | A report's conflicts are the same for every password. A pair of policies is flagged exactly when one's least length or score can't fit in the other's longest password, and with their own names and numbers. Policies that all accept the same password are never flagged. | That some password is accepted if nothing is flagged, and the wording. |

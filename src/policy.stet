@@ -214,10 +214,6 @@ spec fn Policy.is_date_or_run(
     or runs.is_keyboard_run(piece, read_as, @keyboard, @config.costs)
 }
 
-spec fn Policy.may_be_hidden_repeat(self, piece: Piece, characters: [Char]) -> Bool {
-  repeats.may_be_hidden_repeat(piece, @character_keys(characters), @config.costs.repeat)
-}
-
 spec fn Policy.is_lone_character(self, piece: Piece) -> Bool {
   piece.kind == :character
     and piece.end == piece.start + 1
@@ -227,11 +223,7 @@ spec fn Policy.is_lone_character(self, piece: Piece) -> Bool {
 fn Policy.find_patterns(self, characters: [Char], user_details: [Text]) -> Patterns {
   claim result.size() == characters.size
   claim every piece: Piece {
-    if @is_pattern(piece, characters, user_details) {
-      result.has(piece)
-    } else {
-      not result.has(piece) or @may_be_hidden_repeat(piece, characters)
-    }
+    result.has(piece) == @is_pattern(piece, characters, user_details)
   }
 
   keys = @character_keys(characters)
@@ -327,9 +319,7 @@ pub fn Policy.score(self, password: Str, user_details: [Text] = []) -> Score? {
   // Each piece is what it says it is.
   claim if result is some(score) {
     every piece in score.pieces {
-      @is_lone_character(piece)
-        or @is_pattern(piece, folding.characters(password), user_details)
-        or @may_be_hidden_repeat(piece, folding.characters(password))
+      @is_lone_character(piece) or @is_pattern(piece, folding.characters(password), user_details)
     }
   }
 

@@ -1,4 +1,6 @@
 // Finds stretches that repeat an earlier part of the password.
+part repeat_rules, repeat_proofs
+
 import ./scoring { Bits, Match, Piece, offer, offers }
 
 // Two characters recur by chance too often to count, unless they do so at once, as in "abab".
@@ -8,47 +10,17 @@ const shortest_distant_repeat = 3
 // of 18 letters, is compared whole, since the search is quadratic.
 const most_letters = 3
 
-// The stretch is the same as the one that's `distance` characters before it.
-spec fn is_copy<T: Exact>(keys: [T], start: Int, end: Int, distance: Int) -> Bool {
-  1 <= distance <= start <= end <= keys.size
-    and every at in start..end { keys[at] == keys[at - distance] }
-}
-
-pub spec fn is_repeat(piece: Piece, keys: [List<Char>], cost: Bits) -> Bool {
-  length = piece.end - piece.start
-  piece.kind == :repeat and piece.cost == cost and any distance in 1..keys.size {
-    is_copy(keys, piece.start, piece.end, distance)
-      and (length >= 3 or (length == 2 and distance <= 2))
-  }
-}
-
-// More repeats are found if a character folds to none or to several. Which ones is only tested.
-pub spec fn may_be_hidden_repeat(piece: Piece, keys: [List<Char>], cost: Bits) -> Bool {
-  piece.kind == :repeat and piece.cost == cost and any key in keys { key.size != 1 }
-}
-
 // `keys` has the key of each character, so a repeat in disguise is found too. A repeat may overlap
 // what it copies, so "aaaaaa" is one character and one repeat.
 pub fn find(keys: [List<Char>], cost: Bits, edit matches: [List<Match>]) {
   require matches.size == keys.size
 
   claim every piece: Piece {
-    if offers(old matches, piece) or is_repeat(piece, keys, cost) {
-      offers(matches, piece)
-    } else {
-      not offers(matches, piece) or may_be_hidden_repeat(piece, keys, cost)
-    }
+    offers(matches, piece) == (offers(old matches, piece) or is_repeat(piece, keys, cost))
   }
 
   find_exact(keys, cost, edit matches)
   if keys.any(key => key.size != 1) { find_by_letters(keys, cost, edit matches) }
-}
-
-spec fn adds_only_repeats(matches: [List<Match>], before: [List<Match>], cost: Bits) -> Bool {
-  every piece: Piece {
-    offers(matches, piece) == offers(before, piece)
-      or (offers(matches, piece) and piece.kind == :repeat and piece.cost == cost)
-  }
 }
 
 // A copy can have more characters than its original, or fewer, as MASSE has beside maße. So this
@@ -56,77 +28,152 @@ spec fn adds_only_repeats(matches: [List<Match>], before: [List<Match>], cost: B
 fn find_by_letters(keys: [List<Char>], cost: Bits, edit matches: [List<Match>]) {
   require matches.size == keys.size
 
-  claim adds_only_repeats(matches, old matches, cost)
+  claim every piece: Piece {
+    offers(matches, piece) == (offers(old matches, piece) or repeats_letters(piece, keys, cost))
+  }
 
-  Spelling { letters, visible } = spell_out(keys)
-  longest = longest_copies(letters)
-  for index, first in visible {
-    rest = visible[index..]
-    if rest.get(1) is some(second) and follows_its_original(letters, first.from, second.to) {
-      offer(edit matches, first.position, repeat_of(rest[..2], 2, cost))
+  spelling = spell_out(keys)
+  proof a_spellings_counts_rise(spelling, keys)
+  longest = longest_copies(spelling.letters)
+  for start, key in keys {
+    invariant every piece: Piece {
+      offers(matches, piece)
+        == (offers(old matches, piece)
+          or (piece.start < start and repeats_letters(piece, keys, cost)))
     }
 
-    count = rest.partition_point(each => each.to <= first.from + longest[first.from])
-    if count < shortest_distant_repeat { continue }
-    offer(edit matches, first.position, repeat_of(rest[..count], shortest_distant_repeat, cost))
+    if key.is_empty() { continue }
+    prove every piece: Piece {
+      if piece.start == start {
+        spelling.repeats(piece, cost) == repeats_letters(piece, keys, cost)
+      }
+    } by {
+      numbers_repeat_as_letters_do(spelling, keys, piece, cost)
+    }
+
+    spelling.find_at(start, longest[spelling.letters_before[start]], cost, edit matches)
   }
 }
 
 // Each letter has a number, which is quicker to compare than a key.
-data Spelling { letters: List<Size>, visible: List<Visible> }
-
-// The character at `position` has the letters `from..to`. Any after it are invisible until `next`.
-data Visible { position: Size, next: Size, from: Size, to: Size }
+data Spelling {
+  letters: List<Size>,
+  // For each position, and for the end, how many letters and visible characters come before it.
+  letters_before: List<Size>,
+  visible_before: List<Size>,
+}
 
 fn spell_out(keys: [List<Char>]) -> Spelling {
-  var numbers = Map<List<Char>, Size>(), letters = List<Size>(), visible = List<Visible>()
+  claim result.spells(keys)
+
+  var numbers = Map<List<Char>, Size>(), letters = List<Size>()
+  var letters_before: List<Size> = [0], visible_before: List<Size> = [0]
   for position, key in keys {
-    if key.is_empty() {
-      if edit visible.last() is some(last) { last.next += 1 }
-      continue
+    invariant is_numbering(numbers) and are_numbered(letters, spelled(keys, position), numbers)
+    invariant letters_before.size == position + 1 and visible_before.size == position + 1
+    invariant every at in 0..position + 1 {
+      letters_before[at] == spelled(keys, at).size and visible_before[at] == visible_count(keys, at)
     }
 
-    from = letters.size
-    for letter in key.chunks(if key.size <= most_letters { 1 } else { key.size }) {
-      letters.push(numbers.get_or_insert(copy letter, numbers.size))
+    for at, letter in split_into_letters(key) {
+      invariant is_numbering(numbers)
+      invariant are_numbered(letters, spelled(keys, position) + letters_of(key)[..at], numbers)
+
+      letters.push(numbers.get_or_insert(letter, numbers.size))
     }
 
-    visible.push(Visible { position, next: position + 1, from, to: letters.size })
+    letters_before.push(letters.size)
+    visible_before.push(visible_before[position] + if key.is_empty() { 0 } else { 1 })
   }
 
-  Spelling { letters, visible }
+  Spelling { letters, letters_before, visible_before }
+}
+
+fn split_into_letters(key: [Char]) -> List<List<Char>> {
+  claim result == letters_of(key)
+
+  if key.size <= most_letters { key.map(letter => [letter]) } else { [copy key] }
+}
+
+// `copied` is the number of letters in the longest copy that begins at this visible character.
+fn Spelling.find_at(self, start: Size, copied: Size, cost: Bits, edit matches: [List<Match>]) {
+  require start < matches.size and @letters_before.size == matches.size + 1
+  proved require @counts_rise_together()
+  proved require is_longest_copy(@letters, @letters_before[start], copied, @letters.size)
+  proved require @letters_before[matches.size] == @letters.size
+
+  claim every piece: Piece {
+    offers(matches, piece)
+      == (offers(old matches, piece) or (piece.start == start and @repeats(piece, cost)))
+  }
+
+  from = @letters_before[start]
+  pair_end = first_reaching(@visible_before, @visible_before[start] + 2)
+  distant_end = first_reaching(@visible_before, @visible_before[start] + shortest_distant_repeat)
+  too_far = first_reaching(@letters_before, from + copied + 1)
+  prove every end in pair_end..distant_end { @letters_before[end] == @letters_before[pair_end] }
+  prove every end in distant_end..matches.size + 1 {
+    is_copy_within(@letters, from, @letters_before[end], from) == (end < too_far)
+  }
+
+  if pair_end < distant_end and follows_its_original(@letters, from, @letters_before[pair_end]) {
+    offer(edit matches, start, Match {
+      kind: :repeat,
+      shortest: pair_end - start,
+      longest: distant_end - 1 - start,
+      cost,
+    })
+  }
+
+  if distant_end < too_far {
+    offer(edit matches, start, Match {
+      kind: :repeat,
+      shortest: distant_end - start,
+      longest: too_far - 1 - start,
+      cost,
+    })
+  }
+}
+
+// The first position whose count is at least `least`, or one past the last.
+fn first_reaching(counts: [Size], least: Int) -> Size {
+  proved require every a in 0..counts.size {
+    every b in a..counts.size { counts[a] <= counts[b] }
+  }
+
+  claim result <= counts.size
+    and every at in 0..counts.size { (at < result) == (counts[at] < least) }
+
+  counts.partition_point(count => count < least)
 }
 
 fn follows_its_original(letters: [Size], from: Size, to: Size) -> Bool {
-  for distance in 1..=min(to - from, from) {
+  require from <= to <= letters.size
+
+  claim result == is_copy_within(letters, from, to, to - from)
+
+  for distance in 1..min(to - from, from) + 1 {
+    invariant every nearer in 1..distance { not is_copy(letters, from, to, nearer) }
+
+    proof a_copy_is_an_equal_slice(letters, from, to, distance)
     if letters[from - distance..to - distance] == letters[from..to] { return true }
   }
 
   false
 }
 
-// A repeat that takes in at least `fewest` of these characters.
-fn repeat_of(copied: [Visible], fewest: Size, cost: Bits) -> Match {
-  start = copied[0].position
-  Match {
-    kind: :repeat,
-    shortest: copied[fewest - 1].position + 1 - start,
-    longest: copied[copied.size - 1].next - start,
-    cost,
-  }
-}
-
 fn find_exact(keys: [List<Char>], cost: Bits, edit matches: [List<Match>]) {
   require matches.size == keys.size
 
   claim every piece: Piece {
-    offers(matches, piece) == (offers(old matches, piece) or is_repeat(piece, keys, cost))
+    offers(matches, piece) == (offers(old matches, piece) or is_exact_repeat(piece, keys, cost))
   }
 
   for start, longest in longest_copies(keys) {
     invariant every piece: Piece {
       offers(matches, piece)
-        == (offers(old matches, piece) or (piece.start < start and is_repeat(piece, keys, cost)))
+        == (offers(old matches, piece)
+          or (piece.start < start and is_exact_repeat(piece, keys, cost)))
     }
 
     if is_copied_pair(keys, start, 1) or is_copied_pair(keys, start, 2) {
