@@ -1,10 +1,7 @@
 # Notes
 
 ## Open questions
-- **Does a coincidence count as quoting?** An explanation is made of fixed sentences and the policy's own name and limits. Someone whose password is "least" will still see that word in "It needs at least 12 characters". We take that not to be quoting, since hiding the word would give the password away.
-- **Is a banned word banned inside a longer password?** The spec can be read either way, so each list says. By default only the whole password is banned, and the word is discounted elsewhere.
-- **Do substitutions work both ways, and chain?** We take it that they do, or a banned password could be unbanned by a second substitution. So if 1 looks like both i and l, a ban on "fail" also bans "fall".
-- **Should a ban stop at the edge of a character?** Today it doesn't, so an `anywhere` ban on 사과 also bans 사관학교, and one on たか bans たが. Stopping there would depend on how the password was typed, and so could let a disguise through.
+- **Should a run of keys that type ignored characters be found in disguise?** An Arabic layout has vowels and the tatweel on its keys. A run through those is found only as typed, since they're left out once it's folded. So an invisible character inside one can still raise its cost, which is the one exception that we know of to rule 8.
 
 ## What must always hold
 1. Every character of my password is scored exactly once.
@@ -23,9 +20,12 @@
 - Every script's decimal digits count as 0 to 9 wherever width is ignored, and on a keyboard's keys. So a look-alike of ٤ is one of 4.
 - Other scripts' marks are part of a word. It's banned with each letter's marks in any order that Unicode counts as the same text.
 - Dates, years, sequences and keyboard runs are found as typed, in any case, and also once folded. A character that folds to several stays as typed for this, and look-alikes play no part.
-- One that's found once folded begins and ends with characters that aren't ignored. Ignored ones between them belong to the piece, add nothing to its cost, and don't count toward a run's three.
+- One that's found once folded begins and ends with characters that aren't ignored. Ignored ones between them belong to the piece, add nothing to its cost, and don't count toward a run's three. So an accent after its last character is scored apart, unless the two join.
 - In a run, each letter may keep some of its accents and lose the rest, so that one through the ö key is still found in disguise. A letter is read one way in each run, and a plain o is never on the ö key.
 - A look-alike is one character. One that becomes several in another case or form, as ß, が and U+FB2A do, is an error in the policy. So is one that's ignored, is a mark of any script or folds to one, though an accent may be written after a letter that it joins. A word that's empty, or has only ignored characters, is an error too.
+- Look-alikes work both ways, and chain. So if 1 looks like both i and l, a ban on "fail" also bans "fall".
+- Each list gives its scope. By default only the whole password is banned, and the word is discounted elsewhere.
+- A ban needn't stop at a character's edge, so an `anywhere` ban on 사과 also bans 사관학교, and one on たか bans たが.
 - A word that's on several lists costs the least that any of them says.
 - A ban refuses a password but doesn't change its band. The user's details only lower the score.
 - A detail is matched whole, without its separators, and by each run of three or more letters, digits or both. One that can be read as a date, even a postcode such as 90210, is matched in every way of writing that date.
@@ -36,6 +36,7 @@
 - Keys touch if they share an edge or a corner, and a key touches itself. Turkish ı and İ count as i, on a keyboard and in a sequence.
 - Sequences such as "abcd" are discounted too, though the spec doesn't list them. The order is Unicode's, so "ρστ" and "еёж" aren't sequences.
 - A pattern is used, and advised against, only where it lowers the score. A strong password that's accepted gets no advice.
+- A coincidence with fixed wording isn't quoting. Someone whose password is "least" still sees that word in "It needs at least 12 characters".
 - "Make it longer" is only given if the password is shorter than the longest that each policy in the check allows. So it can be missing even beside "It needs at least 12 characters".
 - Policies contradict each other if one's least length, or the score that it needs, doesn't fit in another's longest password. A policy can contradict itself. It still loads, and every report lists the conflict.
 - A check needs at least one policy, and no two may share a name. A name can't be blank, or have a line break, a control character or a mark that changes the direction of text.
