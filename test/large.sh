@@ -25,3 +25,7 @@ ones() { head -c "$1" /dev/zero | tr '\0' 1; }
 echo W0RD999999 | expect_refusal 'It is banned'
 ones 10000 | expect_refusal 'big: refused (weak)'
 { ones 10000000; echo ACME; } | expect_refusal 'It is banned'
+
+# A disguised run is searched both as typed and once folded. The second has zero-width spaces.
+ones 10000 | sed 's/1/１/g' | expect_refusal 'big: refused (weak)'
+ones 5000 | sed "s/1/1$(printf '\342\200\213')/g" | expect_refusal 'big: refused (weak)'
