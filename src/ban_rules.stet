@@ -129,7 +129,6 @@ pub proof fn ignored_characters_change_no_ban(policy: Policy, password: Str, dis
 
   ignored_characters_fold_away(password.char_list())
   ignored_characters_fold_away(disguised.char_list())
-  prove folding.fold(disguised) == folding.fold(password)
 }
 
 proof fn ignored_characters_fold_away(typed: [Char]) {

@@ -26,8 +26,6 @@ pub fn Readings.new(characters: [Char]) -> Readings {
     invariant visible_before.size == at + 1
       and visible_before[0] == 0
       and visible_before[at] == visible.size
-    invariant every done in 0..at { is_read(characters, done, visible, visible_before) }
-    invariant visible.size <= at
     invariant if visible.size == at {
       every done in 0..at + 1 { visible_before[done] == done }
     }

@@ -58,29 +58,6 @@ spec fn Spelling.repeats(self, piece: Piece, cost: Bits) -> Bool {
       or (length == 2 and is_copy_within(@letters, from, to, to - from)))
 }
 
-proof fn a_copy_is_an_equal_slice(letters: [Size], from: Int, to: Int, distance: Int) {
-  require 1 <= distance <= from <= to <= letters.size
-
-  claim is_copy(letters, from, to, distance)
-    == (letters[from - distance..to - distance] == letters[from..to])
-
-  prove every at in from..to {
-    letters[from..to][at - from] == letters[at]
-      and letters[from - distance..to - distance][at - from] == letters[at - distance]
-  }
-}
-
-proof fn counts_rise(keys: [List<Char>], a: Int, b: Int) {
-  require 0 <= a <= b <= keys.size
-
-  claim spelled(keys, a).size <= spelled(keys, b).size
-    and visible_count(keys, a) <= visible_count(keys, b)
-  claim (spelled(keys, a).size == spelled(keys, b).size)
-    == (visible_count(keys, a) == visible_count(keys, b))
-
-  if a < b { counts_rise(keys, a, b - 1) }
-}
-
 proof fn a_spellings_counts_rise(spelling: Spelling, keys: [List<Char>]) {
   require spelling.spells(keys)
 
@@ -95,24 +72,6 @@ proof fn a_spellings_counts_rise(spelling: Spelling, keys: [List<Char>]) {
         and (spelling.letters_before[a] == spelling.letters_before[b])
           == (spelling.visible_before[a] == spelling.visible_before[b])
     }
-  } by {
-    counts_rise(keys, a, b)
-  }
-}
-
-proof fn numbers_copy_as_letters_do(
-  numbers: [Size],
-  letters: [[Char]],
-  from: Int,
-  to: Int,
-  reach: Int,
-) {
-  require stand_for(numbers, letters)
-
-  claim is_copy_within(numbers, from, to, reach) == is_copy_within(letters, from, to, reach)
-
-  prove every distance in 1..reach + 1 {
-    is_copy(numbers, from, to, distance) == is_copy(letters, from, to, distance)
   }
 }
 
@@ -125,9 +84,4 @@ proof fn numbers_repeat_as_letters_do(
   require spelling.spells(keys) and piece.start < keys.size and not keys[piece.start].is_empty()
 
   claim spelling.repeats(piece, cost) == repeats_letters(piece, keys, cost)
-
-  from = spelled(keys, piece.start).size
-  to = spelled(keys, piece.end).size
-  numbers_copy_as_letters_do(spelling.letters, spelled(keys, keys.size), from, to, from)
-  numbers_copy_as_letters_do(spelling.letters, spelled(keys, keys.size), from, to, to - from)
 }

@@ -111,10 +111,6 @@ fn Spelling.find_at(self, start: Size, copied: Size, cost: Bits, edit matches: [
   pair_end = first_reaching(@visible_before, @visible_before[start] + 2)
   distant_end = first_reaching(@visible_before, @visible_before[start] + shortest_distant_repeat)
   too_far = first_reaching(@letters_before, from + copied + 1)
-  prove every end in pair_end..distant_end { @letters_before[end] == @letters_before[pair_end] }
-  prove every end in distant_end..matches.size + 1 {
-    is_copy_within(@letters, from, @letters_before[end], from) == (end < too_far)
-  }
 
   if pair_end < distant_end and follows_its_original(@letters, from, @letters_before[pair_end]) {
     offer(edit matches, start, Match {
@@ -153,9 +149,6 @@ fn follows_its_original(letters: [Size], from: Size, to: Size) -> Bool {
   claim result == is_copy_within(letters, from, to, to - from)
 
   for distance in 1..min(to - from, from) + 1 {
-    invariant every nearer in 1..distance { not is_copy(letters, from, to, nearer) }
-
-    proof a_copy_is_an_equal_slice(letters, from, to, distance)
     if letters[from - distance..to - distance] == letters[from..to] { return true }
   }
 

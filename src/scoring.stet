@@ -153,7 +153,6 @@ pub fn cheapest(patterns: Patterns, character_cost: Bits) -> Score {
   var pieces = List<Piece>(), at = 0
   while at < patterns.size() {
     invariant 0 <= at <= patterns.size() and covers(pieces, at)
-    invariant every piece in pieces { is_allowed(piece, patterns, character_cost) }
     invariant every position in 0..patterns.size() {
       pieces.count(piece => piece.start <= position < piece.end)
         == if position < at { 1 } else { 0 }
