@@ -69,7 +69,7 @@ policies/bank.json uses every field. Its word lists are only samples: a word is 
 | `sequence` | Three or more letters or digits in order, up or down | 6 |
 | `keyboard_run`, `keyboard_key` | Three or more keys that touch: the first cost once, and the second for each key | 4, 1 |
 
-Scoring takes quadratic time at worst: about half a second for 10,000 characters, or three times that if they fold to none or to several. A password that's over `max_length` is refused without a score, but it's still searched for bans, at about ten million characters a second. The user's details add work too, up to their total size times the password's. So a server should limit the size of a request. A million words take about a second and 180 MB to load.
+Scoring takes quadratic time at worst: about half a second for 10,000 characters, or up to three times that if some aren't ASCII. A password that's over `max_length` is refused without a score, but it's still searched for bans, at about ten million characters a second. The user's details add work too, up to their total size times the password's. So a server should limit the size of a request. A million words take about a second and 180 MB to load.
 
 ## What's proved, and what's only tested
 The proofs cover every call that returns. That a call doesn't panic is only tested, and indexes and sums are checked at run time. To *fold* a character is to take away its case, accents and width, and to write any script's digit as 0 to 9. One that folds to nothing is *ignored*, as an invisible character or an Arabic or Hebrew vowel is.
