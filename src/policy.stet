@@ -411,6 +411,9 @@ pub fn Policy.judge(
     unmet.push(:too_predictable(@config.min_band))
   }
 
+  // This step saves a long search.
+  prove unmet == @rules().filter(rule => unmet.has(rule))
+
   band = score.map(scored => @config.bands.band_of(scored.bits))
   kinds = score.map(scored => scored.pieces.map(piece => piece.kind)) else []
   has_room_to_grow = length < min(@config.max_length, shared_max_length else @config.max_length)
