@@ -1,7 +1,7 @@
 # Notes
 
 ## Open questions
-- **Should a run of keys that type ignored characters be found in disguise?** An Arabic layout has vowels and the tatweel on its keys. A run through those is found only as typed, since they're left out once it's folded. So an invisible character inside one can still raise its cost, which is the one exception that we know of to rule 8.
+None.
 
 ## What must always hold
 1. Every character of my password is scored exactly once.
@@ -11,7 +11,9 @@
 5. A password is accepted exactly when it meets every rule of every policy, and a refusal says which rules it missed.
 6. Policies are said to contradict each other only when no password could satisfy them.
 7. One report never tells me both to lengthen and to shorten my password.
-8. A date, sequence or keyboard run costs no more for wide characters, added accents, another script's digits or invisible characters inside it.
+8. A date, sequence or keyboard run costs no more for wide characters, added accents, another script's digits or invisible characters inside it. The one limit is that a run through keys that type ignored characters, such as an Arabic layout's vowels, is found only as typed.
+9. My password is accepted only if it meets every character rule of every policy, and a refusal lists exactly those that it missed, without showing any of its characters.
+10. The conflict of character rules is listed exactly when nothing could meet those rules, and each policy that it names is needed for the clash.
 
 ## Other rules
 - A character is a Unicode code point, after accents are joined to their letters (NFC). Spaces count, and nothing is trimmed.
@@ -39,5 +41,8 @@
 - A coincidence with fixed wording isn't quoting. Someone whose password is "least" still sees that word in "It needs at least 12 characters".
 - "Make it longer" is only given if the password is shorter than the longest that each policy in the check allows. So it can be missing even beside "It needs at least 12 characters".
 - Policies contradict each other if one's least length, or the score that it needs, doesn't fit in another's longest password. A policy can contradict itself. It still loads, and every report lists the conflict.
+- Character rules fold nothing. So a lone accent such as ´ counts as a symbol, and forbidding < forbids neither ＜ nor ≮, even where that's typed as < and a mark.
+- `allowed` and `forbidden` are each joined as a whole text, so a mark that's meant on its own has to come first, or after a character that it doesn't join.
+- Character rules clash if no password meets them once its accents are joined. So the Kelvin sign, which becomes K, is no way around a forbidden K. And two of the Kirat Rai letter U+16D67 in a row become another letter, so where it's the only letter allowed, there has to be room for something between them.
 - A check needs at least one policy, and no two may share a name. A name can't be blank, or have a line break, a control character or a mark that changes the direction of text.
 - The command refuses standard input that's empty, has a second line or isn't UTF-8. A blank line is an empty password.
