@@ -8,6 +8,7 @@ pub module
 import json
 import ./src/bands
 import ./src/checker
+import ./src/classes
 import ./src/config
 import ./src/conflicts
 import ./src/keyboard
@@ -22,6 +23,9 @@ pub fn parse(source: [u8]) -> Config fails json.Error { config.parse(source) }
 pub type Config = config.Config
 pub type Name = config.Name
 pub type Length = config.Length
+pub type Characters = config.Characters
+pub type Count = config.Count
+pub type KindCount = config.KindCount
 pub type Band = bands.Band
 pub type Bands = bands.Bands
 pub type Bits = scoring.Bits
@@ -41,6 +45,7 @@ pub type Policy = policy.Policy
 pub type Report = checker.Report
 pub type Verdict = verdict.Verdict
 pub type Unmet = verdict.Unmet
+pub type CharacterClass = classes.CharacterClass
 pub type Advice = verdict.Advice
 pub type Conflict = conflicts.Conflict
 pub type Demand = conflicts.Demand

@@ -1,6 +1,7 @@
 // A policy as its organization writes it, in Stet or in JSON.
 import json { Json }
 import ./bands { Band, Bands }
+import ./classes { CharacterClass }
 import ./folding
 import ./keyboard { Row, us_qwerty }
 import ./scoring { Bits }
@@ -15,6 +16,7 @@ pub data Config {
   banned: List<WordList> = [],
   look_alikes: List<LookAlikeGroup> = [],
   keyboard: List<Row> = us_qwerty,
+  characters: Characters = Characters {},
 }
 
 pub Config is Json
@@ -26,6 +28,29 @@ pub type Name = Text
 
 // In characters, as `folding.characters` counts them.
 pub type Length = Int where 1 <= it <= 0xffff_ffff
+
+// Which characters a password needs.
+pub data Characters {
+  min_lower: Count = 0,
+  min_upper: Count = 0,
+  min_letters: Count = 0,
+  min_digits: Count = 0,
+  min_symbols: Count = 0,
+  min_kinds: KindCount = 0,  // of lowercase, uppercase, digit and symbol
+}
+
+pub type Count = Int where it >= 0
+pub type KindCount = Int where 0 <= it <= 4
+
+pub fn Characters.minimum(self, class: CharacterClass) -> Count {
+  match class {
+    :lower => @min_lower
+    :upper => @min_upper
+    :letter => @min_letters
+    :digit => @min_digits
+    :symbol => @min_symbols
+  }
+}
 
 // What each kind of piece adds to a score.
 pub data Costs {

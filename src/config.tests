@@ -40,6 +40,15 @@ expect with_fields(`, "keyboard": [{"keys": "123", "shifted": "!@"}]`) fails jso
   ..,
 }
 
+expect with_fields(`, "characters": {}`) == with_fields("")
+expect with_fields(`, "characters": {"min_digits": 0, "min_kinds": 0}`) == with_fields("")
+
+test "a count of characters can't be negative" {
+  field = each("min_lower", "min_upper", "min_letters", "min_digits", "min_symbols", "min_kinds")
+  expect with_fields(", \"characters\": \{\"{field}\": -1}") fails json.Error { .. }
+  expect with_fields(", \"characters\": \{\"{field}\": 4}") != with_fields("")
+}
+
 test "a look-alike that Unicode writes as a letter and a mark is refused, and not split in two" {
   // Hebrew shin with its dot, and Devanagari za.
   letter = each("\u{fb2a}", "\u{95b}")

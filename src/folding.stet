@@ -15,6 +15,10 @@ pub fn fold_character(character: Char) -> List<Char> {
   unicode.nfkd(caseless).char_list().filter(each => not is_ignored(each)).map(with_plain_digit)
 }
 
+pub fn folds_to_nothing(character: Char) -> Bool {
+  Int(character) >= 128 and fold_character(character).is_empty()
+}
+
 // Any script's decimal digit as one of 0 to 9, and any other character as it is.
 pub fn with_plain_digit(character: Char) -> Char {
   if Int(character) < 128 { return character }

@@ -2,6 +2,7 @@
 part ban_rules
 
 import ./advice
+import ./character_rules { CharacterRules }
 import ./config { Config }
 import ./dates
 import ./details
@@ -17,6 +18,7 @@ import ./verdict { Unmet, Verdict }
 
 pub type Policy {
   pub readonly config: Config,
+  character_rules: CharacterRules,
   look_alikes: LookAlikes,
   keyboard: Keyboard,
   // The words of every list, and those that are also banned inside a longer password.
@@ -106,7 +108,8 @@ pub fn Policy.new(take config: Config) -> Policy {
   }
 
   keyboard = Keyboard.new(config.keyboard)
-  Policy { config, look_alikes, keyboard, words, banned_anywhere }
+  character_rules = CharacterRules.new(config.characters)
+  Policy { config, character_rules, look_alikes, keyboard, words, banned_anywhere }
 }
 
 fn add_list(
@@ -344,6 +347,12 @@ pub spec fn Policy.rules(self) -> [Unmet] {
   [
     :too_short(@config.min_length),
     :too_long(@config.max_length),
+    :too_few(:lower, @config.characters.min_lower),
+    :too_few(:upper, @config.characters.min_upper),
+    :too_few(:letter, @config.characters.min_letters),
+    :too_few(:digit, @config.characters.min_digits),
+    :too_few(:symbol, @config.characters.min_symbols),
+    :too_few_kinds(@config.characters.min_kinds),
     :banned,
     :too_predictable(@config.min_band),
   ]
@@ -374,6 +383,8 @@ pub fn Policy.judge(
     result.unmet.has(rule) == match rule {
       :too_short(limit) => limit == @config.min_length and size < limit
       :too_long(limit) => limit == @config.max_length and size > limit
+      :too_few(_, _) | :too_few_kinds(_) =>
+        @character_rules.missed_by(folding.characters(password)).has(rule)
       :banned => @is_banned(password)
       :too_predictable(band) =>
         band == @config.min_band and bits is some(n) and n < @config.min_bits()
@@ -383,6 +394,7 @@ pub fn Policy.judge(
   claim @could_give(result)
   claim result.is_accepted()
     == (@config.min_length <= size <= @config.max_length
+      and @character_rules.missed_by(folding.characters(password)).is_empty()
       and not @is_banned(password)
       and bits is some(n)
       and n >= @config.min_bits())
@@ -401,11 +413,13 @@ pub fn Policy.judge(
       })
   }
 
-  length = folding.characters(password).size
+  characters = folding.characters(password)
+  length = characters.size
   score = @score(password, user_details)
   var unmet = List<Unmet>()
   if length < @config.min_length { unmet.push(:too_short(@config.min_length)) }
   if length > @config.max_length { unmet.push(:too_long(@config.max_length)) }
+  unmet.append(@character_rules.missed_by(characters))
   if @is_banned(password) { unmet.push(:banned) }
   if score is some(scored) and scored.bits < @config.min_bits() {
     unmet.push(:too_predictable(@config.min_band))

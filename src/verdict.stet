@@ -1,6 +1,7 @@
 // What a policy says about a password. Nothing here has room for the password or a piece of it: the
 // only text is the policy's name, and the only numbers are its limits.
 import ./bands { Band }
+import ./classes { CharacterClass }
 
 pub data Verdict {
   policy: Text,
@@ -13,6 +14,8 @@ pub data Verdict {
 pub type Unmet =
   | too_short(min_length: Int)
   | too_long(max_length: Int)
+  | too_few(class: CharacterClass, min_count: Int)
+  | too_few_kinds(min_kinds: Int)
   | banned
   | too_predictable(min_band: Band)
 
@@ -21,6 +24,9 @@ pub fn Unmet.message(self) -> Text {
   match self {
     :too_short(limit) => "It needs at least {limit.with_noun("character", "characters")}."
     :too_long(limit) => "It can have at most {limit.with_noun("character", "characters")}."
+    :too_few(class, limit) => "It needs at least {limit.with_noun(class.noun, "{class.noun}s")}."
+    :too_few_kinds(limit) =>
+      "It needs at least {limit} of these: lowercase, uppercase, digits, symbols."
     :banned => "It is banned, or has a banned part."
     :too_predictable(band) => "It is too easy to guess: it has to rate as {band.name}."
   }

@@ -1,0 +1,67 @@
+import ./config { Config }
+import ./policy { Policy }
+
+fn asking(characters: Characters) -> Policy {
+  Policy.new(Config { name: "office", min_length: 1, max_length: 64, min_band: :weak, characters })
+}
+
+test "a strong password is refused if it has too few kinds, and gets no tip" {
+  office = asking(Characters { min_kinds: 3 })
+  expect office.judge("plum tractor, 9 owls").explain() == "office: accepted (strong)\n"
+  expect office.judge("plum tractor 9 owls").explain() == """
+    office: refused (strong)
+      - It needs at least 3 of these: lowercase, uppercase, digits, symbols.
+
+    """
+}
+
+test "every script's characters count, but ignored ones don't" {
+  expect asking(Characters { min_kinds: 4 }).judge("Ñß٤€").unmet == []
+  expect asking(Characters { min_kinds: 4 }).judge("Ñß²€").unmet == [:too_few_kinds(4)]
+  expect asking(Characters { min_letters: 2 }).judge("猫犬").unmet == []
+  expect asking(Characters { min_letters: 2 }).judge("猫\u{640}").unmet == [:too_few(:letter, 2)]
+  expect asking(Characters { min_lower: 1 }).judge("猫犬").unmet == [:too_few(:lower, 1)]
+  expect asking(Characters { min_kinds: 1 }).judge("猫 犬").unmet == [:too_few_kinds(1)]
+}
+
+test "a character counts each time that it occurs, once it's joined" {
+  expect asking(Characters { min_digits: 3 }).judge("777").unmet == []
+  expect asking(Characters { min_digits: 4 }).judge("777").unmet == [:too_few(:digit, 4)]
+
+  // These two letters make one Korean syllable.
+  expect asking(Characters { min_letters: 2 }).judge("\u{1100}\u{1161}").unmet
+    == [:too_few(:letter, 2)]
+}
+
+fn lines_when_all_are(count: Int) -> List<Text> {
+  demanding = asking(Characters {
+    min_lower: count,
+    min_upper: count,
+    min_letters: count,
+    min_digits: count,
+    min_symbols: count,
+    min_kinds: count,
+  })
+
+  demanding.judge(" ").unmet.map(rule => rule.message())
+}
+
+expect lines_when_all_are(0) == []
+
+expect lines_when_all_are(1) == [
+  "It needs at least 1 lowercase letter.",
+  "It needs at least 1 uppercase letter.",
+  "It needs at least 1 letter.",
+  "It needs at least 1 digit.",
+  "It needs at least 1 symbol.",
+  "It needs at least 1 of these: lowercase, uppercase, digits, symbols.",
+]
+
+expect lines_when_all_are(2) == [
+  "It needs at least 2 lowercase letters.",
+  "It needs at least 2 uppercase letters.",
+  "It needs at least 2 letters.",
+  "It needs at least 2 digits.",
+  "It needs at least 2 symbols.",
+  "It needs at least 2 of these: lowercase, uppercase, digits, symbols.",
+]
