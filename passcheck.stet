@@ -26,6 +26,7 @@ pub type Length = config.Length
 pub type Characters = config.Characters
 pub type Count = config.Count
 pub type KindCount = config.KindCount
+pub type Alphabet = config.Alphabet
 pub type Band = bands.Band
 pub type Bands = bands.Bands
 pub type Bits = scoring.Bits

@@ -1,11 +1,26 @@
 // Judges a password's characters, which are read with their accents joined and aren't folded.
 import ./classes { CharacterClass }
 import ./config { Characters }
+import ./folding
 import ./verdict { Unmet }
 
-pub type CharacterRules { pub readonly written: Characters }
+pub type CharacterRules {
+  pub readonly written: Characters,
+  pub readonly allowed: Set<Char>?,
+  forbidden: Set<Char>,
+}
 
-pub fn CharacterRules.new(take written: Characters) -> CharacterRules { CharacterRules { written } }
+pub fn CharacterRules.new(take written: Characters) -> CharacterRules {
+  allowed = written.allowed.map(alphabet => Set.of(folding.characters(alphabet)))
+  forbidden = Set.of(folding.characters(written.forbidden))
+  CharacterRules { written, allowed, forbidden }
+}
+
+pub fn CharacterRules.allows(self, character: Char) -> Bool {
+  if @written.ascii_only and character is not ' '..='~' { return false }
+  if @allowed is some(alphabet) and not alphabet.has(character) { return false }
+  not @forbidden.has(character)
+}
 
 // The rules that these characters miss, in the order that a refusal lists them.
 pub fn CharacterRules.missed_by(self, characters: [Char]) -> List<Unmet> {
@@ -21,6 +36,7 @@ pub fn CharacterRules.missed_by(self, characters: [Char]) -> List<Unmet> {
     unmet.push(:too_few_kinds(@written.min_kinds))
   }
 
+  if not characters.all(character => @allows(character)) { unmet.push(:not_allowed) }
   unmet
 }
 

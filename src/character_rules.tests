@@ -65,3 +65,37 @@ expect lines_when_all_are(2) == [
   "It needs at least 2 symbols.",
   "It needs at least 2 of these: lowercase, uppercase, digits, symbols.",
 ]
+
+fn refuses(characters: Characters, password: Str) -> Bool {
+  unmet = asking(characters).judge(password).unmet
+  expect unmet == [] or unmet == [:not_allowed]
+  not unmet.is_empty()
+}
+
+test "a forbidden character is matched with its accents joined, and isn't folded" {
+  rules = Characters { forbidden: each("\u{e9}<", "e\u{301}<") }
+  expect refuses(rules, each("caf\u{e9}", "cafe\u{301}", "a<b"))
+  expect not refuses(rules, each("cafe", "CAFÉ", "＜", "<\u{338}"))
+}
+
+test "an allowed character is matched with its accents joined too" {
+  rules = Characters { allowed: some(each("\u{e9}", "e\u{301}")) }
+  expect not refuses(rules, each("\u{e9}", "e\u{301}"))
+  expect refuses(rules, each("e", "\u{301}", "É"))
+}
+
+test "ASCII is from the space to the tilde" {
+  rules = Characters { ascii_only: true }
+  expect not refuses(rules, "a b~")
+  expect refuses(rules, each("ab\u{200b}", "a\u{1f}", "a\u{7f}", "a\tb", "é"))
+}
+
+test "`allowed` has no ranges, and `forbidden` overrules it" {
+  rules = Characters { allowed: "a-z", forbidden: "z" }
+  expect not refuses(rules, "a-a")
+  expect refuses(rules, each("b", "z", "A", "a a", "a\u{200b}"))
+}
+
+test "a character counts even if it isn't allowed" {
+  expect asking(Characters { min_digits: 2, allowed: "a" }).judge("a12").unmet == [:not_allowed]
+}

@@ -29,7 +29,7 @@ pub type Name = Text
 // In characters, as `folding.characters` counts them.
 pub type Length = Int where 1 <= it <= 0xffff_ffff
 
-// Which characters a password needs.
+// Which characters a password needs, and which it may have.
 pub data Characters {
   min_lower: Count = 0,
   min_upper: Count = 0,
@@ -37,10 +37,16 @@ pub data Characters {
   min_digits: Count = 0,
   min_symbols: Count = 0,
   min_kinds: KindCount = 0,  // of lowercase, uppercase, digit and symbol
+  allowed: Alphabet? = none,
+  forbidden: Text = "",  // even if it's in `allowed`
+  ascii_only: Bool = false,
 }
 
 pub type Count = Int where it >= 0
 pub type KindCount = Int where 0 <= it <= 4
+
+// Each character stands for itself, so "a-z" is three of them and not a range.
+pub type Alphabet = Text where not it.is_empty(), "can't be empty"
 
 pub fn Characters.minimum(self, class: CharacterClass) -> Count {
   match class {

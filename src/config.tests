@@ -41,6 +41,7 @@ expect with_fields(`, "keyboard": [{"keys": "123", "shifted": "!@"}]`) fails jso
 }
 
 expect with_fields(`, "characters": {}`) == with_fields("")
+expect with_fields(`, "characters": {"forbidden": ""}`) == with_fields("")
 expect with_fields(`, "characters": {"min_digits": 0, "min_kinds": 0}`) == with_fields("")
 
 test "a count of characters can't be negative" {

@@ -1,4 +1,5 @@
 // These tests run the real main on a simulated machine.
+import json
 import server/scenarios { CommandResult, run_command, write_file }
 
 const example_policies = embed "../policies/"
@@ -211,5 +212,99 @@ test "many different characters after an ß aren't a repeat" with scenarios {
 
     pieces = scored(password, "bank.json")
     expect pieces.count("character") == 80 and pieces.ends_with("total 240\n")
+  })
+}
+
+test "the office's sample has rules for characters" with scenarios {
+  with_tool(() => {
+    expect run_command("check office.json", input: "plum tractor, 9 owls")
+      == CommandResult { stdout: "office: accepted (strong)\n" }
+
+    expect run_command("check office.json", input: "plum <tractor> and owls") == CommandResult {
+      exit_code: 1,
+      stdout: """
+        office: refused (strong)
+          - It needs at least 1 digit.
+          - It needs at least 3 of these: lowercase, uppercase, digits, symbols.
+          - It has a character that isn't allowed.
+
+        """,
+    }
+  })
+}
+
+const shop_sample: [u8] = embed "../policies/shop.json"
+
+// Writes the shop's sample to strict.json, with rules for characters.
+fn write_strict_shop(max_length: Int) {
+  strict = Config {
+    ..config.parse(shop_sample),
+    max_length,
+    characters: config.Characters { min_upper: 2, min_digits: 1, min_symbols: 2, forbidden: "@<" },
+  }
+
+  write_file("strict.json", json.encode(strict))
+}
+
+test "character rules come after the lengths and before the ban, and change no score"
+    with scenarios {
+  with_tool(() => {
+    write_strict_shop(max_length: 64)
+    expect scored("P@ssw0rd", "strict.json") == "1-8 word 10\ntotal 10\n"
+    expect run_command("check strict.json", input: "P@ssw0rd") == CommandResult {
+      exit_code: 1,
+      stdout: """
+        shop: refused (weak)
+          - It needs at least 2 uppercase letters.
+          - It needs at least 2 symbols.
+          - It has a character that isn't allowed.
+          - It is banned, or has a banned part.
+          - It is too easy to guess: it has to rate as fair.
+          Tip: Start over, since changing case or swapping in look-alikes won't help.
+          Tip: Avoid common words, even with look-alike characters.
+          Tip: Make it longer.
+
+        """,
+    }
+  })
+}
+
+test "character rules are checked even if the password is too long to score" with scenarios {
+  with_tool(() => {
+    write_strict_shop(max_length: 8)
+    expect run_command("check strict.json", input: "P@ssw0rd##") == CommandResult {
+      exit_code: 1,
+      stdout: """
+        shop: refused (not rated)
+          - It can have at most 8 characters.
+          - It needs at least 2 uppercase letters.
+          - It has a character that isn't allowed.
+          Tip: Make it shorter.
+
+        """,
+    }
+  })
+}
+
+test "a mistaken rule for characters stops a policy from loading" with scenarios {
+  with_tool(() => {
+    (rule, message) = each(
+      (`"min_kinds": 5`, `"characters.min_kinds": must be 0 to 4`),
+      (`"min_digits": -1`, `"characters.min_digits": must be at least 0`),
+      (`"allowed": ""`, `"characters.allowed": can't be empty`),
+      (
+        `"min_digit": 1`,
+        `"characters": line 1: min_digit isn't allowed here. Did you mean min_digits?`,
+      ),
+    )
+
+    write_file(
+      "bad.json",
+      """
+        \{"name": "bad", "min_length": 1, "max_length": 64, "characters": \{{rule}}}
+        """,
+    )
+
+    expect run_command("check bad.json", input: "x") == failure("bad.json: {message}")
   })
 }

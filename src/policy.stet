@@ -353,6 +353,7 @@ pub spec fn Policy.rules(self) -> [Unmet] {
     :too_few(:digit, @config.characters.min_digits),
     :too_few(:symbol, @config.characters.min_symbols),
     :too_few_kinds(@config.characters.min_kinds),
+    :not_allowed,
     :banned,
     :too_predictable(@config.min_band),
   ]
@@ -383,7 +384,7 @@ pub fn Policy.judge(
     result.unmet.has(rule) == match rule {
       :too_short(limit) => limit == @config.min_length and size < limit
       :too_long(limit) => limit == @config.max_length and size > limit
-      :too_few(_, _) | :too_few_kinds(_) =>
+      :too_few(_, _) | :too_few_kinds(_) | :not_allowed =>
         @character_rules.missed_by(folding.characters(password)).has(rule)
       :banned => @is_banned(password)
       :too_predictable(band) =>

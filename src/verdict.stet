@@ -16,6 +16,7 @@ pub type Unmet =
   | too_long(max_length: Int)
   | too_few(class: CharacterClass, min_count: Int)
   | too_few_kinds(min_kinds: Int)
+  | not_allowed
   | banned
   | too_predictable(min_band: Band)
 
@@ -27,6 +28,7 @@ pub fn Unmet.message(self) -> Text {
     :too_few(class, limit) => "It needs at least {limit.with_noun(class.noun, "{class.noun}s")}."
     :too_few_kinds(limit) =>
       "It needs at least {limit} of these: lowercase, uppercase, digits, symbols."
+    :not_allowed => "It has a character that isn't allowed."
     :banned => "It is banned, or has a banned part."
     :too_predictable(band) => "It is too easy to guess: it has to rate as {band.name}."
   }
