@@ -49,6 +49,7 @@ pub type Unmet = verdict.Unmet
 pub type CharacterClass = classes.CharacterClass
 pub type Advice = verdict.Advice
 pub type Conflict = conflicts.Conflict
+pub type NoRoom = conflicts.NoRoom
 pub type Demand = conflicts.Demand
 
 // How a password was scored, for tuning a policy's costs.

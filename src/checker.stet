@@ -2,13 +2,18 @@
 part explanation_rules
 
 import ./bands { Band }
+import ./clashes
 import ./config { Config }
 import ./conflicts { Conflict, leaves_no_room }
 import ./folding
 import ./policy { Policy }
 import ./verdict { Advice, Unmet, Verdict }
 
-pub type Checker { pub readonly policies: List<Policy> }
+pub type Checker {
+  pub readonly policies: List<Policy>,
+  // The policies whose rules for characters clash. Finding them can take a search of Unicode.
+  clashing: List<Text>,
+}
   // With no policies, every password would be accepted.
   claim @policies.size > 0
 
@@ -43,17 +48,26 @@ pub fn Checker.new(configs: [Config]) -> Checker fails SetupError {
     if not names.add(each_config.name) { fail SetupError.repeated_name(each_config.name) }
   }
 
-  Checker { policies: configs.map(each_config => Policy.new(each_config)) }
+  Checker {
+    policies: configs.map(each_config => Policy.new(each_config)),
+    clashing: clashes.blame(configs),
+  }
 }
 
 // If there are any, no password can be accepted.
 pub fn Checker.conflicts(self) -> List<Conflict> {
-  claim result.is_empty() == every demanding in @policies {
-    every limiting in @policies { not leaves_no_room(demanding.config, limiting.config) }
+  claim result.is_empty()
+    == (@clashing.is_empty() and every demanding in @policies {
+      every limiting in @policies { not leaves_no_room(demanding.config, limiting.config) }
+    })
+
+  // A clash of character rules comes last, and every other conflict is between two policies.
+  claim if not @clashing.is_empty() {
+    result.last() is some(:characters(names)) and names == @clashing
   }
 
-  claim every conflict in result {
-    any demanding in @policies {
+  claim every at, conflict in result {
+    (at == result.size - 1 and not @clashing.is_empty()) or any demanding in @policies {
       any limiting in @policies { conflict.describes(demanding.config, limiting.config) }
     }
   }
@@ -66,9 +80,12 @@ pub fn Checker.conflicts(self) -> List<Conflict> {
     }
   }
 
-  @policies.flat_map(demanding => {
+  var found = @policies.flat_map(demanding => {
     @policies.filter_map(limiting => conflicts.between(demanding.config, limiting.config))
   })
+
+  if not @clashing.is_empty() { found.push(:characters(@clashing)) }
+  found
 }
 
 // The longest password that every policy allows.

@@ -5,6 +5,11 @@ import unicode
 // typed as one code point or as two.
 pub fn characters(text: Str) -> List<Char> { unicode.nfc(text).char_list() }
 
+// Whether `characters` could ever give this one. The Kelvin sign, for example, always becomes K.
+pub fn survives_joining(character: Char) -> Bool {
+  Int(character) < 128 or characters("{character}") == [character]
+}
+
 // The character without its case, accents or width, or a digit's script. That can be several
 // characters, as ß is ss, or none, as for a zero-width space.
 pub fn fold_character(character: Char) -> List<Char> {

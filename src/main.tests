@@ -308,3 +308,27 @@ test "a mistaken rule for characters stops a policy from loading" with scenarios
     expect run_command("check bad.json", input: "x") == failure("bad.json: {message}")
   })
 }
+
+test "conflicts names the policies whose rules for characters clash" with scenarios {
+  with_tool(() => {
+    for (name, max_length, rules) in [
+      ("a", 64, `{"min_digits": 4}`),
+      ("b", 64, `{"min_symbols": 4}`),
+      ("c", 7, `{}`),
+      ("d", 64, `{}`),
+    ] {
+      write_file(
+        "{name}.json",
+        """
+          \{"name": "{name}", "min_length": 1, "max_length": {max_length}, "min_band": "weak",
+           "characters": {rules}}
+          """,
+      )
+    }
+
+    expect run_command("conflicts a.json d.json b.json c.json") == CommandResult {
+      exit_code: 1,
+      stdout: "Nothing can meet the character and length rules of a, b and c.\n",
+    }
+  })
+}
