@@ -2,7 +2,7 @@
 import ./character_rules { CharacterRules }
 import ./classes { CharacterClass }
 import ./config { Config }
-import ./folding
+import ./folding { self_joining_letter }
 
 // The part of a policy that can clash.
 type Party { name: Text, max_length: config.Length, rules: CharacterRules }
@@ -50,7 +50,14 @@ fn can_be_met(parties: [Party]) -> Bool {
   if missing > 0 { return false }
 
   letters = max(needed(parties, :letter), lower + upper)
-  letters + digits + symbols <= max_length and offers(parties, none)
+  var others = digits + symbols
+  if letters > 1 and not offers(parties, :letter, except: self_joining_letter) {
+    // Each copy of that letter has to be kept apart from the next.
+    if not offers(parties, none, except: self_joining_letter) { return false }
+    others = max(others, letters - 1)
+  }
+
+  letters + others <= max_length and offers(parties, none)
 }
 
 // How many of this kind the shortest password has. It gets one if a kind is still missing.
@@ -62,19 +69,20 @@ fn planned(parties: [Party], kind: CharacterClass, edit missing: Int) -> Int {
 }
 
 // Whether a password can have some character of the class, or given none, any character at all.
-fn offers(parties: [Party], class: CharacterClass?) -> Bool {
+fn offers(parties: [Party], class: CharacterClass?, except: Char? = none) -> Bool {
   for party in parties {
     if party.rules.allowed is some(alphabet) {
-      return alphabet.any(character => is_offered(parties, class, character))
+      return alphabet.any(
+        character => character != except and is_offered(parties, class, character)
+      )
     }
   }
 
   // This nearly always ends within ASCII.
   last = if parties.any(party => party.rules.written.ascii_only) { 0x7e } else { 0x10ffff }
   for code in 0..=last {
-    if Char.of(u32(code)) is some(character) and is_offered(parties, class, character) {
-      return true
-    }
+    character = Char.of(u32(code)) else continue
+    if character != except and is_offered(parties, class, character) { return true }
   }
 
   false

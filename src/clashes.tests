@@ -102,3 +102,43 @@ test "a capital that always becomes another, as the Kelvin sign does, is no way 
   capitals = all_in_category("Lu") + all_in_category("Lt")
   expect blame([asking("all", Characters { min_upper: 1, forbidden: capitals })]) == ["all"]
 }
+
+test "a letter that joins a copy of itself needs room for something between the copies" {
+  e = "{self_joining_letter}"
+  alone = Characters { min_letters: 2, allowed: e }
+  expect not accepts([asking("rai", alone)], e + e)
+  expect blame([asking("rai", alone)]) == ["rai"]
+  expect accepts([asking("rai", Characters { ..alone, min_letters: 1 })], e)
+  expect accepts([asking("rai", Characters { ..alone, allowed: "{e}x" }, max_length: 2)], "xx")
+
+  spaced = Characters { min_letters: 3, min_digits: each(0, 1, 2), allowed: "{e}7" }
+  expect accepts([asking("rai", spaced, max_length: 5)], "{e}7{e}7{e}")
+  expect blame([asking("rai", spaced, max_length: 4)]) == ["rai"]
+}
+
+// The search counts characters as if none joined another. This shows that they can be typed that
+// way: first the letters that have no case, and then each other class.
+test "but for that letter, a character of any class can be typed again and again" {
+  set_time_limit(120s)
+  var counted = List<Char>(), attachments = Set<Char>()
+  for code in 0..=0x10ffff {
+    character = Char.of(u32(code)) else continue
+    if unicode.category(character) is :unassigned | :private_use { continue }
+    if not folding.survives_joining(character) { continue }
+    attachments.extend(unicode.nfd("{character}").char_list()[1..])
+    if CharacterClass.all.any(class => class.has(character)) { counted.push(character) }
+    if not CharacterClass.letter.has(character) {
+      kept_apart = [self_joining_letter, character, self_joining_letter]
+      expect folding.characters("{self_joining_letter}{character}{self_joining_letter}")
+        == kept_apart
+    }
+  }
+
+  for character in counted {
+    is_kept = folding.characters("{character}".repeat(3)) == [character; 3]
+    expect (character, is_kept) == (character, character != self_joining_letter)
+    if classes.kinds.any(kind => kind.has(character)) {
+      expect not attachments.has(unicode.nfd("{character}").char_list()[0])
+    }
+  }
+}

@@ -10,6 +10,9 @@ pub fn survives_joining(character: Char) -> Bool {
   Int(character) < 128 or characters("{character}") == [character]
 }
 
+// The Kirat Rai vowel sign E. It's the only letter that joins a copy of itself, to make another.
+pub const self_joining_letter: Char = '\u{16d67}'
+
 // The character without its case, accents or width, or a digit's script. That can be several
 // characters, as ß is ss, or none, as for a zero-width space.
 pub fn fold_character(character: Char) -> List<Char> {
