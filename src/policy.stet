@@ -2,7 +2,7 @@
 part ban_rules
 
 import ./advice
-import ./character_rules { CharacterRules }
+import ./character_rules { CharacterRules, kind_count, meets, permits, tally }
 import ./config { Config }
 import ./dates
 import ./details
@@ -35,6 +35,7 @@ pub type Policy {
   }
   claim @look_alikes.changes_only(folded_groups(@config))
   claim @look_alikes.keeps_apart(folded_groups(@config))
+  claim @character_rules.written == @config.characters
   claim @keyboard.is_laid_out_as(@config.keyboard)
   // The dictionaries have the listed words and no others.
   claim every key: [Char] {
@@ -342,8 +343,8 @@ pub fn Policy.score(self, password: Str, user_details: [Text] = []) -> Score? {
   scoring.cheapest(@find_patterns(characters, user_details), @config.costs.character)
 }
 
-// Every rule that a password could miss.
-pub spec fn Policy.rules(self) -> [Unmet] {
+// Every rule that a password could miss, in the order that a refusal lists them.
+pub fn Policy.rules(self) -> [Unmet; 11] {
   [
     :too_short(@config.min_length),
     :too_long(@config.max_length),
@@ -357,6 +358,72 @@ pub spec fn Policy.rules(self) -> [Unmet] {
     :banned,
     :too_predictable(@config.min_band),
   ]
+}
+
+// `bits` is the password's score, if it has one.
+spec fn Policy.is_missed(
+  self,
+  rule: Unmet,
+  characters: [Char],
+  is_banned: Bool,
+  bits: Int?,
+) -> Bool {
+  opaque
+
+  match rule {
+    :too_short(limit) => limit == @config.min_length and characters.size < limit
+    :too_long(limit) => limit == @config.max_length and characters.size > limit
+    :too_few(class, limit) =>
+      limit == @config.characters.minimum(class) and tally(characters, class) < limit
+    :too_few_kinds(limit) =>
+      limit == @config.characters.min_kinds and kind_count(characters) < limit
+    :not_allowed => any character in characters { not permits(@config.characters, character) }
+    :banned => is_banned
+    :too_predictable(band) =>
+      band == @config.min_band and bits is some(n) and n < @config.min_bits()
+  }
+}
+
+fn Policy.unmet(self, characters: [Char], is_banned: Bool, bits: Int?) -> List<Unmet> {
+  claim every rule: Unmet {
+    result.has(rule) == @is_missed(rule, characters, is_banned, bits)
+  }
+
+  claim result == @rules().filter(rule => result.has(rule))
+  claim result.is_empty()
+    == (@config.min_length <= characters.size <= @config.max_length
+      and meets(@config.characters, characters)
+      and not is_banned
+      and if bits is some(n) { n >= @config.min_bits() })
+
+  prove every rule: Unmet {
+    if @is_missed(rule, characters, is_banned, bits) { @rules().has(rule) }
+  } by {
+    unfold @is_missed(rule, characters, is_banned, bits)
+    cases rule
+  }
+
+  prove (every rule in @rules() { not @is_missed(rule, characters, is_banned, bits) })
+    == (@config.min_length <= characters.size <= @config.max_length
+      and meets(@config.characters, characters)
+      and not is_banned
+      and if bits is some(n) { n >= @config.min_bits() })
+
+  @rules().filter(rule => @misses(rule, characters, is_banned, bits))
+}
+
+fn Policy.misses(self, rule: Unmet, characters: [Char], is_banned: Bool, bits: Int?) -> Bool {
+  claim if @rules().has(rule) { result == @is_missed(rule, characters, is_banned, bits) }
+
+  match rule {
+    :too_short(limit) => characters.size < limit
+    :too_long(limit) => characters.size > limit
+    :too_few(class, limit) => not character_rules.has_enough(characters, class, limit)
+    :too_few_kinds(limit) => not character_rules.has_enough_kinds(characters, limit)
+    :not_allowed => not @character_rules.allows_all(characters)
+    :banned => is_banned
+    :too_predictable(_) => bits is some(scored) and scored < @config.min_bits()
+  }
 }
 
 // The verdict's name and numbers are the policy's own, and its rules and tips are in a fixed order,
@@ -381,21 +448,14 @@ pub fn Policy.judge(
   claim result.policy == @config.name
   claim result.band == if bits is some(n) { some(@config.bands.band_of(n)) } else { none }
   claim every rule: Unmet {
-    result.unmet.has(rule) == match rule {
-      :too_short(limit) => limit == @config.min_length and size < limit
-      :too_long(limit) => limit == @config.max_length and size > limit
-      :too_few(_, _) | :too_few_kinds(_) | :not_allowed =>
-        @character_rules.missed_by(folding.characters(password)).has(rule)
-      :banned => @is_banned(password)
-      :too_predictable(band) =>
-        band == @config.min_band and bits is some(n) and n < @config.min_bits()
-    }
+    result.unmet.has(rule)
+      == @is_missed(rule, folding.characters(password), @is_banned(password), bits)
   }
 
   claim @could_give(result)
   claim result.is_accepted()
     == (@config.min_length <= size <= @config.max_length
-      and @character_rules.missed_by(folding.characters(password)).is_empty()
+      and meets(@config.characters, folding.characters(password))
       and not @is_banned(password)
       and bits is some(n)
       and n >= @config.min_bits())
@@ -417,18 +477,11 @@ pub fn Policy.judge(
   characters = folding.characters(password)
   length = characters.size
   score = @score(password, user_details)
-  var unmet = List<Unmet>()
-  if length < @config.min_length { unmet.push(:too_short(@config.min_length)) }
-  if length > @config.max_length { unmet.push(:too_long(@config.max_length)) }
-  unmet.append(@character_rules.missed_by(characters))
-  if @is_banned(password) { unmet.push(:banned) }
-  if score is some(scored) and scored.bits < @config.min_bits() {
-    unmet.push(:too_predictable(@config.min_band))
-  }
-
-  // This step saves a long search.
-  prove unmet == @rules().filter(rule => unmet.has(rule))
-
+  unmet = @unmet(characters, @is_banned(password), score?.bits)
+  prove score?.bits == bits
+  prove unmet.has(:banned) == @is_banned(password)
+  prove (any rule in unmet { rule is :too_short(_) }) == (length < @config.min_length)
+  prove (any rule in unmet { rule is :too_long(_) }) == (length > @config.max_length)
   band = score.map(scored => @config.bands.band_of(scored.bits))
   kinds = score.map(scored => scored.pieces.map(piece => piece.kind)) else []
   has_room_to_grow = length < min(@config.max_length, shared_max_length else @config.max_length)
