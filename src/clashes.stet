@@ -1,11 +1,39 @@
 // Finds policies whose rules for characters can't be met together, within their longest passwords.
-import ./character_rules { CharacterRules }
+part clash_proofs
+
+import ./character_rules { CharacterRules, kind_count, meets, permits, tally }
 import ./classes { CharacterClass }
 import ./config { Config }
 import ./folding { self_joining_letter }
 
 // The part of a policy that can clash.
 type Party { name: Text, max_length: config.Length, rules: CharacterRules }
+
+// How many characters of each class a password has. `letters` includes `lower` and `upper`.
+data Mix { lower: Int, upper: Int, letters: Int, digits: Int, symbols: Int }
+
+// These could be a password's characters.
+pub spec fn is_password(characters: [Char]) -> Bool {
+  characters.size > 0 and folding.is_joined(characters)
+}
+
+spec fn suits(parties: [Party], characters: [Char]) -> Bool {
+  is_password(characters) and every party in parties {
+    characters.size <= party.max_length and meets(party.rules.written, characters)
+  }
+}
+
+spec fn may_use(parties: [Party], class: CharacterClass?, character: Char) -> Bool {
+  (if class is some(wanted) { wanted.has(character) })
+    and (every party in parties { permits(party.rules.written, character) })
+    and folding.survives_joining(character)
+}
+
+spec fn is_available(parties: [Party], class: CharacterClass?, except: Char?) -> Bool {
+  opaque
+
+  any character: Char { character != except and may_use(parties, class, character) }
+}
 
 // The names of the policies to blame, in the order that they were given. It's empty if some
 // password meets them all.
@@ -27,18 +55,61 @@ pub fn blame(configs: [Config]) -> List<Text> {
 
 // How many characters of each class a password has to have.
 fn needed(parties: [Party], class: CharacterClass) -> Int {
+  claim result >= 0 and every party in parties { party.rules.written.minimum(class) <= result }
+  claim result == 0 or any party in parties { party.rules.written.minimum(class) == result }
+
   parties.map(party => Int(party.rules.written.minimum(class))).max() else 0
 }
 
 fn needed_kinds(parties: [Party]) -> Int {
+  claim result >= 0 and every party in parties { party.rules.written.min_kinds <= result }
+  claim result == 0 or any party in parties { party.rules.written.min_kinds == result }
+
   parties.map(party => Int(party.rules.written.min_kinds)).max() else 0
 }
 
 fn can_be_met(parties: [Party]) -> Bool {
-  max_length = parties.map(party => party.max_length).min() else return true
-  for class in CharacterClass.all {
-    count = needed(parties, class)
-    if count > max_length or (count > 0 and not offers(parties, class)) { return false }
+  claim result == any characters: [Char] { suits(parties, characters) }
+
+  max_length = parties.map(party => party.max_length).min() else {
+    prove suits(parties, ['a'])
+    return true
+  }
+
+  prove every characters: [Char] {
+    if suits(parties, characters) {
+      characters.size <= max_length
+        and is_enough(parties, mix_of(characters))
+        and is_in_stock(parties, mix_of(characters))
+        and can_be_typed(parties, mix_of(characters))
+        and length_with(parties, mix_of(characters)) <= characters.size
+    }
+  } by {
+    a_password_has_a_mix(parties, characters)
+  }
+
+  if CharacterClass.all.any(class => needed(parties, class) > max_length) { return false }
+  mix = least_mix(parties) else return false
+  length = shortest_with(parties, mix) else return false
+  proof if length <= max_length { a_password_can_be_made(parties, mix, length) }
+  length <= max_length
+}
+
+// The mix that meets every minimum with the fewest characters.
+fn least_mix(parties: [Party]) -> Mix? {
+  claim if result is some(mix) { is_enough(parties, mix) and is_in_stock(parties, mix) }
+  claim every other: Mix {
+    if is_enough(parties, other) and is_in_stock(parties, other) {
+      result is some(mix)
+        and length_with(parties, mix) <= length_with(parties, other)
+        and if needs_gaps(parties, mix) { needs_gaps(parties, other) }
+    }
+  }
+
+  proof a_cased_letter_can_be_repeated(parties, :lower)
+  proof a_cased_letter_can_be_repeated(parties, :upper)
+  if CharacterClass.all.any(class => needed(parties, class) > 0 and not offers(parties, class)) {
+    return none
   }
 
   // The missing kinds are made up from letters first, since `min_letters` may need those anyway.
@@ -47,21 +118,34 @@ fn can_be_met(parties: [Party]) -> Bool {
   upper = planned(parties, :upper, edit missing)
   digits = planned(parties, :digit, edit missing)
   symbols = planned(parties, :symbol, edit missing)
-  if missing > 0 { return false }
+  if missing > 0 { return none }
 
-  letters = max(needed(parties, :letter), lower + upper)
-  var others = digits + symbols
-  if letters > 1 and not offers(parties, :letter, except: self_joining_letter) {
+  Mix { lower, upper, letters: max(needed(parties, :letter), lower + upper), digits, symbols }
+}
+
+// The length of the shortest password that has the mix.
+fn shortest_with(parties: [Party], mix: Mix) -> Int? {
+  claim (result is not none) == can_be_typed(parties, mix)
+  claim if result is some(length) { length == length_with(parties, mix) }
+
+  if not offers(parties, none) { return none }
+  var others = mix.digits + mix.symbols
+  if mix.letters > 1 and not offers(parties, :letter, except: self_joining_letter) {
     // Each copy of that letter has to be kept apart from the next.
-    if not offers(parties, none, except: self_joining_letter) { return false }
-    others = max(others, letters - 1)
+    if not offers(parties, none, except: self_joining_letter) { return none }
+    others = max(others, mix.letters - 1)
   }
 
-  letters + others <= max_length and offers(parties, none)
+  max(mix.letters + others, 1)
 }
 
 // How many of this kind the shortest password has. It gets one if a kind is still missing.
 fn planned(parties: [Party], kind: CharacterClass, edit missing: Int) -> Int {
+  spec is_added =
+    needed(parties, kind) == 0 and old missing > 0 and is_available(parties, kind, none)
+
+  claim result == needed(parties, kind) + Int(is_added) and missing == old missing - Int(is_added)
+
   count = needed(parties, kind)
   if count > 0 or missing <= 0 or not offers(parties, kind) { return count }
   missing -= 1
@@ -70,6 +154,8 @@ fn planned(parties: [Party], kind: CharacterClass, edit missing: Int) -> Int {
 
 // Whether a password can have some character of the class, or given none, any character at all.
 fn offers(parties: [Party], class: CharacterClass?, except: Char? = none) -> Bool {
+  claim result == is_available(parties, class, except)
+
   for party in parties {
     if party.rules.allowed is some(alphabet) {
       return alphabet.any(
@@ -89,6 +175,8 @@ fn offers(parties: [Party], class: CharacterClass?, except: Char? = none) -> Boo
 }
 
 fn is_offered(parties: [Party], class: CharacterClass?, character: Char) -> Bool {
+  claim result == may_use(parties, class, character)
+
   if class is some(wanted) and not wanted.has(character) { return false }
   parties.all(party => party.rules.allows(character)) and folding.survives_joining(character)
 }

@@ -13,6 +13,14 @@ pub fn survives_joining(character: Char) -> Bool {
 // The Kirat Rai vowel sign E. It's the only letter that joins a copy of itself, to make another.
 pub const self_joining_letter: Char = '\u{16d67}'
 
+// What's true of every list that `characters` gives. That's a fact of Unicode, which isn't proved.
+pub spec fn is_joined(characters: [Char]) -> Bool {
+  (every character in characters { survives_joining(character) })
+    and every at in 1..characters.size {
+      characters[at - 1] != self_joining_letter or characters[at] != self_joining_letter
+    }
+}
+
 // The character without its case, accents or width, or a digit's script. That can be several
 // characters, as ß is ss, or none, as for a zero-width space.
 pub fn fold_character(character: Char) -> List<Char> {

@@ -1,0 +1,319 @@
+// Why the search is exact: no password is shorter than the one that it plans, and that one exists.
+part of clashes
+
+proof fn classes_overlap_only_in_letters(character: Char) {
+  claim Int(CharacterClass.lower.has(character)) + Int(CharacterClass.upper.has(character))
+    <= Int(CharacterClass.letter.has(character))
+  claim Int(CharacterClass.letter.has(character))
+      + Int(CharacterClass.digit.has(character))
+      + Int(CharacterClass.symbol.has(character))
+    <= 1
+}
+
+proof fn tallies_fit(characters: [Char]) {
+  claim tally(characters, :lower) + tally(characters, :upper) <= tally(characters, :letter)
+  claim tally(characters, :letter) + tally(characters, :digit) + tally(characters, :symbol)
+    <= characters.size
+
+  if characters.last() is some(last) {
+    classes_overlap_only_in_letters(last)
+    tallies_fit(characters[..characters.size - 1])
+  }
+}
+
+proof fn copies_need_room(characters: [Char]) {
+  require every at in 1..characters.size {
+    characters[at - 1] != self_joining_letter or characters[at] != self_joining_letter
+  }
+
+  claim 2 * characters.count(character => character == self_joining_letter)
+    <= characters.size + Int(characters.last() == self_joining_letter)
+
+  if characters.size > 0 { copies_need_room(characters[..characters.size - 1]) }
+}
+
+proof fn what_is_used_is_available(parties: [Party], characters: [Char], class: CharacterClass) {
+  require suits(parties, characters)
+
+  claim if tally(characters, class) > 0 { is_available(parties, class, none) }
+
+  count_range(characters, character => class.has(character))
+  prove every character in characters {
+    if class.has(character) { may_use(parties, class, character) }
+  }
+}
+
+proof fn a_lone_letter_needs_room(parties: [Party], characters: [Char]) {
+  require suits(parties, characters), not is_available(parties, :letter, self_joining_letter)
+
+  claim 2 * tally(characters, :letter) - 1 <= characters.size
+  claim if characters.size > 1 { is_available(parties, none, self_joining_letter) }
+
+  prove every character in characters { may_use(parties, none, character) }
+  prove every character in characters {
+    if CharacterClass.letter.has(character) { may_use(parties, :letter, character) }
+  }
+
+  copies_need_room(characters)
+  prove tally(characters, :letter)
+    <= characters.count(character => character == self_joining_letter)
+  prove if characters.size > 1 {
+    may_use(parties, none, characters[0]) and may_use(parties, none, characters[1])
+  }
+}
+
+spec fn mix_of(characters: [Char]) -> Mix {
+  require characters.size <= 0xffff_ffff
+
+  Mix {
+    lower: tally(characters, :lower),
+    upper: tally(characters, :upper),
+    letters: tally(characters, :letter),
+    digits: tally(characters, :digit),
+    symbols: tally(characters, :symbol),
+  }
+}
+
+spec fn is_enough(parties: [Party], mix: Mix) -> Bool {
+  mix.lower >= 0
+    and mix.upper >= 0
+    and mix.digits >= 0
+    and mix.symbols >= 0
+    and mix.lower + mix.upper <= mix.letters
+    and every party in parties {
+      mix.lower >= party.rules.written.min_lower
+        and mix.upper >= party.rules.written.min_upper
+        and mix.letters >= party.rules.written.min_letters
+        and mix.digits >= party.rules.written.min_digits
+        and mix.symbols >= party.rules.written.min_symbols
+        and min(mix.lower, 1) + min(mix.upper, 1) + min(mix.digits, 1) + min(mix.symbols, 1)
+          >= party.rules.written.min_kinds
+    }
+}
+
+spec fn is_in_stock(parties: [Party], mix: Mix) -> Bool {
+  (mix.lower == 0 or is_available(parties, :lower, none))
+    and (mix.upper == 0 or is_available(parties, :upper, none))
+    and (mix.letters == 0 or is_available(parties, :letter, none))
+    and (mix.digits == 0 or is_available(parties, :digit, none))
+    and (mix.symbols == 0 or is_available(parties, :symbol, none))
+}
+
+spec fn needs_gaps(parties: [Party], mix: Mix) -> Bool {
+  mix.letters > 1 and not is_available(parties, :letter, self_joining_letter)
+}
+
+spec fn can_be_typed(parties: [Party], mix: Mix) -> Bool {
+  is_available(parties, none, none)
+    and if needs_gaps(parties, mix) { is_available(parties, none, self_joining_letter) }
+}
+
+spec fn length_with(parties: [Party], mix: Mix) -> Int {
+  least = if needs_gaps(parties, mix) { 2 * mix.letters - 1 } else { 1 }
+  max(mix.letters + mix.digits + mix.symbols, least)
+}
+
+proof fn a_cased_letter_can_be_repeated(parties: [Party], class: CharacterClass) {
+  require class == :lower or class == :upper
+
+  claim if is_available(parties, class, none) {
+    is_available(parties, :letter, self_joining_letter) and is_available(parties, :letter, none)
+  }
+
+  prove not class.has(self_joining_letter) by { cases class }
+  prove every character: Char {
+    if may_use(parties, class, character) { may_use(parties, :letter, character) }
+  } by {
+    classes_overlap_only_in_letters(character)
+  }
+}
+
+proof fn a_password_has_a_mix(parties: [Party], characters: [Char]) {
+  require suits(parties, characters)
+
+  require characters.size <= 0xffff_ffff
+
+  spec mix = mix_of(characters)
+
+  claim is_enough(parties, mix) and is_in_stock(parties, mix) and can_be_typed(parties, mix)
+  claim length_with(parties, mix) <= characters.size
+
+  prove may_use(parties, none, characters[0])
+
+  tallies_fit(characters)
+  what_is_used_is_available(parties, characters, :lower)
+  what_is_used_is_available(parties, characters, :upper)
+  what_is_used_is_available(parties, characters, :letter)
+  what_is_used_is_available(parties, characters, :digit)
+  what_is_used_is_available(parties, characters, :symbol)
+  if not is_available(parties, :letter, self_joining_letter) {
+    a_lone_letter_needs_room(parties, characters)
+  }
+}
+
+// Copies of some character that's available, or nothing if none is.
+spec fn copies(parties: [Party], class: CharacterClass?, count: Int) -> [Char] {
+  opaque
+
+  claim every character in result {
+    character != self_joining_letter and may_use(parties, class, character)
+  }
+
+  claim if count >= 0 and is_available(parties, class, self_joining_letter) { result.size == count }
+  claim result.size <= max(count, 0)
+
+  if count <= 0 { return [] }
+  character = first_available(parties, class, 0x110000) else return []
+  copies(parties, class, count - 1) + [character]
+}
+
+spec fn first_available(parties: [Party], class: CharacterClass?, below: Int) -> Char? {
+  claim if result is some(found) {
+    found != self_joining_letter and may_use(parties, class, found)
+  }
+
+  claim every character: Char {
+    if Int(character) < below
+        and character != self_joining_letter
+        and may_use(parties, class, character) {
+      result is not none
+    }
+  }
+
+  if below <= 0 { return none }
+  if below <= 0x110000
+      and Char.of(u32(below - 1)) is some(character)
+      and character != self_joining_letter
+      and may_use(parties, class, character) {
+    return character
+  }
+
+  first_available(parties, class, below - 1)
+}
+
+// Puts the self-joining letter before each of the first `count` characters, or at the end.
+spec fn woven(others: [Char], count: Int) -> [Char] {
+  if count <= 0 { return others }
+  if others.is_empty() { return [self_joining_letter] }
+  [self_joining_letter, others[0]] + woven(others[1..], count - 1)
+}
+
+proof fn weaving_keeps_copies_apart(others: [Char], count: Int) {
+  require 0 <= count <= others.size + 1, not others.has(self_joining_letter)
+
+  spec all = woven(others, count)
+
+  claim all.size == others.size + count
+  claim every character in all {
+    others.has(character) or (count > 0 and character == self_joining_letter)
+  }
+
+  claim every at in 1..all.size {
+    all[at - 1] != self_joining_letter or all[at] != self_joining_letter
+  }
+
+  if count > 0 and others.size > 0 { weaving_keeps_copies_apart(others[1..], count - 1) }
+}
+
+proof fn weaving_adds_copies(others: [Char], count: Int, class: CharacterClass) {
+  require 0 <= count <= others.size + 1
+
+  claim tally(woven(others, count), class)
+    == tally(others, class) + if class.has(self_joining_letter) { count } else { 0 }
+
+  if count > 0 and others.size > 0 {
+    weaving_adds_copies(others[1..], count - 1, class)
+    prove others == [others[0]] + others[1..]
+  }
+}
+
+proof fn a_password_can_be_made(parties: [Party], mix: Mix, length: Int) {
+  require is_enough(parties, mix), is_in_stock(parties, mix), can_be_typed(parties, mix)
+  require length == length_with(parties, mix), length <= 0xffff_ffff
+  require every party in parties { length <= party.max_length }
+
+  claim any characters: [Char] { suits(parties, characters) }
+
+  spec count = copies_needed(parties, mix)
+  spec others = other_characters(parties, mix)
+  spec all = woven(others, count)
+  the_others_have_the_mix(parties, mix)
+  prove if count > 0 { may_use(parties, none, self_joining_letter) }
+  prove if not is_available(parties, :letter, self_joining_letter) and mix.letters > 0 {
+    CharacterClass.letter.has(self_joining_letter)
+  }
+
+  weaving_keeps_copies_apart(others, count)
+  weaving_adds_copies(others, count, :lower)
+  weaving_adds_copies(others, count, :upper)
+  weaving_adds_copies(others, count, :letter)
+  weaving_adds_copies(others, count, :digit)
+  weaving_adds_copies(others, count, :symbol)
+  prove every character in all { may_use(parties, none, character) }
+  prove is_password(all)
+  prove tally(all, :letter) >= mix.letters
+  prove suits(parties, all)
+}
+
+// How often the planned password has the self-joining letter, which is a last resort.
+spec fn copies_needed(parties: [Party], mix: Mix) -> Int {
+  if not is_available(parties, none, self_joining_letter) { return 1 }
+  if is_available(parties, :letter, self_joining_letter) { 0 } else { mix.letters }
+}
+
+spec fn other_characters(parties: [Party], mix: Mix) -> [Char] {
+  opaque
+
+  counted = copies(parties, :lower, mix.lower)
+    + copies(parties, :upper, mix.upper)
+    + copies(parties, :letter, mix.letters - mix.lower - mix.upper)
+    + copies(parties, :digit, mix.digits)
+    + copies(parties, :symbol, mix.symbols)
+  counted
+    + copies(parties, none, length_with(parties, mix) - copies_needed(parties, mix) - counted.size)
+}
+
+proof fn copies_of_a_kind(parties: [Party], kind: CharacterClass, count: Int) {
+  require kind != :letter, count >= 0, count == 0 or is_available(parties, kind, none)
+
+  spec run = copies(parties, kind, count)
+
+  claim run.size == count and tally(run, kind) == count
+  claim if kind is :lower | :upper { tally(run, :letter) == count }
+  claim if count > 0 { is_available(parties, none, self_joining_letter) }
+
+  prove not kind.has(self_joining_letter) by { cases kind }
+  prove count == 0 or is_available(parties, kind, self_joining_letter)
+  prove if count > 0 { may_use(parties, none, run[0]) }
+  tallies_fit(run)
+}
+
+proof fn the_others_have_the_mix(parties: [Party], mix: Mix) {
+  require is_enough(parties, mix), is_in_stock(parties, mix), can_be_typed(parties, mix)
+
+  spec others = other_characters(parties, mix)
+
+  claim others.size + copies_needed(parties, mix) == length_with(parties, mix)
+  claim every character in others {
+    character != self_joining_letter and may_use(parties, none, character)
+  }
+
+  claim tally(others, :lower) >= mix.lower and tally(others, :upper) >= mix.upper
+  claim tally(others, :digit) >= mix.digits and tally(others, :symbol) >= mix.symbols
+  claim if is_available(parties, :letter, self_joining_letter) {
+    tally(others, :letter) >= mix.letters
+  }
+
+  a_cased_letter_can_be_repeated(parties, :lower)
+  a_cased_letter_can_be_repeated(parties, :upper)
+  copies_of_a_kind(parties, :lower, mix.lower)
+  copies_of_a_kind(parties, :upper, mix.upper)
+  copies_of_a_kind(parties, :digit, mix.digits)
+  copies_of_a_kind(parties, :symbol, mix.symbols)
+  spec rest = copies(parties, :letter, mix.letters - mix.lower - mix.upper)
+  prove tally(rest, :letter) == rest.size
+  prove if rest.size > 0 { is_available(parties, :letter, self_joining_letter) }
+  prove if is_available(parties, :letter, self_joining_letter) {
+    is_available(parties, none, self_joining_letter)
+  }
+}
