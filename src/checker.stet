@@ -16,6 +16,12 @@ pub type Checker {
 }
   // With no policies, every password would be accepted.
   claim @policies.size > 0
+  claim @clashing.is_empty() == clashes.can_all_agree(configs_of(@policies))
+  claim @clashing.is_empty() or clashes.are_the_culprits(configs_of(@policies), @clashing)
+
+spec fn configs_of(policies: [Policy]) -> [Config] {
+  policies.map(each_policy => each_policy.config)
+}
 
 pub type SetupError = no_policies | repeated_name(Text)
 
@@ -48,10 +54,10 @@ pub fn Checker.new(configs: [Config]) -> Checker fails SetupError {
     if not names.add(each_config.name) { fail SetupError.repeated_name(each_config.name) }
   }
 
-  Checker {
-    policies: configs.map(each_config => Policy.new(each_config)),
-    clashing: clashes.blame(configs),
-  }
+  policies = configs.map(each_config => Policy.new(each_config))
+  prove identical(configs_of(policies), configs)
+  prove clashes.has_distinct_names(configs)
+  Checker { policies, clashing: clashes.blame(configs) }
 }
 
 // If there are any, no password can be accepted.
@@ -114,6 +120,17 @@ pub fn Checker.check(self, password: Str, user_details: [Text] = []) -> Report {
 
   // The conflicts are the same for every password.
   claim result.conflicts == @conflicts()
+
+  // A clash takes this for granted, so a password that belied it would make the report false.
+  if not @clashing.is_empty() and not folding.looks_joined(folding.characters(password)) {
+    panic("joining accents left a character that it should have changed")
+  }
+
+  prove if not @clashing.is_empty() and folding.characters(password).size > 0 {
+    any each_policy in @policies {
+      not clashes.fits(each_policy.config, folding.characters(password))
+    }
+  }
 
   max_length = @max_length()
   Report {

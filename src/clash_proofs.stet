@@ -317,3 +317,86 @@ proof fn the_others_have_the_mix(parties: [Party], mix: Mix) {
     is_available(parties, none, self_joining_letter)
   }
 }
+
+proof fn fewer_parties_are_easier(parties: [Party], at: Int, later: Int) {
+  require 0 <= at <= later < parties.size - 1, can_be_suited(parties.without(later + 1))
+
+  claim can_be_suited(parties.without(at).without(later))
+
+  prove every characters: [Char] {
+    if suits(parties.without(later + 1), characters) {
+      suits(parties.without(at).without(later), characters)
+    }
+  }
+}
+
+spec fn is_party_to(party: Party, policy: Config) -> Bool {
+  party.name == policy.name
+    and party.max_length == policy.max_length
+    and party.rules.written == policy.characters
+}
+
+spec fn are_parties_to(parties: [Party], configs: [Config]) -> Bool {
+  parties.size == configs.size
+    and every at in 0..configs.size { is_party_to(parties[at], configs[at]) }
+}
+
+proof fn the_names_are_to_blame(
+  configs: [Config],
+  parties: [Party],
+  blamed: [Party],
+  names: [Text],
+) {
+  require has_distinct_names(configs), are_parties_to(parties, configs)
+  require every party in blamed {
+    any given in parties { identical(party, given) }
+  }
+
+  require names.size == blamed.size, every at in 0..names.size { names[at] == blamed[at].name }
+  require not can_be_suited(blamed),
+    every at in 0..blamed.size { can_be_suited(blamed.without(at)) }
+
+  claim not names.is_empty() and are_the_culprits(configs, names)
+
+  prove if blamed.is_empty() { suits(blamed, ['a']) }
+  prove every party in blamed {
+    any policy in configs { is_party_to(party, policy) }
+  }
+
+  prove every party in blamed {
+    every policy in configs {
+      if party.name == policy.name { is_party_to(party, policy) }
+    }
+  }
+
+  prove every characters: [Char] {
+    if is_password(characters)
+        and (every policy in configs {
+          if names.has(policy.name) { fits(policy, characters) }
+        }) {
+      suits(blamed, characters)
+    }
+  }
+
+  prove every at in 0..names.size { can_agree(configs, names, names[at]) } by {
+    prove every characters: [Char] {
+      if suits(blamed.without(at), characters) {
+        every policy in configs {
+          if names.has(policy.name) and names[at] != policy.name { fits(policy, characters) }
+        }
+      }
+    } by {
+      prove every other in 0..blamed.size {
+        if other != at {
+          characters.size <= blamed[other].max_length
+            and meets(blamed[other].rules.written, characters)
+        }
+      } by {
+        prove identical(
+          blamed[other],
+          blamed.without(at)[if other < at { other } else { other - 1 }],
+        )
+      }
+    }
+  }
+}

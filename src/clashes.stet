@@ -35,22 +35,104 @@ spec fn is_available(parties: [Party], class: CharacterClass?, except: Char?) ->
   any character: Char { character != except and may_use(parties, class, character) }
 }
 
-// The names of the policies to blame, in the order that they were given. It's empty if some
-// password meets them all.
+pub spec fn fits(policy: Config, characters: [Char]) -> Bool {
+  characters.size <= policy.max_length and meets(policy.characters, characters)
+}
+
+// Some password fits all of the policies that are named, apart from any that's excused.
+pub spec fn can_agree(configs: [Config], names: [Text], excused: Text?) -> Bool {
+  opaque
+
+  any characters: [Char] {
+    is_password(characters) and every policy in configs {
+      if names.has(policy.name) and excused != policy.name { fits(policy, characters) }
+    }
+  }
+}
+
+// The policies that are named clash by themselves, and wouldn't without any one of them.
+pub spec fn are_the_culprits(configs: [Config], names: [Text]) -> Bool {
+  opaque
+
+  not can_agree(configs, names, none) and every name in names { can_agree(configs, names, name) }
+}
+
+pub spec fn can_all_agree(configs: [Config]) -> Bool {
+  any characters: [Char] {
+    is_password(characters) and every policy in configs { fits(policy, characters) }
+  }
+}
+
+// The names of the policies to blame, in the order that they were given.
 pub fn blame(configs: [Config]) -> List<Text> {
-  var parties = configs.map(each_config => Party {
+  claim result.is_empty() == can_all_agree(configs)
+  claim if has_distinct_names(configs) and not result.is_empty() {
+    are_the_culprits(configs, result)
+  }
+
+  parties = configs.map(each_config => Party {
     name: each_config.name,
     max_length: each_config.max_length,
     rules: CharacterRules.new(each_config.characters),
   })
 
-  if can_be_met(parties) { return [] }
-  for at in reverse 0..configs.size {
-    left_out = parties.remove(at)
-    if can_be_met(parties) { parties.insert(at, left_out) }
+  prove are_parties_to(parties, configs)
+  prove every characters: [Char] {
+    suits(parties, characters)
+      == (is_password(characters) and every policy in configs { fits(policy, characters) })
   }
 
-  parties.map(party => party.name)
+  if can_be_met(parties) { return [] }
+  blamed = narrowed(parties)
+  prove if blamed.is_empty() { suits(blamed, ['a']) }
+  names = blamed.map(party => party.name)
+  proof if has_distinct_names(configs) { the_names_are_to_blame(configs, parties, blamed, names) }
+  names
+}
+
+pub spec fn has_distinct_names(configs: [Config]) -> Bool {
+  every at in 0..configs.size {
+    every earlier in 0..at { configs[earlier].name != configs[at].name }
+  }
+}
+
+spec fn can_be_suited(parties: [Party]) -> Bool {
+  any characters: [Char] { suits(parties, characters) }
+}
+
+// Goes from last to first, and leaves out each party that the clash doesn't need.
+fn narrowed(parties: [Party]) -> List<Party> {
+  proved require not can_be_suited(parties)
+
+  claim not can_be_suited(result)
+  claim every party in result {
+    any given in parties { identical(party, given) }
+  }
+
+  claim every at in 0..result.size { can_be_suited(result.without(at)) }
+
+  var kept = copy parties
+  for at in reverse 0..parties.size {
+    invariant at <= kept.size and not can_be_suited(kept)
+    invariant every party in kept {
+      any given in parties { identical(party, given) }
+    }
+
+    invariant every later in at..kept.size { can_be_suited(kept.without(later)) }
+
+    spec before = kept
+    left_out = kept.remove(at)
+    if can_be_met(kept) {
+      kept.insert(at, left_out)
+      prove identical(kept, before)
+    } else {
+      prove every later in at..kept.size { can_be_suited(kept.without(later)) } by {
+        fewer_parties_are_easier(before, at, later)
+      }
+    }
+  }
+
+  kept
 }
 
 // How many characters of each class a password has to have.
@@ -69,7 +151,7 @@ fn needed_kinds(parties: [Party]) -> Int {
 }
 
 fn can_be_met(parties: [Party]) -> Bool {
-  claim result == any characters: [Char] { suits(parties, characters) }
+  claim result == can_be_suited(parties)
 
   max_length = parties.map(party => party.max_length).min() else {
     prove suits(parties, ['a'])

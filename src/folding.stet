@@ -21,6 +21,18 @@ pub spec fn is_joined(characters: [Char]) -> Bool {
     }
 }
 
+pub fn looks_joined(characters: [Char]) -> Bool {
+  claim result == is_joined(characters)
+
+  for at in 1..characters.size {
+    if characters[at - 1] == self_joining_letter and characters[at] == self_joining_letter {
+      return false
+    }
+  }
+
+  characters.all(survives_joining)
+}
+
 // The character without its case, accents or width, or a digit's script. That can be several
 // characters, as ß is ss, or none, as for a zero-width space.
 pub fn fold_character(character: Char) -> List<Char> {

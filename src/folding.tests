@@ -78,3 +78,20 @@ test "every character in Unicode is the same key in every case" {
     }
   }
 }
+
+test "joining leaves no character that it would change alone, and no two that join each other" (
+  noise: [Text; 2],
+) {
+  awkward = each("", "\u{212a}", "\u{958}", "\u{344}", "\u{16d67}".repeat(each(2..6)))
+  expect looks_joined(characters(noise[0] + awkward + noise[1]))
+}
+
+test "whatever any character in Unicode becomes when it's joined, it stays" {
+  set_time_limit(120s)
+  for code in 0..=0x10ffff {
+    character = Char.of(u32(code)) else continue
+    expect (code, looks_joined(characters("{character}{character}"))) == (code, true)
+  }
+}
+
+expect not looks_joined(['\u{212a}']) and not looks_joined([self_joining_letter; 2])
