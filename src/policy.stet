@@ -344,7 +344,7 @@ pub fn Policy.score(self, password: Str, user_details: [Text] = []) -> Score? {
 }
 
 // Every rule that a password could miss, in the order that a refusal lists them.
-pub fn Policy.rules(self) -> [Unmet; 11] {
+pub spec fn Policy.rules(self) -> [Unmet] {
   [
     :too_short(@config.min_length),
     :too_long(@config.max_length),
@@ -409,7 +409,27 @@ fn Policy.unmet(self, characters: [Char], is_banned: Bool, bits: Int?) -> List<U
       and not is_banned
       and if bits is some(n) { n >= @config.min_bits() })
 
-  @rules().filter(rule => @misses(rule, characters, is_banned, bits))
+  @checklist().filter(rule => @misses(rule, characters, is_banned, bits))
+}
+
+// This is written apart from `rules`, so that a slip in either fails the proof.
+fn Policy.checklist(self) -> [Unmet; 11] {
+  claim result == @rules()
+
+  wanted = @config.characters
+  [
+    :too_short(@config.min_length),
+    :too_long(@config.max_length),
+    :too_few(:lower, wanted.minimum(:lower)),
+    :too_few(:upper, wanted.minimum(:upper)),
+    :too_few(:letter, wanted.minimum(:letter)),
+    :too_few(:digit, wanted.minimum(:digit)),
+    :too_few(:symbol, wanted.minimum(:symbol)),
+    :too_few_kinds(wanted.min_kinds),
+    :not_allowed,
+    :banned,
+    :too_predictable(@config.min_band),
+  ]
 }
 
 fn Policy.misses(self, rule: Unmet, characters: [Char], is_banned: Bool, bits: Int?) -> Bool {
