@@ -1,0 +1,36 @@
+#!/bin/sh
+# Runs the rules for characters on a huge password, a huge alphabet and many policies.
+set -eu
+
+# Usage: policy NAME MAX_LENGTH RULES
+policy() {
+  echo "{\"name\": \"$1\", \"min_length\": 1, \"max_length\": $2, \"min_band\": \"weak\","
+  echo "\"characters\": {$3}}"
+}
+
+# Usage: expect_no TEXT ARGUMENT...
+expect_no() {
+  text=$1
+  shift
+  code=0
+  timeout 60 "$PROGRAM" "$@" > out || code=$?
+  if [ "$code" != 1 ] || ! grep -qF -- "$text" out; then
+    echo "expected 1 and '$text', but got $code: $(head -c 500 out)"
+    exit 1
+  fi
+}
+
+ones() { head -c "$1" /dev/zero | tr '\0' 1; }
+
+policy strict 64 '"min_lower": 1, "min_digits": 1, "min_kinds": 3, "forbidden": "<"' > strict.json
+{ ones 10000000; echo '<'; } | expect_no "isn't allowed" check strict.json
+
+policy wide 64 "\"min_letters\": 1, \"allowed\": \"$(ones 5000000)\"" > wide.json
+expect_no 'rules of wide.' conflicts wide.json
+
+for number in $(seq 300); do
+  policy "p$number" 64 '"min_kinds": 4, "forbidden": "<>"' > "p$number.json"
+done
+
+policy short 3 '' > short.json
+expect_no 'rules of p1 and short.' conflicts p*.json short.json
