@@ -69,7 +69,8 @@ pub fn CharacterRules.allows(self, character: Char) -> Bool {
 pub fn CharacterRules.allows_all(self, characters: [Char]) -> Bool {
   claim result == every character in characters { permits(@written, character) }
 
-  characters.all(character => @allows(character))
+  allows_anything = not @written.ascii_only and @allowed is none and @forbidden.is_empty()
+  allows_anything or characters.all(character => @allows(character))
 }
 
 pub fn has_enough(characters: [Char], class: CharacterClass, min_count: Int) -> Bool {

@@ -494,10 +494,11 @@ pub fn Policy.judge(
       })
   }
 
+  score = @score(password, user_details)
+  is_banned = @is_banned(password)
   characters = folding.characters(password)
   length = characters.size
-  score = @score(password, user_details)
-  unmet = @unmet(characters, @is_banned(password), score?.bits)
+  unmet = @unmet(characters, is_banned, score?.bits)
   prove score?.bits == bits
   prove unmet.has(:banned) == @is_banned(password)
   prove (any rule in unmet { rule is :too_short(_) }) == (length < @config.min_length)
