@@ -8,14 +8,25 @@ cd product
 stet add "$library" acme/passcheck
 
 cat > src/main.stet <<'END'
-import acme/passcheck { Checker }
+import acme/passcheck { Characters, Checker, Config }
 
 fn main() {
   policy = `{"name": "shop", "min_length": 8, "max_length": 64}`
   checker = Checker.new([passcheck.parse(policy)])
   Console.print(checker.check("MartaNowak", ["Marta Nowak"]).explain())
+
+  characters = Characters { min_digits: 4, allowed: "0123456789" }
+  pin = Checker.new([Config { name: "pin", min_length: 1, max_length: 3, characters }])
+  report = pin.check("12a")
+  if report.verdicts[0].unmet.has(:too_few(:digit, 4)) { Console.print("too few digits") }
+  if report.conflicts.last() is some(:characters(names)) {
+    Console.print("clash of {names.join(", ")}")
+  }
 }
 END
 
 stet build src/main.stet --dev -o product
-./product | grep -qF 'shop: refused (weak)'
+./product > out
+grep -qF 'shop: refused (weak)' out
+grep -qF 'too few digits' out
+grep -qF 'clash of pin' out
