@@ -1,24 +1,12 @@
 // Why the search is exact: no password is shorter than the one that it plans, and that one exists.
 part of clashes
 
-proof fn classes_overlap_only_in_letters(character: Char) {
-  claim Int(CharacterClass.lower.has(character)) + Int(CharacterClass.upper.has(character))
-    <= Int(CharacterClass.letter.has(character))
-  claim Int(CharacterClass.letter.has(character))
-      + Int(CharacterClass.digit.has(character))
-      + Int(CharacterClass.symbol.has(character))
-    <= 1
-}
-
 proof fn tallies_fit(characters: [Char]) {
   claim tally(characters, :lower) + tally(characters, :upper) <= tally(characters, :letter)
   claim tally(characters, :letter) + tally(characters, :digit) + tally(characters, :symbol)
     <= characters.size
 
-  if characters.last() is some(last) {
-    classes_overlap_only_in_letters(last)
-    tallies_fit(characters[..characters.size - 1])
-  }
+  if characters.last() is some(last) { tallies_fit(characters[..characters.size - 1]) }
 }
 
 proof fn copies_need_room(characters: [Char]) {
@@ -38,9 +26,6 @@ proof fn what_is_used_is_available(parties: [Party], characters: [Char], class: 
   claim if tally(characters, class) > 0 { is_available(parties, class, none) }
 
   count_range(characters, character => class.has(character))
-  prove every character in characters {
-    if class.has(character) { may_use(parties, class, character) }
-  }
 }
 
 proof fn a_lone_letter_needs_room(parties: [Party], characters: [Char]) {
@@ -120,12 +105,7 @@ proof fn a_cased_letter_can_be_repeated(parties: [Party], class: CharacterClass)
     is_available(parties, :letter, self_joining_letter) and is_available(parties, :letter, none)
   }
 
-  prove not class.has(self_joining_letter) by { cases class }
-  prove every character: Char {
-    if may_use(parties, class, character) { may_use(parties, :letter, character) }
-  } by {
-    classes_overlap_only_in_letters(character)
-  }
+  prove not class.has(self_joining_letter)
 }
 
 proof fn a_password_has_a_mix(parties: [Party], characters: [Char]) {
@@ -141,6 +121,8 @@ proof fn a_password_has_a_mix(parties: [Party], characters: [Char]) {
   prove may_use(parties, none, characters[0])
 
   tallies_fit(characters)
+
+  // The password itself shows that each class that it has is available.
   what_is_used_is_available(parties, characters, :lower)
   what_is_used_is_available(parties, characters, :upper)
   what_is_used_is_available(parties, characters, :letter)
@@ -221,10 +203,7 @@ proof fn weaving_adds_copies(others: [Char], count: Int, class: CharacterClass) 
   claim tally(woven(others, count), class)
     == tally(others, class) + if class.has(self_joining_letter) { count } else { 0 }
 
-  if count > 0 and others.size > 0 {
-    weaving_adds_copies(others[1..], count - 1, class)
-    prove others == [others[0]] + others[1..]
-  }
+  if count > 0 and others.size > 0 { weaving_adds_copies(others[1..], count - 1, class) }
 }
 
 proof fn a_password_can_be_made(parties: [Party], mix: Mix, length: Int) {
@@ -284,7 +263,6 @@ proof fn copies_of_a_kind(parties: [Party], kind: CharacterClass, count: Int) {
 
   prove not kind.has(self_joining_letter) by { cases kind }
   prove count == 0 or is_available(parties, kind, self_joining_letter)
-  prove if count > 0 { may_use(parties, none, run[0]) }
   tallies_fit(run)
 }
 
@@ -322,12 +300,6 @@ proof fn fewer_parties_are_easier(parties: [Party], at: Int, later: Int) {
   require 0 <= at <= later < parties.size - 1, can_be_suited(parties.without(later + 1))
 
   claim can_be_suited(parties.without(at).without(later))
-
-  prove every characters: [Char] {
-    if suits(parties.without(later + 1), characters) {
-      suits(parties.without(at).without(later), characters)
-    }
-  }
 }
 
 spec fn is_party_to(party: Party, policy: Config) -> Bool {

@@ -76,7 +76,6 @@ pub fn blame(configs: [Config]) -> List<Text> {
     rules: CharacterRules.new(each_config.characters),
   })
 
-  prove are_parties_to(parties, configs)
   prove every characters: [Char] {
     suits(parties, characters)
       == (is_password(characters) and every policy in configs { fits(policy, characters) })
@@ -170,6 +169,7 @@ fn can_be_met(parties: [Party]) -> Bool {
     a_password_has_a_mix(parties, characters)
   }
 
+  // A count can be as large as any Int, so this comes before they're added up.
   if CharacterClass.all.any(class => needed(parties, class) > max_length) { return false }
   mix = least_mix(parties) else return false
   length = shortest_with(parties, mix) else return false

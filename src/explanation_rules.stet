@@ -17,7 +17,6 @@ proof fn a_verdicts_line_is_stock(judging: Policy, judged: Verdict, line: Text) 
 
   claim is_stock_line(line, judging)
 
-  prove every rule in judged.unmet { judging.rules().has(rule) }
   prove if any rule in judged.unmet { line == rule.line() } {
     any rule in judging.rules() { line == rule.line() }
   }

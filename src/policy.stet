@@ -499,7 +499,6 @@ pub fn Policy.judge(
   characters = folding.characters(password)
   length = characters.size
   unmet = @unmet(characters, is_banned, score?.bits)
-  prove score?.bits == bits
   prove unmet.has(:banned) == @is_banned(password)
   prove (any rule in unmet { rule is :too_short(_) }) == (length < @config.min_length)
   prove (any rule in unmet { rule is :too_long(_) }) == (length > @config.max_length)
