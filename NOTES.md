@@ -1,7 +1,7 @@
 # Notes
 
 ## Open questions
-None.
+- Should the tip about a passphrase be left out when it can't be followed, because `passphrase_length` is over some policy's `max_length`? Its ticket makes no exception, so today it's given, unless rule 7 forbids it.
 
 ## What must always hold
 1. Every character of my password is scored exactly once.
@@ -12,8 +12,10 @@ None.
 6. Policies are said to contradict each other only when no password could satisfy them.
 7. One report never tells me both to lengthen and to shorten my password.
 8. A date, sequence or keyboard run costs no more for wide characters, added accents, another script's digits or invisible characters inside it. The one limit is that a run through keys that type ignored characters, such as an Arabic layout's vowels, is found only as typed.
-9. My password is accepted only if it meets every character rule of every policy, and a refusal lists exactly those that it missed, without showing any of its characters.
+9. My password is accepted only if it meets every character rule of every policy, apart from those that rule 11 excuses, and a refusal lists exactly those that it missed, without showing any of its characters.
 10. The conflict of character rules is listed exactly when nothing could meet those rules, and each policy that it names is needed for the clash.
+11. If my password reaches a policy's `passphrase_length`, it's never refused for that policy's six minimums, and it's excused from nothing else.
+12. A shorter password is still held to all six.
 
 ## Other rules
 - A character is a Unicode code point, after accents are joined to their letters (NFC). Spaces count, and nothing is trimmed.
@@ -40,9 +42,12 @@ None.
 - A pattern is used, and advised against, only where it lowers the score. A strong password that's accepted gets no advice.
 - A coincidence with fixed wording isn't quoting. Someone whose password is "least" still sees that word in "It needs at least 12 characters".
 - "Make it longer" is only given if the password is shorter than the longest that each policy in the check allows. So it can be missing even beside "It needs at least 12 characters".
+- The tip about a passphrase says to lengthen, so by rule 7 it's left out if the password is too long for any policy in the check.
 - Policies contradict each other if one's least length, or the score that it needs, doesn't fit in another's longest password. A policy can contradict itself. It still loads, and every report lists the conflict.
 - Character rules fold nothing. So a lone accent such as ´ counts as a symbol, and forbidding < forbids neither ＜ nor ≮, even where that's typed as < and a mark.
 - `allowed` and `forbidden` are each joined as a whole text, so a mark that's meant on its own has to come first, or after a character that it doesn't join.
 - Character rules clash if no password meets them once its accents are joined. So the Kelvin sign, which becomes K, is no way around a forbidden K. And two of the Kirat Rai letter U+16D67 in a row become another letter, so where it's the only letter allowed, there has to be room for something between them.
+- A passphrase is a way out of a clash, if every policy allows one that long. The marks U+113C2 and U+1611E join their own copies too, so where one of them or U+16D67 is the only character allowed, no password is longer than one character.
+- A `passphrase_length` of null is an error, though an `allowed` of null is the same as none.
 - A check needs at least one policy, and no two may share a name. A name can't be blank, or have a line break, a control character or a mark that changes the direction of text.
 - The command refuses standard input that's empty, has a second line or isn't UTF-8. A blank line is an empty password.
