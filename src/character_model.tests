@@ -43,6 +43,7 @@ fn missed(rules: Characters, password: [Char]) -> List<Unmet> {
   if digits < rules.min_digits { unmet.push(:too_few(:digit, rules.min_digits)) }
   if symbols < rules.min_symbols { unmet.push(:too_few(:symbol, rules.min_symbols)) }
   if kinds < rules.min_kinds { unmet.push(:too_few_kinds(rules.min_kinds)) }
+  if rules.passphrase_length is some(length) and password.size >= length { unmet.clear() }
   if password.any(character => not is_allowed(rules, character)) { unmet.push(:not_allowed) }
   unmet
 }
@@ -125,7 +126,8 @@ fn draw_config(edit rng: Rng, name: Str) -> Config {
 
 test "a refusal lists the rules that the model says it missed" (seed: u64) {
   var rng = random.new(seed)
-  drawn = Config { ..draw_config(edit rng, "drawn"), max_length: 64 }
+  var drawn = Config { ..draw_config(edit rng, "drawn"), max_length: 64 }
+  if rng.below(2) == 0 { drawn.characters.passphrase_length = 1 + rng.below(6) }
   real = Checker.new([drawn])
   for _ in 0..8 {
     password = typed(draw_text(edit rng, 1, 8).char_list()) else continue

@@ -40,14 +40,23 @@ pub spec fn kind_count(characters: [Char]) -> Int {
     + min(tally(characters, :symbol), 1)
 }
 
+// A password of this length needn't meet the six minimums.
+pub spec fn excuses(written: Characters, length: Int) -> Bool {
+  written.passphrase_length is some(least) and least <= length
+}
+
 pub spec fn meets(written: Characters, characters: [Char]) -> Bool {
+  (excuses(written, characters.size) or has_the_minimums(written, characters))
+    and every character in characters { permits(written, character) }
+}
+
+pub spec fn has_the_minimums(written: Characters, characters: [Char]) -> Bool {
   tally(characters, :lower) >= written.min_lower
     and tally(characters, :upper) >= written.min_upper
     and tally(characters, :letter) >= written.min_letters
     and tally(characters, :digit) >= written.min_digits
     and tally(characters, :symbol) >= written.min_symbols
     and kind_count(characters) >= written.min_kinds
-    and every character in characters { permits(written, character) }
 }
 
 pub fn CharacterRules.new(take written: Characters) -> CharacterRules {

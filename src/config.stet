@@ -40,6 +40,7 @@ pub data Characters {
   allowed: Alphabet? = none,
   forbidden: Text = "",  // even if it's in `allowed`
   ascii_only: Bool = false,
+  passphrase_length: Length? = none,  // A password this long is excused from the six minimums.
 }
 
 pub type Count = Int where it >= 0
@@ -56,6 +57,10 @@ pub fn Characters.minimum(self, class: CharacterClass) -> Count {
     :digit => @min_digits
     :symbol => @min_symbols
   }
+}
+
+pub fn Characters.is_passphrase(self, length: Int) -> Bool {
+  @passphrase_length is some(least) and length >= least
 }
 
 // What each kind of piece adds to a score.
@@ -102,4 +107,14 @@ fn has_a_lone_mark(group: Str) -> Bool {
 pub fn Config.min_bits(self) -> Bits { @bands.least_bits(@min_band) }
 
 // A misspelled field is an error, so that a rule can't go missing unnoticed.
-pub fn parse(source: [u8]) -> Config { json.decode_strict<Config>(source) }
+pub fn parse(source: [u8]) -> Config {
+  parsed = json.decode_strict<Config>(source)
+  _ = json.decode<NullCheck>(source)
+  parsed
+}
+
+// `passphrase_length` can't be null, but `allowed` can, and that's an option of a whole record.
+data NullCheck is Json { characters: Passphrase = Passphrase {} }
+data Passphrase { passphrase_length: Length? = none }
+
+Passphrase is Json { null_is_none = false }

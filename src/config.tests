@@ -50,6 +50,22 @@ test "a count of characters can't be negative" {
   expect with_fields(", \"characters\": \{\"{field}\": 4}") != with_fields("")
 }
 
+expect with_fields(`, "characters": {"allowed": null}`) == with_fields("")
+
+fn with_passphrase_length(value: Str) -> Config {
+  with_fields(", \"characters\": \{\"passphrase_length\": {value}}")
+}
+
+test "a passphrase's length is one that `min_length` could be" {
+  length = each(1, 15, 0xffff_ffff)
+  expect with_passphrase_length("{length}").characters == Characters { passphrase_length: length }
+}
+
+test "anything else is an error" {
+  value = each("0", "-1", "2.5", "15.0", "4294967296", `"15"`, "true", "null")
+  expect with_passphrase_length(value) fails json.Error { path: "characters.passphrase_length", .. }
+}
+
 test "a look-alike that Unicode writes as a letter and a mark is refused, and not split in two" {
   // Hebrew shin with its dot, and Devanagari za.
   letter = each("\u{fb2a}", "\u{95b}")

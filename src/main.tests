@@ -291,6 +291,9 @@ test "a mistaken rule for characters stops a policy from loading" with scenarios
     (rule, message) = each(
       (`"min_kinds": 5`, `"characters.min_kinds": must be 0 to 4`),
       (`"min_digits": -1`, `"characters.min_digits": must be at least 0`),
+      (`"passphrase_length": 0`, `"characters.passphrase_length": must be 1 to 4294967295`),
+      (`"passphrase_length": -1`, `"characters.passphrase_length": must be 1 to 4294967295`),
+      (`"passphrase_length": 2.5`, `"characters.passphrase_length": must be a whole number`),
       (`"allowed": ""`, `"characters.allowed": can't be empty`),
       (
         `"min_digit": 1`,

@@ -2,7 +2,7 @@
 part ban_rules
 
 import ./advice
-import ./character_rules { CharacterRules, kind_count, meets, permits, tally }
+import ./character_rules { CharacterRules, excuses, kind_count, meets, permits, tally }
 import ./config { Config }
 import ./dates
 import ./details
@@ -373,10 +373,12 @@ spec fn Policy.is_missed(
   match rule {
     :too_short(limit) => limit == @config.min_length and characters.size < limit
     :too_long(limit) => limit == @config.max_length and characters.size > limit
-    :too_few(class, limit) =>
-      limit == @config.characters.minimum(class) and tally(characters, class) < limit
-    :too_few_kinds(limit) =>
-      limit == @config.characters.min_kinds and kind_count(characters) < limit
+    :too_few(class, limit) => limit == @config.characters.minimum(class)
+      and tally(characters, class) < limit
+      and not excuses(@config.characters, characters.size)
+    :too_few_kinds(limit) => limit == @config.characters.min_kinds
+      and kind_count(characters) < limit
+      and not excuses(@config.characters, characters.size)
     :not_allowed => any character in characters { not permits(@config.characters, character) }
     :banned => is_banned
     :too_predictable(band) =>
@@ -438,6 +440,7 @@ fn Policy.misses(self, rule: Unmet, characters: [Char], is_banned: Bool, bits: I
   match rule {
     :too_short(limit) => characters.size < limit
     :too_long(limit) => characters.size > limit
+    :too_few(_, _) | :too_few_kinds(_) if @config.characters.is_passphrase(characters.size) => false
     :too_few(class, limit) => not character_rules.has_enough(characters, class, limit)
     :too_few_kinds(limit) => not character_rules.has_enough_kinds(characters, limit)
     :not_allowed => not @character_rules.allows_all(characters)

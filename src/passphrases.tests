@@ -1,0 +1,87 @@
+// A password that reaches a policy's `passphrase_length` needs no mix of characters.
+import ./checker { Checker }
+import ./config { Characters, Config, WordList }
+import ./verdict { Verdict }
+
+const hub = Config {
+  name: "hub",
+  min_length: 8,
+  max_length: 64,
+  characters: Characters { min_lower: 1, min_digits: 1, passphrase_length: 15 },
+}
+
+const office_sample: [u8] = embed "../policies/office.json"
+
+fn office(passphrase_length: config.Length?) -> Config {
+  sample = config.parse(office_sample)
+  Config { ..sample, characters: Characters { ..sample.characters, passphrase_length } }
+}
+
+fn judged(policy: Config, password: Str) -> Verdict {
+  Checker.new([policy]).check(password).verdicts[0]
+}
+
+test "a passphrase needs no digit, but one character less does" {
+  expect judged(hub, "plum and violet").is_accepted()
+  expect judged(hub, "plum and violet").band == :good
+  expect judged(hub, "plum and viola").unmet == [:too_few(:digit, 1)]
+}
+
+test "a shorter password that has the mix is judged as before" {
+  expect judged(hub, "plum7owls")
+    == Verdict { policy: "hub", band: :fair, unmet: [], advice: [:lengthen] }
+  expect judged(hub, "plum7").unmet == [:too_short(8), :too_predictable(:fair)]
+  expect judged(hub, "plum7").advice == [:lengthen]
+}
+
+test "a passphrase is counted with its accents joined" {
+  cafe = each("caf\u{e9}", "cafe\u{301}")
+  expect judged(hub, "{cafe} and plums").unmet == [:too_few(:digit, 1)]
+  expect judged(hub, "{cafe} and grapes").is_accepted()
+}
+
+test "a passphrase is excused from all six minimums" {
+  characters = Characters {
+    min_lower: 1,
+    min_upper: 1,
+    min_letters: 1,
+    min_digits: 1,
+    min_symbols: 1,
+    min_kinds: 1,
+    passphrase_length: 15,
+  }
+
+  demanding = Config { ..hub, min_band: :weak, characters }
+  expect judged(demanding, " ".repeat(14)).unmet.size == 6
+  expect judged(demanding, " ".repeat(each(15, 16, 64))).unmet == []
+}
+
+test "a passphrase is still held to the band, the lengths and the bans" {
+  expect judged(hub, "a".repeat(15)).unmet == [:too_predictable(:fair)]
+  expect judged(Config { ..hub, min_length: 16 }, "plum and violet").unmet == [:too_short(16)]
+  expect judged(hub, "a".repeat(65)).unmet == [:too_long(64)]
+
+  banning = Config { ..hub, banned: [WordList { words: ["violet"], scope: :anywhere }] }
+  expect judged(banning, "plum and violet").unmet == [:banned]
+}
+
+test "a passphrase is still held to the characters that are allowed" {
+  expect judged(office(20), "plum tractor owls meadow lantern").explain()
+    == "office: accepted (strong)\n"
+  expect judged(office(20), each("plum <tractor> and owls", "plum tractor and öwls")).explain()
+    == "office: refused (strong)\n  - It has a character that isn't allowed.\n"
+}
+
+test "a passphrase is still held to another policy's minimums" {
+  report = Checker.new([hub, office(each(some(20), none))]).check("plum and violet")
+  expect report.verdicts.map(each_verdict => each_verdict.unmet)
+    == [[], [:too_few(:digit, 1), :too_few_kinds(3)]]
+}
+
+test "with none of the six minimums, a passphrase's length changes no answer" (noise: Text) {
+  plain = Config { ..hub, characters: Characters { forbidden: "<" } }
+  relaxed = Config { ..hub, characters: Characters { forbidden: "<", passphrase_length: 15 } }
+  for password in ["plum", "plum and viola", "plum and violet", "plum <and> violet", noise] {
+    expect Checker.new([relaxed]).check(password) == Checker.new([plain]).check(password)
+  }
+}
