@@ -13,11 +13,14 @@ pub fn survives_joining(character: Char) -> Bool {
 // The Kirat Rai vowel sign E. It's the only letter that joins a copy of itself, to make another.
 pub const self_joining_letter: Char = '\u{16d67}'
 
+// Every character that joins a copy of itself. The other two are marks, and so are in no class.
+pub const self_joining: [Char; 3] = [self_joining_letter, '\u{113c2}', '\u{1611e}']
+
 // What's true of every list that `characters` gives. That's a fact of Unicode, which isn't proved.
 pub spec fn is_joined(characters: [Char]) -> Bool {
   (every character in characters { survives_joining(character) })
     and every at in 1..characters.size {
-      characters[at - 1] != self_joining_letter or characters[at] != self_joining_letter
+      characters[at - 1] != characters[at] or not self_joining.has(characters[at])
     }
 }
 
@@ -25,9 +28,7 @@ pub fn looks_joined(characters: [Char]) -> Bool {
   claim result == is_joined(characters)
 
   for at in 1..characters.size {
-    if characters[at - 1] == self_joining_letter and characters[at] == self_joining_letter {
-      return false
-    }
+    if characters[at - 1] == characters[at] and self_joining.has(characters[at]) { return false }
   }
 
   characters.all(survives_joining)

@@ -82,7 +82,7 @@ test "every character in Unicode is the same key in every case" {
 test "joining leaves no character that it would change alone, and no two that join each other" (
   noise: [Text; 2],
 ) {
-  awkward = each("", "\u{212a}", "\u{958}", "\u{344}", "\u{16d67}".repeat(each(2..6)))
+  awkward = each("", "\u{212a}", "\u{958}", "\u{344}", "{each(self_joining)}".repeat(each(2..6)))
   expect looks_joined(characters(noise[0] + awkward + noise[1]))
 }
 
@@ -95,3 +95,22 @@ test "whatever any character in Unicode becomes when it's joined, it stays" {
 }
 
 expect not looks_joined(['\u{212a}']) and not looks_joined([self_joining_letter; 2])
+expect not looks_joined([each('\u{113c2}', '\u{1611e}'); 2]) and looks_joined(self_joining)
+
+test "only three characters can't be typed again and again, and any two of those can take turns" {
+  set_time_limit(120s)
+  for code in 0..=0x10ffff {
+    character = Char.of(u32(code)) else continue
+    if unicode.category(character) is :unassigned | :private_use { continue }
+    if not survives_joining(character) { continue }
+    is_kept = characters("{character}".repeat(3)) == [character; 3]
+    expect (code, is_kept) == (code, not self_joining.has(character))
+  }
+
+  for first in self_joining {
+    for second in self_joining {
+      turns = "{first}{second}".repeat(3)
+      expect (characters(turns) == turns.char_list()) == (first != second)
+    }
+  }
+}
