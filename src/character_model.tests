@@ -118,6 +118,7 @@ fn draw_config(edit rng: Rng, name: Str) -> Config {
     },
     forbidden: draw_text(edit rng, 0, 2),
     ascii_only: rng.below(6) == 0,
+    passphrase_length: if rng.below(2) == 0 { some(1 + rng.below(6)) } else { none },
   }
 
   max_length = max(1 + rng.below(5), 1 + rng.below(5))
@@ -126,8 +127,7 @@ fn draw_config(edit rng: Rng, name: Str) -> Config {
 
 test "a refusal lists the rules that the model says it missed" (seed: u64) {
   var rng = random.new(seed)
-  var drawn = Config { ..draw_config(edit rng, "drawn"), max_length: 64 }
-  if rng.below(2) == 0 { drawn.characters.passphrase_length = 1 + rng.below(6) }
+  drawn = Config { ..draw_config(edit rng, "drawn"), max_length: 64 }
   real = Checker.new([drawn])
   for _ in 0..8 {
     password = typed(draw_text(edit rng, 1, 8).char_list()) else continue

@@ -1,7 +1,7 @@
 // Finds policies whose rules for characters can't be met together, within their longest passwords.
 part clash_proofs
 
-import ./character_rules { CharacterRules, kind_count, meets, permits, tally }
+import ./character_rules { CharacterRules, excuses, kind_count, meets, permits, tally }
 import ./classes { CharacterClass }
 import ./config { Config }
 import ./folding { self_joining_letter }
@@ -134,19 +134,44 @@ fn narrowed(parties: [Party]) -> List<Party> {
   kept
 }
 
-// How many characters of each class a password has to have.
-fn needed(parties: [Party], class: CharacterClass) -> Int {
-  claim result >= 0 and every party in parties { party.rules.written.minimum(class) <= result }
-  claim result == 0 or any party in parties { party.rules.written.minimum(class) == result }
+// How many characters of the class a password has to have, if it's `reach` characters long.
+fn needed(parties: [Party], reach: Int, class: CharacterClass) -> Int {
+  claim result >= 0 and every party in parties {
+    excuses(party.rules.written, reach) or party.rules.written.minimum(class) <= result
+  }
 
-  parties.map(party => Int(party.rules.written.minimum(class))).max() else 0
+  claim result == 0 or any party in parties {
+    not excuses(party.rules.written, reach) and party.rules.written.minimum(class) == result
+  }
+
+  parties.map(party => party.asks(party.rules.written.minimum(class), reach)).max() else 0
 }
 
-fn needed_kinds(parties: [Party]) -> Int {
-  claim result >= 0 and every party in parties { party.rules.written.min_kinds <= result }
-  claim result == 0 or any party in parties { party.rules.written.min_kinds == result }
+fn needed_kinds(parties: [Party], reach: Int) -> Int {
+  claim result >= 0 and every party in parties {
+    excuses(party.rules.written, reach) or party.rules.written.min_kinds <= result
+  }
 
-  parties.map(party => Int(party.rules.written.min_kinds)).max() else 0
+  claim result == 0 or any party in parties {
+    not excuses(party.rules.written, reach) and party.rules.written.min_kinds == result
+  }
+
+  parties.map(party => party.asks(party.rules.written.min_kinds, reach)).max() else 0
+}
+
+fn Party.asks(self, minimum: Int, reach: Int) -> Int {
+  if @rules.written.is_passphrase(reach) { 0 } else { minimum }
+}
+
+// The greatest `passphrase_length` that a password can reach, or else 1. Padding a password to that
+// length costs it no minimum and excuses it from the most, so no other length needs to be tried.
+fn longest_reach(parties: [Party], max_length: config.Length) -> Int {
+  lengths = parties.filter_map(party => party.rules.written.passphrase_length)
+  longest = lengths.filter(length => length <= max_length).max() else return 1
+
+  // A character that joins its own copy can't be repeated with nothing between.
+  can_pad = folding.self_joining.all(character => offers(parties, none, except: character))
+  if can_pad { longest } else { 1 }
 }
 
 fn can_be_met(parties: [Party]) -> Bool {
@@ -157,6 +182,7 @@ fn can_be_met(parties: [Party]) -> Bool {
     return true
   }
 
+  reach = longest_reach(parties, max_length)
   prove every characters: [Char] {
     if suits(parties, characters) {
       characters.size <= max_length
@@ -170,15 +196,15 @@ fn can_be_met(parties: [Party]) -> Bool {
   }
 
   // A count can be as large as any Int, so this comes before they're added up.
-  if CharacterClass.all.any(class => needed(parties, class) > max_length) { return false }
-  mix = least_mix(parties) else return false
+  if CharacterClass.all.any(class => needed(parties, reach, class) > max_length) { return false }
+  mix = least_mix(parties, reach) else return false
   length = shortest_with(parties, mix) else return false
   proof if length <= max_length { a_password_can_be_made(parties, mix, length) }
   length <= max_length
 }
 
 // The mix that meets every minimum with the fewest characters.
-fn least_mix(parties: [Party]) -> Mix? {
+fn least_mix(parties: [Party], reach: Int) -> Mix? {
   claim if result is some(mix) { is_enough(parties, mix) and is_in_stock(parties, mix) }
   claim every other: Mix {
     if is_enough(parties, other) and is_in_stock(parties, other) {
@@ -190,19 +216,28 @@ fn least_mix(parties: [Party]) -> Mix? {
 
   proof a_cased_letter_can_be_repeated(parties, :lower)
   proof a_cased_letter_can_be_repeated(parties, :upper)
-  if CharacterClass.all.any(class => needed(parties, class) > 0 and not offers(parties, class)) {
+  if CharacterClass.all.any(
+    class => needed(parties, reach, class) > 0 and not offers(parties, class)
+  ) {
     return none
   }
 
   // The missing kinds are made up from letters first, since `min_letters` may need those anyway.
-  var missing = needed_kinds(parties) - classes.kinds.count(kind => needed(parties, kind) > 0)
-  lower = planned(parties, :lower, edit missing)
-  upper = planned(parties, :upper, edit missing)
-  digits = planned(parties, :digit, edit missing)
-  symbols = planned(parties, :symbol, edit missing)
+  var missing =
+    needed_kinds(parties, reach) - classes.kinds.count(kind => needed(parties, reach, kind) > 0)
+  lower = planned(parties, reach, :lower, edit missing)
+  upper = planned(parties, reach, :upper, edit missing)
+  digits = planned(parties, reach, :digit, edit missing)
+  symbols = planned(parties, reach, :symbol, edit missing)
   if missing > 0 { return none }
 
-  Mix { lower, upper, letters: max(needed(parties, :letter), lower + upper), digits, symbols }
+  Mix {
+    lower,
+    upper,
+    letters: max(needed(parties, reach, :letter), lower + upper),
+    digits,
+    symbols,
+  }
 }
 
 // The length of the shortest password that has the mix.
@@ -222,13 +257,14 @@ fn shortest_with(parties: [Party], mix: Mix) -> Int? {
 }
 
 // How many of this kind the shortest password has. It gets one if a kind is still missing.
-fn planned(parties: [Party], kind: CharacterClass, edit missing: Int) -> Int {
+fn planned(parties: [Party], reach: Int, kind: CharacterClass, edit missing: Int) -> Int {
   spec is_added =
-    needed(parties, kind) == 0 and old missing > 0 and is_available(parties, kind, none)
+    needed(parties, reach, kind) == 0 and old missing > 0 and is_available(parties, kind, none)
 
-  claim result == needed(parties, kind) + Int(is_added) and missing == old missing - Int(is_added)
+  claim result == needed(parties, reach, kind) + Int(is_added)
+    and missing == old missing - Int(is_added)
 
-  count = needed(parties, kind)
+  count = needed(parties, reach, kind)
   if count > 0 or missing <= 0 or not offers(parties, kind) { return count }
   missing -= 1
   1

@@ -116,6 +116,54 @@ test "a letter that joins a copy of itself needs room for something between the 
   expect blame([asking("rai", spaced, max_length: 4)]) == ["rai"]
 }
 
+test "a passphrase is a way out of a clash, if every policy allows one that long" {
+  hub = asking("hub", Characters { min_digits: 1, passphrase_length: 15 })
+  words = Characters { allowed: "abcdefghijklmnopqrstuvwxyz " }
+  expect accepts([hub, asking("words", words, max_length: 15)], "plum and violet")
+  expect blame([hub, asking("words", words, max_length: 14)]) == ["hub", "words"]
+  expect blame([hub, asking("words", words), asking("short", Characters {}, max_length: 14)])
+    == ["hub", "words", "short"]
+}
+
+test "a passphrase is no way out of another policy's minimums, or of what's allowed" {
+  hub = asking("hub", Characters { min_digits: 1, allowed: "ab", passphrase_length: 3 })
+  expect blame([hub, asking("pin", Characters { allowed: "12" })]) == ["hub", "pin"]
+
+  office = Characters { min_digits: 1, passphrase_length: each(none, some(65)) }
+  expect blame([hub, asking("office", office)]) == ["hub", "office"]
+  expect accepts([hub, asking("office", Characters { ..office, passphrase_length: 4 })], "abab")
+}
+
+test "one password can be a passphrase for one policy and have the mix for another" {
+  digits = asking("digits", Characters { min_digits: 4, passphrase_length: 5 }, max_length: 5)
+  symbols = asking("symbols", Characters { min_symbols: 4, passphrase_length: 6 })
+  expect accepts([digits, symbols], "#$%&a")
+}
+
+test "the longest passphrase is a way out of the largest counts" {
+  rules = Characters { min_lower: Int.max_value(), passphrase_length: 0xffff_ffff }
+  expect blame([asking("huge", rules, max_length: 0xffff_ffff)]) == []
+  expect blame([asking("huge", rules, max_length: 0xffff_fffe)]) == ["huge"]
+}
+
+fn texts_of(alphabet: Str, max_length: Int) -> List<Text> {
+  if max_length == 0 { return [] }
+  folding.characters(alphabet).flat_map(first => {
+    ["{first}"] + texts_of(alphabet, max_length - 1).map(rest => "{first}{rest}")
+  })
+}
+
+test "where characters join, a passphrase is a way out exactly when one can be typed" {
+  set_time_limit(120s)
+  awkward = "\u{301}\u{113c2}\u{1611e}\u{16d67}e7".char_list()
+  (first, second) = (each(awkward), each(awkward))
+  allowed = if first == second { "{first}" } else { "{first}{second}" }
+  hub = asking("hub", Characters { min_symbols: 1, allowed, passphrase_length: each(1, 2, 4) })
+  real = Checker.new([hub, asking("other", Characters { min_letters: each(0, 2) }, max_length: 4)])
+  expect real.conflicts().is_empty()
+    == texts_of(allowed, 4).any(password => real.check(password).is_accepted())
+}
+
 // The search counts characters as if none joined another. This shows that they can be typed that
 // way: first the letters that have no case, and then each other class.
 test "but for that letter, a character of any class can be typed again and again" {
