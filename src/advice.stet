@@ -12,13 +12,39 @@ pub spec fn pattern_of(tip: Advice) -> Kind? {
     :avoid_repeats => :repeat
     :avoid_keyboard_runs => :keyboard_run
     :avoid_sequences => :sequence
-    :start_over | :lengthen | :shorten => none
+    :start_over | :lengthen | :shorten | :use_passphrase(_) => none
   }
 }
 
+// Every tip that a policy could give, in the order that it gives them.
+pub spec fn all_tips(passphrase_length: Int?) -> [Advice] {
+  [:start_over, :avoid_words, :avoid_details, :avoid_dates, :avoid_repeats]
+    + [:avoid_keyboard_runs, :avoid_sequences, :lengthen, :shorten]
+    + if passphrase_length is some(length) { [:use_passphrase(length)] } else { [] }
+}
+
+// This is written apart from `all_tips`, so that a slip in either fails the proof.
+const common_tips: [Advice; 9] = [
+  :start_over,
+  :avoid_words,
+  :avoid_details,
+  :avoid_dates,
+  :avoid_repeats,
+  :avoid_keyboard_runs,
+  :avoid_sequences,
+  :lengthen,
+  :shorten,
+]
+
 // The advice comes in a fixed order, so that it doesn't give away the order of the pieces.
-pub fn choose(unmet: [Unmet], band: Band?, kinds: [Kind], has_room_to_grow: Bool) -> List<Advice> {
-  claim result == Advice.all.filter(tip => result.has(tip))
+pub fn choose(
+  unmet: [Unmet],
+  band: Band?,
+  kinds: [Kind],
+  has_room_to_grow: Bool,
+  passphrase_length: Int?,
+) -> List<Advice> {
+  claim result == all_tips(passphrase_length).filter(tip => result.has(tip))
   claim every tip: Advice {
     result.has(tip)
       == (not (unmet.is_empty() and band == :strong) and match tip {
@@ -26,13 +52,15 @@ pub fn choose(unmet: [Unmet], band: Band?, kinds: [Kind], has_room_to_grow: Bool
         :lengthen =>
           has_room_to_grow and (band != :strong or any rule in unmet { rule is :too_short(_) })
         :shorten => any rule in unmet { rule is :too_long(_) }
+        :use_passphrase(length) => passphrase_length == length
+          and any rule in unmet { rule is :too_few(_, _) | :too_few_kinds(_) }
         else => pattern_of(tip) is some(kind) and kinds.has(kind)
       })
   }
 
   if unmet.is_empty() and band == :strong { return [] }
 
-  Advice.all.filter(tip => match tip {
+  var tips = common_tips.filter(tip => match tip {
     :start_over => unmet.has(:banned)
     :avoid_words => kinds.has(:word)
     :avoid_details => kinds.has(:detail)
@@ -42,5 +70,13 @@ pub fn choose(unmet: [Unmet], band: Band?, kinds: [Kind], has_room_to_grow: Bool
     :avoid_sequences => kinds.has(:sequence)
     :lengthen => has_room_to_grow and (band != :strong or unmet.any(rule => rule is :too_short(_)))
     :shorten => unmet.any(rule => rule is :too_long(_))
+    :use_passphrase(_) => false
   })
+
+  if passphrase_length is some(length)
+      and unmet.any(rule => rule is :too_few(_, _) | :too_few_kinds(_)) {
+    tips.push(:use_passphrase(length))
+  }
+
+  tips
 }

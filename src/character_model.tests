@@ -132,8 +132,18 @@ test "a refusal lists the rules that the model says it missed" (seed: u64) {
   for _ in 0..8 {
     password = typed(draw_text(edit rng, 1, 8).char_list()) else continue
     decomposed = password.replace("é", "e\u{301}")
-    expect real.check(decomposed).verdicts[0].unmet
-      == missed(drawn.characters, password.char_list())
+    judged = real.check(decomposed).verdicts[0]
+    unmet = missed(drawn.characters, password.char_list())
+    expect judged.unmet == unmet
+
+    offered = if judged.advice.last() is some(:use_passphrase(length)) {
+      some(length)
+    } else {
+      none
+    }
+
+    lacks_mix = unmet.any(rule => rule != :not_allowed)
+    expect offered == if lacks_mix { drawn.characters.passphrase_length } else { none }
   }
 }
 

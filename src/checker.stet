@@ -139,7 +139,7 @@ pub fn Checker.check(self, password: Str, user_details: [Text] = []) -> Report {
   }
 }
 
-// A report's advice never pulls both ways, or leads to a password that's too long for some policy.
+// A report's advice never pulls both ways, and it only says "Make it longer" if there's room.
 pub proof fn a_reports_advice_can_be_followed(
   checker: Checker,
   password: Str,
@@ -150,6 +150,12 @@ pub proof fn a_reports_advice_can_be_followed(
       not report.advises(:shorten) and every each_policy in checker.policies {
         folding.characters(password).size < each_policy.config.max_length
       }
+    }
+  }
+
+  claim if checker.check(password, user_details) returns report {
+    every length: Int {
+      not (report.advises(:use_passphrase(length)) and report.advises(:shorten))
     }
   }
 }

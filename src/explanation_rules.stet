@@ -9,7 +9,7 @@ spec fn is_stock_line(line: Text, judging: Policy) -> Bool {
     }
   })
     or (any rule in judging.rules() { line == rule.line() })
-    or any tip: Advice { line == tip.line() }
+    or any tip in judging.tips() { line == tip.line() }
 }
 
 proof fn a_verdicts_line_is_stock(judging: Policy, judged: Verdict, line: Text) {

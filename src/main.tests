@@ -335,3 +335,30 @@ test "conflicts names the policies whose rules for characters clash" with scenar
     }
   })
 }
+
+test "a passphrase needs no mix, and a shorter password is told of that choice" with scenarios {
+  with_tool(() => {
+    write_file(
+      "hub.json",
+      """
+        \{"name": "hub", "min_length": 8, "max_length": 64,
+         "characters": \{"min_lower": 1, "min_digits": 1, "passphrase_length": 15}}
+        """,
+    )
+
+    accepted = run_command("check hub.json", input: "plum and violet")
+    expect accepted.exit_code == 0 and accepted.stdout.starts_with("hub: accepted (good)\n")
+    expect run_command("check hub.json office.json", input: "plum and violet").exit_code == 1
+    expect run_command("check hub.json", input: "plum and viola") == CommandResult {
+      exit_code: 1,
+      stdout: """
+        hub: refused (good)
+          - It needs at least 1 digit.
+          Tip: Avoid runs of neighboring keys.
+          Tip: Make it longer.
+          Tip: Make it at least 15 characters long, and it needs no particular mix.
+
+        """,
+    }
+  })
+}

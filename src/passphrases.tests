@@ -1,7 +1,7 @@
 // A password that reaches a policy's `passphrase_length` needs no mix of characters.
 import ./checker { Checker }
 import ./config { Characters, Config, WordList }
-import ./verdict { Verdict }
+import ./verdict { Advice, Verdict }
 
 const hub = Config {
   name: "hub",
@@ -83,5 +83,57 @@ test "with none of the six minimums, a passphrase's length changes no answer" (n
   relaxed = Config { ..hub, characters: Characters { forbidden: "<", passphrase_length: 15 } }
   for password in ["plum", "plum and viola", "plum and violet", "plum <and> violet", noise] {
     expect Checker.new([relaxed]).check(password) == Checker.new([plain]).check(password)
+  }
+}
+
+expect Advice.use_passphrase(1).message()
+  == "Make it at least 1 character long, and it needs no particular mix."
+
+test "missing any of the six brings the tip, even to a strong password" {
+  characters = each(
+    Characters { min_lower: 20 },
+    Characters { min_upper: 1 },
+    Characters { min_letters: 20 },
+    Characters { min_digits: 2 },
+    Characters { min_symbols: 2 },
+    Characters { min_kinds: 4 },
+  )
+
+  policy = Config { ..hub, characters: Characters { ..characters, passphrase_length: 21 } }
+  expect judged(policy, "plum tractor, 9 owls").band == :strong
+  expect judged(policy, "plum tractor, 9 owls").advice.last() == :use_passphrase(21)
+}
+
+fn has_the_tip(given: Verdict) -> Bool { given.advice.any(tip => tip is :use_passphrase(_)) }
+
+test "no other refusal brings the tip" {
+  banning = Config { ..hub, banned: [WordList { words: ["violet"], scope: :anywhere }] }
+  for (policy, password) in [
+    (hub, "a".repeat(15)),
+    (Config { ..hub, min_length: 16 }, "plum and violet"),
+    (banning, "plum and violet"),
+    (office(20), "Plum <7> owls"),
+  ] {
+    expect not judged(policy, password).is_accepted() and not has_the_tip(judged(policy, password))
+  }
+}
+
+test "each policy gives its own length, and the tip is all that it adds" {
+  report = Checker.new([hub, office(20)]).check("plum and violet")
+  before = Checker.new([hub, office(none)]).check("plum and violet")
+  expect not report.is_accepted() and not has_the_tip(report.verdicts[0])
+  expect report.explain()
+    == before.explain()
+      + "  Tip: Make it at least 20 characters long, and it needs no particular mix.\n"
+}
+
+test "a report that says to shorten a password doesn't also offer a passphrase" {
+  legacy = Config { name: "legacy", min_length: 6, max_length: 10 }
+  short_hub = Config { ..hub, max_length: 10 }
+  for configs in [[legacy, hub], [short_hub, Config { ..hub, name: "other" }]] {
+    too_long = Checker.new(configs).check("plum violet")
+    expect too_long.verdicts[0].advice.has(:shorten) and not too_long.verdicts.any(has_the_tip)
+    expect too_long.verdicts[1].unmet == [:too_few(:digit, 1)]
+    expect has_the_tip(Checker.new(configs).check("plum viola").verdicts[1])
   }
 }

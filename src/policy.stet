@@ -2,7 +2,9 @@
 part ban_rules
 
 import ./advice
-import ./character_rules { CharacterRules, excuses, kind_count, meets, permits, tally }
+import ./character_rules {
+  CharacterRules, excuses, has_the_minimums, kind_count, meets, permits, tally,
+}
 import ./config { Config }
 import ./dates
 import ./details
@@ -360,6 +362,10 @@ pub spec fn Policy.rules(self) -> [Unmet] {
   ]
 }
 
+pub spec fn Policy.tips(self) -> [verdict.Advice] {
+  advice.all_tips(@config.characters.passphrase_length)
+}
+
 // `bits` is the password's score, if it has one.
 spec fn Policy.is_missed(
   self,
@@ -454,11 +460,11 @@ fn Policy.misses(self, rule: Unmet, characters: [Char], is_banned: Bool, bits: I
 pub spec fn Policy.could_give(self, judged: Verdict) -> Bool {
   judged.policy == @config.name
     and judged.unmet == @rules().filter(rule => judged.unmet.has(rule))
-    and judged.advice == verdict.Advice.all.filter(tip => judged.advice.has(tip))
+    and judged.advice == @tips().filter(tip => judged.advice.has(tip))
 }
 
 // In a check of several policies, `shared_max_length` is the longest password that they all allow.
-// It only affects the advice to lengthen.
+// It only affects the advice to lengthen, or to use a passphrase.
 pub fn Policy.judge(
   self,
   password: Str,
@@ -492,6 +498,11 @@ pub fn Policy.judge(
           and size < (shared_max_length else @config.max_length)
           and (result.band != :strong or size < @config.min_length)
         :shorten => size > @config.max_length
+        :use_passphrase(least) => @config.characters.passphrase_length == least
+          and size < least
+          and not has_the_minimums(@config.characters, folding.characters(password))
+          and size <= @config.max_length
+          and size <= (shared_max_length else @config.max_length)
         else => @score(password, user_details) is some(used)
           and any piece in used.pieces { advice.pattern_of(tip) == piece.kind }
       })
@@ -507,8 +518,11 @@ pub fn Policy.judge(
   prove (any rule in unmet { rule is :too_long(_) }) == (length > @config.max_length)
   band = score.map(scored => @config.bands.band_of(scored.bits))
   kinds = score.map(scored => scored.pieces.map(piece => piece.kind)) else []
-  has_room_to_grow = length < min(@config.max_length, shared_max_length else @config.max_length)
-  tips = advice.choose(unmet, band, kinds, has_room_to_grow)
+  longest = min(@config.max_length, shared_max_length else @config.max_length)
+
+  // A password that some policy says to shorten isn't also told to grow into a passphrase.
+  passphrase_length = if length <= longest { @config.characters.passphrase_length } else { none }
+  tips = advice.choose(unmet, band, kinds, has_room_to_grow: length < longest, passphrase_length)
   Verdict { policy: @config.name, band, unmet, advice: tips }
 }
 
@@ -523,5 +537,10 @@ pub proof fn advice_can_be_followed(
     not (judged.advice.has(:lengthen) and judged.advice.has(:shorten))
       and not (judged.is_accepted()
         and (judged.advice.has(:start_over) or judged.advice.has(:shorten)))
+      and every length: Int {
+        if judged.advice.has(:use_passphrase(length)) {
+          not judged.advice.has(:shorten) and not judged.is_accepted()
+        }
+      }
   }
 }

@@ -34,16 +34,34 @@ pub fn Unmet.message(self) -> Text {
   }
 }
 
-pub table Advice      | message: Str {
-  start_over          | "Start over, since changing case or swapping in look-alikes won't help."
-  avoid_words         | "Avoid common words, even with look-alike characters."
-  avoid_details       | "Leave out your own details."
-  avoid_dates         | "Avoid dates and years."
-  avoid_repeats       | "Avoid repeating yourself."
-  avoid_keyboard_runs | "Avoid runs of neighboring keys."
-  avoid_sequences     | "Avoid letters or digits in order."
-  lengthen            | "Make it longer."
-  shorten             | "Make it shorter."
+pub type Advice =
+  | start_over
+  | avoid_words
+  | avoid_details
+  | avoid_dates
+  | avoid_repeats
+  | avoid_keyboard_runs
+  | avoid_sequences
+  | lengthen
+  | shorten
+  | use_passphrase(passphrase_length: Int)
+
+pub fn Advice.message(self) -> Text {
+  match self {
+    :start_over => "Start over, since changing case or swapping in look-alikes won't help."
+    :avoid_words => "Avoid common words, even with look-alike characters."
+    :avoid_details => "Leave out your own details."
+    :avoid_dates => "Avoid dates and years."
+    :avoid_repeats => "Avoid repeating yourself."
+    :avoid_keyboard_runs => "Avoid runs of neighboring keys."
+    :avoid_sequences => "Avoid letters or digits in order."
+    :lengthen => "Make it longer."
+    :shorten => "Make it shorter."
+    :use_passphrase(limit) => {
+      length = limit.with_noun("character", "characters")
+      "Make it at least {length} long, and it needs no particular mix."
+    }
+  }
 }
 
 pub fn Verdict.is_accepted(self) -> Bool { @unmet.is_empty() }
@@ -55,7 +73,7 @@ pub fn heading(policy: Str, is_accepted: Bool, band: Band?) -> Text {
 
 pub fn Unmet.line(self) -> Text { "  - {@message()}\n" }
 
-pub fn Advice.line(self) -> Text { "  Tip: {@message}\n" }
+pub fn Advice.line(self) -> Text { "  Tip: {@message()}\n" }
 
 pub spec fn Verdict.has_line(self, line: Text) -> Bool {
   line == heading(@policy, @is_accepted(), @band)
