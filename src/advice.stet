@@ -24,17 +24,28 @@ pub spec fn all_tips(passphrase_length: Int?) -> [Advice] {
 }
 
 // This is written apart from `all_tips`, so that a slip in either fails the proof.
-const common_tips: [Advice; 9] = [
-  :start_over,
-  :avoid_words,
-  :avoid_details,
-  :avoid_dates,
-  :avoid_repeats,
-  :avoid_keyboard_runs,
-  :avoid_sequences,
-  :lengthen,
-  :shorten,
-]
+fn tips_to_try(passphrase_length: Int?) -> List<Advice> {
+  claim result == all_tips(passphrase_length)
+  claim every tip: Advice {
+    result.has(tip)
+      == if tip is :use_passphrase(length) { passphrase_length == length } else { true }
+  }
+
+  var tips: List<Advice> = [
+    :start_over,
+    :avoid_words,
+    :avoid_details,
+    :avoid_dates,
+    :avoid_repeats,
+    :avoid_keyboard_runs,
+    :avoid_sequences,
+    :lengthen,
+    :shorten,
+  ]
+
+  if passphrase_length is some(length) { tips.push(:use_passphrase(length)) }
+  tips
+}
 
 // The advice comes in a fixed order, so that it doesn't give away the order of the pieces.
 pub fn choose(
@@ -60,7 +71,7 @@ pub fn choose(
 
   if unmet.is_empty() and band == :strong { return [] }
 
-  var tips = common_tips.filter(tip => match tip {
+  tips_to_try(passphrase_length).filter(tip => match tip {
     :start_over => unmet.has(:banned)
     :avoid_words => kinds.has(:word)
     :avoid_details => kinds.has(:detail)
@@ -70,13 +81,6 @@ pub fn choose(
     :avoid_sequences => kinds.has(:sequence)
     :lengthen => has_room_to_grow and (band != :strong or unmet.any(rule => rule is :too_short(_)))
     :shorten => unmet.any(rule => rule is :too_long(_))
-    :use_passphrase(_) => false
+    :use_passphrase(_) => unmet.any(rule => rule is :too_few(_, _) | :too_few_kinds(_))
   })
-
-  if passphrase_length is some(length)
-      and unmet.any(rule => rule is :too_few(_, _) | :too_few_kinds(_)) {
-    tips.push(:use_passphrase(length))
-  }
-
-  tips
 }

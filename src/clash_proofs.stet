@@ -59,20 +59,21 @@ spec fn mix_of(characters: [Char]) -> Mix {
   }
 }
 
-spec fn is_enough(parties: [Party], mix: Mix) -> Bool {
+spec fn is_enough(parties: [Party], reach: Int, mix: Mix) -> Bool {
   mix.lower >= 0
     and mix.upper >= 0
     and mix.digits >= 0
     and mix.symbols >= 0
     and mix.lower + mix.upper <= mix.letters
     and every party in parties {
-      mix.lower >= party.rules.written.min_lower
-        and mix.upper >= party.rules.written.min_upper
-        and mix.letters >= party.rules.written.min_letters
-        and mix.digits >= party.rules.written.min_digits
-        and mix.symbols >= party.rules.written.min_symbols
-        and min(mix.lower, 1) + min(mix.upper, 1) + min(mix.digits, 1) + min(mix.symbols, 1)
-          >= party.rules.written.min_kinds
+      excuses(party.rules.written, reach)
+        or (mix.lower >= party.rules.written.min_lower
+          and mix.upper >= party.rules.written.min_upper
+          and mix.letters >= party.rules.written.min_letters
+          and mix.digits >= party.rules.written.min_digits
+          and mix.symbols >= party.rules.written.min_symbols
+          and min(mix.lower, 1) + min(mix.upper, 1) + min(mix.digits, 1) + min(mix.symbols, 1)
+            >= party.rules.written.min_kinds)
     }
 }
 
@@ -108,14 +109,17 @@ proof fn a_cased_letter_can_be_repeated(parties: [Party], class: CharacterClass)
   prove not class.has(self_joining_letter)
 }
 
-proof fn a_password_has_a_mix(parties: [Party], characters: [Char]) {
+proof fn a_password_has_a_mix(parties: [Party], reach: Int, characters: [Char]) {
   require suits(parties, characters)
+  require every party in parties {
+    if excuses(party.rules.written, characters.size) { excuses(party.rules.written, reach) }
+  }
 
   require characters.size <= 0xffff_ffff
 
   spec mix = mix_of(characters)
 
-  claim is_enough(parties, mix) and is_in_stock(parties, mix) and can_be_typed(parties, mix)
+  claim is_enough(parties, reach, mix) and is_in_stock(parties, mix) and can_be_typed(parties, mix)
   claim length_with(parties, mix) <= characters.size
 
   prove may_use(parties, none, characters[0])
@@ -145,19 +149,20 @@ spec fn copies(parties: [Party], class: CharacterClass?, count: Int) -> [Char] {
   claim result.size <= max(count, 0)
 
   if count <= 0 { return [] }
-  character = first_available(parties, class, 0x110000) else return []
+  character = first_available(parties, class, self_joining_letter, 0x110000) else return []
   copies(parties, class, count - 1) + [character]
 }
 
-spec fn first_available(parties: [Party], class: CharacterClass?, below: Int) -> Char? {
-  claim if result is some(found) {
-    found != self_joining_letter and may_use(parties, class, found)
-  }
+spec fn first_available(
+  parties: [Party],
+  class: CharacterClass?,
+  except: Char,
+  below: Int,
+) -> Char? {
+  claim if result is some(found) { found != except and may_use(parties, class, found) }
 
   claim every character: Char {
-    if Int(character) < below
-        and character != self_joining_letter
-        and may_use(parties, class, character) {
+    if Int(character) < below and character != except and may_use(parties, class, character) {
       result is not none
     }
   }
@@ -165,12 +170,12 @@ spec fn first_available(parties: [Party], class: CharacterClass?, below: Int) ->
   if below <= 0 { return none }
   if below <= 0x110000
       and Char.of(u32(below - 1)) is some(character)
-      and character != self_joining_letter
+      and character != except
       and may_use(parties, class, character) {
     return character
   }
 
-  first_available(parties, class, below - 1)
+  first_available(parties, class, except, below - 1)
 }
 
 // Puts the self-joining letter before each of the first `count` characters, or at the end.
@@ -182,6 +187,8 @@ spec fn woven(others: [Char], count: Int) -> [Char] {
 
 proof fn weaving_keeps_copies_apart(others: [Char], count: Int) {
   require 0 <= count <= others.size + 1, not others.has(self_joining_letter)
+  require others.size <= max(count, 1)
+    or every character in others { not folding.self_joining.has(character) }
 
   spec all = woven(others, count)
 
@@ -191,7 +198,7 @@ proof fn weaving_keeps_copies_apart(others: [Char], count: Int) {
   }
 
   claim every at in 1..all.size {
-    all[at - 1] != self_joining_letter or all[at] != self_joining_letter
+    all[at - 1] != all[at] or not folding.self_joining.has(all[at])
   }
 
   if count > 0 and others.size > 0 { weaving_keeps_copies_apart(others[1..], count - 1) }
@@ -206,32 +213,115 @@ proof fn weaving_adds_copies(others: [Char], count: Int, class: CharacterClass) 
   if count > 0 and others.size > 0 { weaving_adds_copies(others[1..], count - 1, class) }
 }
 
-proof fn a_password_can_be_made(parties: [Party], mix: Mix, length: Int) {
-  require is_enough(parties, mix), is_in_stock(parties, mix), can_be_typed(parties, mix)
-  require length == length_with(parties, mix), length <= 0xffff_ffff
-  require every party in parties { length <= party.max_length }
+// Whatever a password ends with, some character can follow it.
+spec fn can_be_padded(parties: [Party]) -> Bool {
+  every character in folding.self_joining { is_available(parties, none, character) }
+}
+
+proof fn a_long_password_can_be_padded(parties: [Party], characters: [Char]) {
+  require suits(parties, characters)
+
+  claim characters.size == 1 or can_be_padded(parties)
+
+  prove if characters.size > 1 {
+    may_use(parties, none, characters[0]) and may_use(parties, none, characters[1])
+  }
+}
+
+// The characters would suit the parties if there were at least `reach` of them.
+spec fn would_suit(parties: [Party], reach: Int, characters: [Char]) -> Bool {
+  is_password(characters)
+    and (every character in characters { may_use(parties, none, character) })
+    and every party in parties {
+      max(characters.size, reach) <= party.max_length
+        and (excuses(party.rules.written, reach)
+          or has_the_minimums(party.rules.written, characters))
+    }
+}
+
+proof fn one_more_does_no_harm(parties: [Party], reach: Int, characters: [Char], next: Char) {
+  require would_suit(parties, reach, characters), characters.size < reach
+  require may_use(parties, none, next)
+  require characters[characters.size - 1] != next or not folding.self_joining.has(next)
+
+  claim would_suit(parties, reach, characters + [next])
+
+  prove every class: CharacterClass {
+    tally(characters + [next], class) >= tally(characters, class)
+  }
+}
+
+proof fn padding_makes_a_passphrase(parties: [Party], reach: Int, characters: [Char]) {
+  require would_suit(parties, reach, characters), reach == 1 or can_be_padded(parties)
+  require max(characters.size, reach) <= 0xffff_ffff
+
+  claim can_be_suited(parties)
+  decreases reach - characters.size
+
+  if characters.size >= reach {
+    prove suits(parties, characters)
+    return
+  }
+
+  spec last = characters[characters.size - 1]
+  spec next = if folding.self_joining.has(last) {
+    first_available(parties, none, last, 0x110000)
+  } else {
+    some(last)
+  }
+
+  if next is some(character) {
+    one_more_does_no_harm(parties, reach, characters, character)
+    padding_makes_a_passphrase(parties, reach, characters + [character])
+  }
+}
+
+proof fn weaving_makes_a_password(parties: [Party], others: [Char], count: Int) {
+  require 0 <= count <= others.size + 1, others.size + count > 0
+  require every character in others {
+    character != self_joining_letter and may_use(parties, none, character)
+  }
+
+  require others.size <= max(count, 1)
+    or every character in others { not folding.self_joining.has(character) }
+  require count == 0 or may_use(parties, none, self_joining_letter)
+
+  spec all = woven(others, count)
+
+  claim all.size == others.size + count and is_password(all)
+  claim every character in all { may_use(parties, none, character) }
+
+  weaving_keeps_copies_apart(others, count)
+}
+
+proof fn a_password_can_be_made(parties: [Party], reach: Int, mix: Mix, length: Int) {
+  require is_enough(parties, reach, mix), is_in_stock(parties, mix), can_be_typed(parties, mix)
+  require length == length_with(parties, mix), max(length, reach) <= 0xffff_ffff
+  require every party in parties { length <= party.max_length and reach <= party.max_length }
+  require reach == 1 or can_be_padded(parties)
 
   claim any characters: [Char] { suits(parties, characters) }
 
   spec count = copies_needed(parties, mix)
   spec others = other_characters(parties, mix)
   spec all = woven(others, count)
-  the_others_have_the_mix(parties, mix)
+  the_others_have_the_mix(parties, reach, mix)
   prove if count > 0 { may_use(parties, none, self_joining_letter) }
   prove if not is_available(parties, :letter, self_joining_letter) and mix.letters > 0 {
     CharacterClass.letter.has(self_joining_letter)
   }
 
-  weaving_keeps_copies_apart(others, count)
+  weaving_makes_a_password(parties, others, count)
   weaving_adds_copies(others, count, :lower)
   weaving_adds_copies(others, count, :upper)
   weaving_adds_copies(others, count, :letter)
   weaving_adds_copies(others, count, :digit)
   weaving_adds_copies(others, count, :symbol)
-  prove every character in all { may_use(parties, none, character) }
-  prove is_password(all)
   prove tally(all, :letter) >= mix.letters
-  prove suits(parties, all)
+  prove tally(all, :lower) >= mix.lower and tally(all, :upper) >= mix.upper
+  prove tally(all, :digit) >= mix.digits and tally(all, :symbol) >= mix.symbols
+  prove would_suit(parties, reach, all)
+  padding_makes_a_passphrase(parties, reach, all)
 }
 
 // How often the planned password has the self-joining letter, which is a last resort.
@@ -266,8 +356,16 @@ proof fn copies_of_a_kind(parties: [Party], kind: CharacterClass, count: Int) {
   tallies_fit(run)
 }
 
-proof fn the_others_have_the_mix(parties: [Party], mix: Mix) {
-  require is_enough(parties, mix), is_in_stock(parties, mix), can_be_typed(parties, mix)
+proof fn the_marks_are_in_no_class() {
+  claim every class: CharacterClass {
+    not class.has('\u{113c2}') and not class.has('\u{1611e}')
+  } by {
+    cases class
+  }
+}
+
+proof fn the_others_have_the_mix(parties: [Party], reach: Int, mix: Mix) {
+  require is_enough(parties, reach, mix), is_in_stock(parties, mix), can_be_typed(parties, mix)
 
   spec others = other_characters(parties, mix)
 
@@ -275,6 +373,10 @@ proof fn the_others_have_the_mix(parties: [Party], mix: Mix) {
   claim every character in others {
     character != self_joining_letter and may_use(parties, none, character)
   }
+
+  // A mark that joins its own copy is only used alone, or between two letters.
+  claim others.size <= max(copies_needed(parties, mix), 1)
+    or every character in others { not folding.self_joining.has(character) }
 
   claim tally(others, :lower) >= mix.lower and tally(others, :upper) >= mix.upper
   claim tally(others, :digit) >= mix.digits and tally(others, :symbol) >= mix.symbols
@@ -288,6 +390,7 @@ proof fn the_others_have_the_mix(parties: [Party], mix: Mix) {
   copies_of_a_kind(parties, :upper, mix.upper)
   copies_of_a_kind(parties, :digit, mix.digits)
   copies_of_a_kind(parties, :symbol, mix.symbols)
+  the_marks_are_in_no_class()
   spec rest = copies(parties, :letter, mix.letters - mix.lower - mix.upper)
   prove tally(rest, :letter) == rest.size
   prove if rest.size > 0 { is_available(parties, :letter, self_joining_letter) }

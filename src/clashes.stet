@@ -1,7 +1,9 @@
 // Finds policies whose rules for characters can't be met together, within their longest passwords.
 part clash_proofs
 
-import ./character_rules { CharacterRules, excuses, kind_count, meets, permits, tally }
+import ./character_rules {
+  CharacterRules, excuses, has_the_minimums, kind_count, meets, permits, tally,
+}
 import ./classes { CharacterClass }
 import ./config { Config }
 import ./folding { self_joining_letter }
@@ -166,6 +168,14 @@ fn Party.asks(self, minimum: Int, reach: Int) -> Int {
 // The greatest `passphrase_length` that a password can reach, or else 1. Padding a password to that
 // length costs it no minimum and excuses it from the most, so no other length needs to be tried.
 fn longest_reach(parties: [Party], max_length: config.Length) -> Int {
+  claim 1 <= result <= max_length
+  claim result == 1 or can_be_padded(parties)
+  claim if can_be_padded(parties) {
+    every party in parties {
+      if excuses(party.rules.written, max_length) { excuses(party.rules.written, result) }
+    }
+  }
+
   lengths = parties.filter_map(party => party.rules.written.passphrase_length)
   longest = lengths.filter(length => length <= max_length).max() else return 1
 
@@ -186,28 +196,29 @@ fn can_be_met(parties: [Party]) -> Bool {
   prove every characters: [Char] {
     if suits(parties, characters) {
       characters.size <= max_length
-        and is_enough(parties, mix_of(characters))
+        and is_enough(parties, reach, mix_of(characters))
         and is_in_stock(parties, mix_of(characters))
         and can_be_typed(parties, mix_of(characters))
         and length_with(parties, mix_of(characters)) <= characters.size
     }
   } by {
-    a_password_has_a_mix(parties, characters)
+    a_long_password_can_be_padded(parties, characters)
+    a_password_has_a_mix(parties, reach, characters)
   }
 
   // A count can be as large as any Int, so this comes before they're added up.
   if CharacterClass.all.any(class => needed(parties, reach, class) > max_length) { return false }
   mix = least_mix(parties, reach) else return false
   length = shortest_with(parties, mix) else return false
-  proof if length <= max_length { a_password_can_be_made(parties, mix, length) }
+  proof if length <= max_length { a_password_can_be_made(parties, reach, mix, length) }
   length <= max_length
 }
 
 // The mix that meets every minimum with the fewest characters.
 fn least_mix(parties: [Party], reach: Int) -> Mix? {
-  claim if result is some(mix) { is_enough(parties, mix) and is_in_stock(parties, mix) }
+  claim if result is some(mix) { is_enough(parties, reach, mix) and is_in_stock(parties, mix) }
   claim every other: Mix {
-    if is_enough(parties, other) and is_in_stock(parties, other) {
+    if is_enough(parties, reach, other) and is_in_stock(parties, other) {
       result is some(mix)
         and length_with(parties, mix) <= length_with(parties, other)
         and if needs_gaps(parties, mix) { needs_gaps(parties, other) }
