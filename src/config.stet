@@ -109,11 +109,12 @@ pub fn Config.min_bits(self) -> Bits { @bands.least_bits(@min_band) }
 // A misspelled field is an error, so that a rule can't go missing unnoticed.
 pub fn parse(source: [u8]) -> Config {
   parsed = json.decode_strict<Config>(source)
-  _ = json.decode<NullCheck>(source)
+  if source.contains("null") { _ = json.decode<NullCheck>(source) }
   parsed
 }
 
-// `passphrase_length` can't be null, but `allowed` can, and that's an option of a whole record.
+// `passphrase_length` can't be null, but `allowed` can. The decoder only refuses nulls for a whole
+// record, so the field is read again in one of its own.
 data NullCheck is Json { characters: Passphrase = Passphrase {} }
 data Passphrase { passphrase_length: Length? = none }
 
