@@ -22,6 +22,12 @@ fn main() {
   if report.conflicts.last() is some(:characters(names)) {
     Console.print("clash of {names.join(", ")}")
   }
+
+  mix = Characters { min_digits: 1, passphrase_length: 15 }
+  hub = Checker.new([Config { name: "hub", min_length: 8, max_length: 64, characters: mix }])
+  if hub.check("plum and viola").verdicts[0].advice.last() is some(:use_passphrase(length)) {
+    Console.print("passphrase of {length}")
+  }
 }
 END
 
@@ -30,3 +36,4 @@ stet build src/main.stet --dev -o product
 grep -qF 'shop: refused (weak)' out
 grep -qF 'too few digits' out
 grep -qF 'clash of pin' out
+grep -qF 'passphrase of 15' out

@@ -34,3 +34,20 @@ done
 
 policy short 3 '' > short.json
 expect_no 'rules of p1 and short.' conflicts p*.json short.json
+
+# Each of these has a length of its own, and only the last is out of reach.
+for number in $(seq 300); do
+  policy "q$number" 300 "\"min_digits\": 301, \"passphrase_length\": $((number + 1))" > "q$number.json"
+done
+
+expect_no 'rules of q300.' conflicts q*.json
+
+# A huge passphrase is excused from the mix, and is still searched for what's forbidden.
+policy phrase 64 '"min_lower": 1, "forbidden": "<", "passphrase_length": 10000000' > phrase.json
+{ ones 9999999; echo '<'; } | expect_no "isn't allowed" check phrase.json
+if grep -qF 'lowercase' out; then
+  echo "a passphrase was refused for its mix: $(cat out)"
+  exit 1
+fi
+
+ones 9999999 | expect_no 'at least 1 lowercase letter' check phrase.json
