@@ -49,7 +49,7 @@ fn refusal(policy_json: Str, password: Str) -> Text? {
   if report.is_accepted() { none } else { report.explain() }
 }
 ```
-For your own wording, `report.verdicts` has each policy's `band`, `unmet` and `advice` as cases. `report.band()` is the weakest band, and `report.conflicts` lists the contradictions. Each is either `:no_room`, with two policies and the length or score that doesn't fit, or `:characters`, with the names of the policies whose rules for characters clash.
+For your own wording, `report.verdicts` has each policy's `band`, `unmet` and `advice` as cases. A rule's or a tip's `message()` is the stock wording. `report.band()` is the weakest band, and `report.conflicts` lists the contradictions. Each is either `:no_room`, with two policies and the length or score that doesn't fit, or `:characters`, with the names of the policies whose rules for characters clash.
 
 ## A policy
 policies/bank.json uses every field but `characters`, which policies/office.json shows. The word lists are only samples: a word is predictable only if a list has it, so supply long ones. An unknown field is an error.
@@ -87,10 +87,13 @@ policies/bank.json uses every field but `characters`, which policies/office.json
 | `allowed` | Only characters from this text, which has no ranges and can't be empty |
 | `forbidden` | No character from this text, even one that's in `allowed` |
 | `ascii_only` | If true, only U+0020 to U+007E |
+| `passphrase_length` | None of the six `min_` rules above, if it has that many characters or more |
 
-Each of these is optional. The password and both texts are read with accents joined to their letters. Nothing else is folded, and look-alikes play no part. A character counts each time that it occurs, even if it isn't allowed. Spaces and ignored characters count toward no minimum, but still have to be allowed. A refusal lists the missed rules in the table's order, after the lengths and before the ban, with one line for the last three fields.
+Each of these is optional. The password and both texts are read with accents joined to their letters. Nothing else is folded, and look-alikes play no part. A character counts each time that it occurs, even if it isn't allowed. Spaces and ignored characters count toward no minimum, but still have to be allowed. A refusal lists the missed rules in the table's order, after the lengths and before the ban, with one line for `allowed`, `forbidden` and `ascii_only` together.
 
-If no password of one or more characters could meet every policy's `characters` and `max_length` together, one more conflict is listed, last: "Nothing can meet the character and length rules of a, b and c." To choose the names, each policy is left out in turn, from last to first, if the rest still clash. Bans, scores and `min_length` play no part in it.
+So `{"min_lower": 1, "min_digits": 1, "passphrase_length": 15}` asks for 15 characters, or else a digit and a lowercase letter. A passphrase is counted as for `min_length`, and needs no spaces or words. It's still held to the policy's other rules, and to every other policy's. A password that misses any of the six gets one more tip, last: "Make it at least 15 characters long, and it needs no particular mix." In the library that's `:use_passphrase(15)`. It's left out if the password is too long for any policy in the check, since that report says to shorten it.
+
+If no password of one or more characters could meet every policy's `characters` and `max_length` together, one more conflict is listed, last: "Nothing can meet the character and length rules of a, b and c." To choose the names, each policy is left out in turn, from last to first, if the rest still clash. A passphrase counts as a way to meet them, if every policy allows one that long. Bans, scores and `min_length` play no part in it.
 
 Scoring takes quadratic time at worst: about half a second for 10,000 characters, or up to three times that if some aren't ASCII. A password that's over `max_length` is refused without a score, but it's still searched for bans, at about ten million characters a second. It's held to `characters` too, which can make that two to five times slower. The user's details add work too, up to their total size times the password's. So a server should limit the size of a request. A million words take about a second and 180 MB to load.
 
@@ -99,14 +102,15 @@ The proofs cover every call that returns. That a call doesn't panic is only test
 
 | | Proved | Where the proof stops, and tests take over |
 |-|-|-|
-| Acceptance | A password is accepted exactly when, under every policy, its length is within the limits, it meets every rule for characters, it isn't banned and its score reaches the required band. A verdict lists exactly the rules that it missed. A report's band is the weakest of its verdicts'. | Joining accents to their letters, to count the characters. Which class a character is in, which is tested on all of Unicode. |
+| Acceptance | A password is accepted exactly when, under every policy, its length is within the limits, it meets every rule for characters that it isn't excused from, it isn't banned and its score reaches the required band. A verdict lists exactly the rules that it missed. A report's band is the weakest of its verdicts'. | Joining accents to their letters, to count the characters. Which class a character is in, which is tested on all of Unicode. |
+| Passphrases | A password that reaches a policy's `passphrase_length` is never refused for that policy's six minimums, and is excused from nothing else. A shorter one is held to all six. | Counting its characters, as above. |
 | Bans | Every listed word is banned, and one from an `anywhere` list is banned inside any password that has it once both are folded. Nothing else is banned, apart from spellings that match one of those after folding, merging look-alikes and ordering a letter's marks. Two characters are only merged if a chain of the policy's groups links them. | What each character folds to, and the ordering of marks. |
 | Disguises | Take a password as it was typed. Swapping any of its characters for look-alikes as the policy wrote them, or for characters that fold the same, never changes whether it's banned. Nor does adding or removing ignored characters. | That a character folds the same in every case, which is tested on all of Unicode, and which characters are ignored. |
 | Score | The pieces cover every character exactly once, and the score is the sum of their costs. No other way to piece the password together from its patterns costs less. A pattern is only used if it costs less than its characters would. | See the next row. |
 | Patterns | Every word, detail, date, year, repeat, sequence and keyboard run is found, at the policy's cost for it, and nothing else is. That includes repeats that only match letter by letter, as MASSE does maße, and dates and runs in the folded password, where ignored characters cost nothing. Dates and repeats are proved against separate definitions, and keys against the policy's rows. | Folding, and what a character can be read as in a date or a run, and so that a disguise adds nothing to their cost. Which spellings and dates a detail stands for, and which letter or digit comes next. |
 | Explanations | Every line of an explanation is one of a fixed stock, which depends only on the policies and not on the password or the user. It has every policy's outcome, every rule that was missed and every conflict. A verdict's rules and tips come in a fixed order, with none twice. The `check` command's answer is the explanation, with nothing added. | The wording, the printing of that answer, and the command's errors and other output. |
-| Advice | Each tip is given exactly when it applies, except that a strong password that's accepted gets none. A report only says to lengthen a password that every policy would allow to be longer, so it never also says to shorten it. | The wording. |
+| Advice | Each tip is given exactly when it applies, except that a strong password that's accepted gets none. A report only says "Make it longer" of a password that every policy would allow to be longer. It never has that tip, or the one about a passphrase, beside "Make it shorter". The tip about a passphrase can name a length that some policy doesn't allow. | The wording. |
 | Conflicts | A report's conflicts are the same for every password. A pair of policies is flagged exactly when one's least length or score can't fit in the other's longest password, and with their own names and numbers. Policies that all accept the same password are never flagged, here or as a clash. | That some password is accepted if nothing is flagged, and the wording. |
-| Clashes | A clash is listed, once and last, exactly when no joined password meets every policy's `characters` and `max_length`. The policies that it names clash by themselves, and wouldn't without any one of them. *Joined* means here that no character would change if it stood alone, and that there aren't two U+16D67 in a row. | That every real password is joined in that sense, which a check that lists a clash also tests as it runs. That if a joined password meets the rules, one that can be typed does too. Both are tested against all of Unicode. Which policies are named if there's a choice, their order, and the wording. |
+| Clashes | A clash is listed, once and last, exactly when no joined password meets every policy's `characters` and `max_length`. The policies that it names clash by themselves, and wouldn't without any one of them. *Joined* means here that no character would change if it stood alone, and that there aren't two copies in a row of U+16D67, U+113C2 or U+1611E, which would join. | That every real password is joined in that sense, which a check that lists a clash also tests as it runs. That if a joined password meets the rules, one that can be typed does too. Both are tested against all of Unicode. Which policies are named if there's a choice, their order, and the wording. |
 
-Reading a policy from JSON is only tested. Bans, pieces and scores are also compared with a plain model, in src/drawn_model.tests, under drawn words, look-alikes, keyboards and costs. So are the rules for characters and their clashes, in src/character_model.tests, whose model tries every short password.
+Reading a policy from JSON is only tested. Bans, pieces and scores are also compared with a plain model, in src/drawn_model.tests, under drawn words, look-alikes, keyboards and costs. So are the rules for characters, passphrases and clashes, in src/character_model.tests, whose model tries every short password.
