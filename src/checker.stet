@@ -55,8 +55,6 @@ pub fn Checker.new(configs: [Config]) -> Checker fails SetupError {
   }
 
   policies = configs.map(each_config => Policy.new(each_config))
-  prove identical(configs_of(policies), configs)
-  prove clashes.has_distinct_names(configs)
   Checker { policies, clashing: clashes.blame(configs) }
 }
 

@@ -24,8 +24,6 @@ proof fn what_is_used_is_available(parties: [Party], characters: [Char], class: 
   require suits(parties, characters)
 
   claim if tally(characters, class) > 0 { is_available(parties, class, none) }
-
-  count_range(characters, character => class.has(character))
 }
 
 proof fn a_lone_letter_needs_room(parties: [Party], characters: [Char]) {
@@ -245,10 +243,6 @@ proof fn one_more_does_no_harm(parties: [Party], reach: Int, characters: [Char],
   require characters[characters.size - 1] != next or not folding.self_joining.has(next)
 
   claim would_suit(parties, reach, characters + [next])
-
-  prove every class: CharacterClass {
-    tally(characters + [next], class) >= tally(characters, class)
-  }
 }
 
 proof fn padding_makes_a_passphrase(parties: [Party], reach: Int, characters: [Char]) {
@@ -258,10 +252,7 @@ proof fn padding_makes_a_passphrase(parties: [Party], reach: Int, characters: [C
   claim can_be_suited(parties)
   decreases reach - characters.size
 
-  if characters.size >= reach {
-    prove suits(parties, characters)
-    return
-  }
+  if characters.size >= reach { return }
 
   spec last = characters[characters.size - 1]
   spec next = if folding.self_joining.has(last) {
@@ -291,6 +282,7 @@ proof fn weaving_makes_a_password(parties: [Party], others: [Char], count: Int) 
   claim all.size == others.size + count and is_password(all)
   claim every character in all { may_use(parties, none, character) }
 
+  // No character that joins its own copy ends up next to one.
   weaving_keeps_copies_apart(others, count)
 }
 
@@ -357,11 +349,7 @@ proof fn copies_of_a_kind(parties: [Party], kind: CharacterClass, count: Int) {
 }
 
 proof fn the_marks_are_in_no_class() {
-  claim every class: CharacterClass {
-    not class.has('\u{113c2}') and not class.has('\u{1611e}')
-  } by {
-    cases class
-  }
+  claim every class: CharacterClass { not class.has('\u{113c2}') and not class.has('\u{1611e}') }
 }
 
 proof fn the_others_have_the_mix(parties: [Party], reach: Int, mix: Mix) {

@@ -517,6 +517,10 @@ pub fn Policy.judge(
   prove unmet.has(:banned) == @is_banned(password)
   prove (any rule in unmet { rule is :too_short(_) }) == (length < @config.min_length)
   prove (any rule in unmet { rule is :too_long(_) }) == (length > @config.max_length)
+
+  // This keeps the proof of the tip about a passphrase quick.
+  prove (any rule in unmet { rule is :too_few(_, _) | :too_few_kinds(_) })
+    == not (excuses(@config.characters, length) or has_the_minimums(@config.characters, characters))
   band = score.map(scored => @config.bands.band_of(scored.bits))
   kinds = score.map(scored => scored.pieces.map(piece => piece.kind)) else []
   longest = min(@config.max_length, shared_max_length else @config.max_length)
