@@ -98,19 +98,30 @@ If no password of one or more characters could meet every policy's `characters` 
 Scoring takes quadratic time at worst: about half a second for 10,000 characters, or up to three times that if some aren't ASCII. A password that's over `max_length` is refused without a score, but it's still searched for bans, at about ten million characters a second. It's held to `characters` too, which can make that two to five times slower. The user's details add work too, up to their total size times the password's. So a server should limit the size of a request. A million words take about a second and 180 MB to load.
 
 ## What's proved, and what's only tested
-The proofs cover every call that returns. That a call doesn't panic is only tested, and indexes and sums are checked at run time. To *fold* a character is to take away its case, accents and width, and to write any script's digit as 0 to 9. One that folds to nothing is *ignored*, as an invisible character or an Arabic or Hebrew vowel is.
+The proofs cover every call that returns. These are only tested, whichever rule relies on them:
+- That a call doesn't panic. Indexes and sums are checked at run time.
+- Reading the policies, and the command's reading of the password and the details.
+- The wording of every message, and the command's printing, errors and exit codes.
+- Joining accents to their letters, which decides how many characters a password has.
+- What each character folds to. To *fold* a character is to take away its case, accents and width, and to write any script's digit as 0 to 9. One that folds to nothing is *ignored*, as a zero-width space or an Arabic or Hebrew vowel is. That every case of a character folds the same is tested on all of Unicode.
 
-| | Proved | Where the proof stops, and tests take over |
+Folding doesn't undo every disguise. It leaves the rarer Latin and Cyrillic accents (those outside U+0300 to U+036F, such as U+1DC4), the strokes of ł and ø, and control characters, and it reads Greek's iota subscript as a letter. So any of those can get a word past a ban.
+
+| | Proved | Also only tested |
 |-|-|-|
-| Acceptance | A password is accepted exactly when, under every policy, its length is within the limits, it meets every rule for characters that it isn't excused from, it isn't banned and its score reaches the required band. A verdict lists exactly the rules that it missed. A report's band is the weakest of its verdicts'. | Joining accents to their letters, to count the characters. Which class a character is in, which is tested on all of Unicode. |
-| Passphrases | A password that reaches a policy's `passphrase_length` is never refused for that policy's six minimums, and is excused from nothing else. A shorter one is held to all six. | Counting its characters, as above. |
-| Bans | Every listed word is banned, and one from an `anywhere` list is banned inside any password that has it once both are folded. Nothing else is banned, apart from spellings that match one of those after folding, merging look-alikes and ordering a letter's marks. Two characters are only merged if a chain of the policy's groups links them. | What each character folds to, and the ordering of marks. |
-| Disguises | Take a password as it was typed. Swapping any of its characters for look-alikes as the policy wrote them, or for characters that fold the same, never changes whether it's banned. Nor does adding or removing ignored characters. | That a character folds the same in every case, which is tested on all of Unicode, and which characters are ignored. |
-| Score | The pieces cover every character exactly once, and the score is the sum of their costs. No other way to piece the password together from its patterns costs less. A pattern is only used if it costs less than its characters would. | See the next row. |
-| Patterns | Every word, detail, date, year, repeat, sequence and keyboard run is found, at the policy's cost for it, and nothing else is. That includes repeats that only match letter by letter, as MASSE does maße, and dates and runs in the folded password, where ignored characters cost nothing. Dates and repeats are proved against separate definitions, and keys against the policy's rows. | Folding, and what a character can be read as in a date or a run, and so that a disguise adds nothing to their cost. Which spellings and dates a detail stands for, and which letter or digit comes next. |
-| Explanations | Every line of an explanation is one of a fixed stock, which depends only on the policies and not on the password or the user. It has every policy's outcome, every rule that was missed and every conflict. A verdict's rules and tips come in a fixed order, with none twice. The `check` command's answer is the explanation, with nothing added. | The wording, the printing of that answer, and the command's errors and other output. |
-| Advice | Each tip is given exactly when it applies, except that a strong password that's accepted gets none. A report only says "Make it longer" of a password that every policy would allow to be longer. It never has that tip, or the one about a passphrase, beside "Make it shorter". The tip about a passphrase can name a length that some policy doesn't allow. | The wording. |
-| Conflicts | A report's conflicts are the same for every password. A pair of policies is flagged exactly when one's least length or score can't fit in the other's longest password, and with their own names and numbers. Policies that all accept the same password are never flagged, here or as a clash. | That some password is accepted if nothing is flagged, and the wording. |
-| Clashes | A clash is listed, once and last, exactly when no joined password meets every policy's `characters` and `max_length`. The policies that it names clash by themselves, and wouldn't without any one of them. *Joined* means here that no character would change if it stood alone, and that there aren't two copies in a row of U+16D67, U+113C2 or U+1611E, which would join. | That every real password is joined in that sense, which a check that lists a clash also tests as it runs. That if a joined password meets the rules, one that can be typed does too. Both are tested against all of Unicode. Which policies are named if there's a choice, their order, and the wording. |
+| Acceptance | A password is accepted exactly when, under every policy, its length is within the limits, it meets the rules for characters, it isn't banned and its score reaches the required band. A verdict lists exactly the rules that it missed. A report's band is the weakest that any policy gave. | Which characters are letters, digits and so on, which is tested on all of Unicode. |
+| Passphrases | A password that reaches a policy's `passphrase_length` is never refused for that policy's six minimums, and is excused from nothing else. A shorter one is held to all six. | |
+| Bans | Every listed word is banned, and one from an `anywhere` list is banned inside any password. Words are compared once they're folded and their look-alikes are merged. Nothing else is banned, apart from the same words with a letter's marks in another order. Two characters are only merged if a chain of the policy's groups links them. | Putting a letter's marks in order, and so that reordering them doesn't undo a ban. |
+| Disguises | Swapping characters for the policy's look-alikes, or for characters that fold the same, never changes whether a password is banned. Nor does adding or removing ignored characters. | |
+| Score | The pieces cover every character exactly once, and the score is the sum of their costs. No other way to piece the password together from its patterns costs less. A pattern is only used if it costs less than its characters would. | |
+| Patterns | Every word, detail, date, year, repeat, sequence and keyboard run is found, at the policy's cost for it, and nothing else is. That includes a repeat that's spelled another way, as MASSE repeats maße, and a date or a run with ignored characters inside it. | What a disguised character can be read as in a date or a run, and so that the disguise adds nothing to its cost. Which spellings and dates a detail stands for, and which letter or digit comes next in a sequence. |
+| Explanations | Every line of an explanation comes from a fixed stock that depends only on the policies, so none can quote the password or a detail. No policy's outcome, missed rule or conflict is left out. A verdict's rules and tips come in a fixed order, with none twice. The `check` command adds nothing to the explanation. | |
+| Advice | Each tip is given exactly when it applies, except that a strong password that's accepted gets none. "Make it longer" is only given if every policy would allow a longer password. Neither it nor the tip about a passphrase is ever given beside "Make it shorter". | |
+| Conflicts | A report's conflicts are the same for every password. Two policies are flagged, with their own names and numbers, exactly when one's longest password is shorter than the other's `min_length`, or would score too little for the other even with no pattern in it. | |
+| Clashes | A *clash* is the conflict that begins "Nothing can meet". It's listed, once and last, exactly when no joined password meets every policy's `characters` and `max_length`. The policies that it names clash by themselves, and wouldn't without any one of them. | That a real password can meet those rules exactly when a joined one can (see below). Which policies are named if there's a choice, and their order. |
 
-Reading a policy from JSON is only tested. Bans, pieces and scores are also compared with a plain model, in src/drawn_model.tests, under drawn words, look-alikes, keyboards and costs. So are the rules for characters, passphrases and clashes, in src/character_model.tests, whose model tries every short password.
+It's also proved that policies which all accept some password are never said to conflict or clash. **The reverse doesn't hold:** "No conflicts" doesn't promise that any password is accepted. Bans, or too few allowed characters to reach the band, can still rule them all out. And the tip about a passphrase can name a length that some policy doesn't allow.
+
+A *joined* password is the proof's stand-in for a real one with its accents joined. It isn't empty, it has no character that joining would change on its own, and it never has two copies in a row of U+16D67, U+113C2 or U+1611E, which would join each other. That this matches real passwords is tested against all of Unicode. A check that lists a clash also tests that its own password's characters are joined, and panics if they aren't.
+
+Tests also compare bans, pieces and scores with a plain model, under drawn words, look-alikes, keyboards and costs (src/drawn_model.tests). Another model, which tries every short password, checks the rules for characters, passphrases and clashes (src/character_model.tests).
