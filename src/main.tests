@@ -362,3 +362,32 @@ test "a passphrase needs no mix, and a shorter password is told of that choice" 
     }
   })
 }
+
+// Writes lists.json, whose second list has this word, as JSON spells it, after another.
+fn write_policy_listing(word: Str) {
+  write_file(
+    "lists.json",
+    """
+      \{"name": "lists", "min_length": 8, "max_length": 64,
+       "banned": [\{"words": ["password"]}, \{"words": ["dragon", "{word}"]}]}
+      """,
+  )
+}
+
+test "a listed word with a control character stops a policy from loading" with scenarios {
+  with_tool(() => {
+    write_policy_listing(each(`correct horse\r`, `correct\thorse`, `correct horse\n`))
+    expect run_command("{each("check", "score", "conflicts")} lists.json", input: "correct horse")
+      == failure(`lists.json: "banned[1].words[1]": can't have control characters`)
+  })
+}
+
+test "a space at the end of a listed word is part of it" with scenarios {
+  with_tool(() => {
+    write_policy_listing("correct horse ")
+    expect run_command("check lists.json", input: "correct horse ").stdout.contains("It is banned")
+
+    unspaced = run_command("check lists.json", input: "correct horse")
+    expect unspaced.exit_code == 0 and unspaced.stdout.starts_with("lists: accepted (good)\n")
+  })
+}
