@@ -20,6 +20,19 @@ expect with_fields(`, "banned": [{"words": ["a", ""]}]`) fails json.Error {
   ..,
 }
 
+// Every list is made of Words, whether it comes from JSON or from a caller of the library.
+test "a word can have any character in Unicode, in any place, but a control character" {
+  set_time_limit(120s)
+  for code in 0..=0x10ffff {
+    character = Char.of(u32(code)) else continue
+    category = unicode.category(character).label
+    if category is "Cn" | "Co" { continue }
+    for word in ["{character}ab", "a{character}b", "ab{character}"] {
+      expect (word, Word.of(word) is none) == (word, category == "Cc")
+    }
+  }
+}
+
 expect with_fields(`, "look_alikes": ["a@", "bß"]`) fails json.Error { path: "look_alikes[1]", .. }
 
 expect parse(`{"name": "shop", "min_length": 0, "max_length": 64}`) fails json.Error {
