@@ -16,6 +16,7 @@
 10. The conflict of character rules is listed exactly when nothing could meet those rules, and each policy that it names is needed for the clash.
 11. If my password reaches a policy's `passphrase_length`, it's never refused for that policy's six minimums, and it's excused from nothing else.
 12. A shorter password is still held to all six.
+13. A listed word with a control character never leads to an answer.
 
 ## Other rules
 - A character is a Unicode code point, after accents are joined to their letters (NFC). Spaces count, and nothing is trimmed.

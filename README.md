@@ -54,6 +54,8 @@ For your own wording, `report.verdicts` has each policy's `band`, `unmet` and `a
 ## A policy
 policies/bank.json uses every field but `characters`, which policies/office.json shows. The word lists are only samples: a word is predictable only if a list has it, so supply long ones. An unknown field is an error.
 
+So is a listed word that's empty or has a control character (Unicode's Cc), such as a tab or the carriage return of a Windows line ending, and the error says which word. In Stet, `passcheck.Word.of(text)` is none for such a word, and putting one in a list panics. **A space at either end is part of the word,** so `"correct horse "` doesn't ban `correct horse`. Trim your lists.
+
 | Field | Meaning | Default |
 |-|-|-|
 | `name` | What reports call it | required |

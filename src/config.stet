@@ -81,8 +81,13 @@ pub data WordList { words: List<Word>, scope: Scope = :whole, cost: Bits? = none
 // Whether a word is banned only as the whole password, or also inside a longer one.
 pub type Scope = whole | anywhere
 
-// An empty word would be found inside every password.
-pub type Word = Text where not folding.fold(it).is_empty(), "can't be empty"
+// An empty word would be found inside every password. One with a control character, such as what's
+// left of a Windows line ending, would ban nothing that people type.
+pub type Word = Text
+  where not folding.fold(it).is_empty(), "can't be empty",
+    not it.chars.any(is_control), "can't have control characters"
+
+fn is_control(character: Char) -> Bool { character is '\u{0}'..='\u{1f}' | '\u{7f}'..='\u{9f}' }
 
 // Characters that can stand in for one another, such as "a@4". One such as ß is refused, since its
 // capital is SS, and so a change of case would undo the substitution.

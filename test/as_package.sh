@@ -8,7 +8,7 @@ cd product
 stet add "$library" acme/passcheck
 
 cat > src/main.stet <<'END'
-import acme/passcheck { Characters, Checker, Config }
+import acme/passcheck { Characters, Checker, Config, WordList }
 
 fn main() {
   policy = `{"name": "shop", "min_length": 8, "max_length": 64}`
@@ -28,6 +28,13 @@ fn main() {
   if hub.check("plum and viola").verdicts[0].advice.last() is some(:use_passphrase(length)) {
     Console.print("passphrase of {length}")
   }
+
+  for word in Env.args() {
+    if passcheck.Word.of(word.text()) is none { Console.print("not a word") }
+    banned: List<WordList> = [WordList { words: [word.text()] }]
+    own = Checker.new([Config { name: "own", min_length: 8, max_length: 64, banned }])
+    Console.print(own.check("correct horse").explain())
+  }
 }
 END
 
@@ -37,3 +44,14 @@ grep -qF 'shop: refused (weak)' out
 grep -qF 'too few digits' out
 grep -qF 'clash of pin' out
 grep -qF 'passphrase of 15' out
+
+./product 'correct horse' > out
+grep -qF 'own: refused' out
+
+# A list that's built in code can't have a control character either.
+if ./product "$(printf 'correct horse\r')" > out 2> errors || grep -qF 'own:' out; then
+  echo "a word with a carriage return led to an answer: $(cat out)"
+  exit 1
+fi
+
+grep -qF 'not a word' out
