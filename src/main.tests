@@ -391,3 +391,44 @@ test "a space at the end of a listed word is part of it" with scenarios {
     expect unspaced.exit_code == 0 and unspaced.stdout.starts_with("lists: accepted (good)\n")
   })
 }
+
+test "a rarer accent doesn't lift a ban" with scenarios {
+  with_tool(() => {
+    mark = each("\u{304}", "\u{1dc4}", "\u{1ab0}", "\u{483}", "\u{20d7}", "\u{fe20}")
+    expect_only_banned("bank", "plum va{mark}ult 9 owls")
+  })
+}
+
+fn expect_only_banned(policy: Str, password: Str) {
+  refusal = run_command("check {policy}.json", input: password)
+  expect refusal.exit_code == 1
+  expect refusal.stdout.lines().filter(line => not line.starts_with("  Tip:"))
+    == ["{policy}: refused (good)", "  - It is banned, or has a banned part."]
+}
+
+test "a rarer accent doesn't hide a date or a run" with scenarios {
+  with_tool(() => {
+    (password, piece) =
+      each(("17-05\u{1dc4}-1983", "1-11 date"), ("qwe\u{1dc4}rtyui", "1-9 keyboard_run"))
+    expect scored(password) == "{piece} 12\ntotal 12\n"
+
+    refusal = run_command("check shop.json", input: password)
+    expect refusal.exit_code == 1 and refusal.stdout.contains("It is too easy to guess")
+  })
+}
+
+test "a rarer Arabic vowel doesn't lift a ban, and a Devanagari one still matters" with scenarios {
+  with_tool(() => {
+    write_file(
+      "hello.json",
+      """
+        \{"name": "hello", "min_length": 8, "max_length": 64,
+         "banned": [\{"words": ["مرحبا", "कि"], "scope": "anywhere"}]}
+        """,
+    )
+
+    expect_only_banned("hello", "plum مر{each("\u{8f0}", "\u{8e4}")}حبا 9 owls")
+    other = run_command("check hello.json", input: "plum का 9 owls")
+    expect other.exit_code == 0 and other.stdout.starts_with("hello: accepted (good)\n")
+  })
+}
