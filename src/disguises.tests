@@ -2,6 +2,7 @@
 import sim
 import unicode
 import ./config { Config, Scope, WordList }
+import ./folding { optional_marks }
 import ./keyboard { Row }
 import ./policy { Policy }
 
@@ -124,6 +125,11 @@ const optional_ranges: List<(u32, u32)> = [
   (0x6df, 0x6e4),
   (0x6e7, 0x6e8),
   (0x6ea, 0x6ed),
+  (0x897, 0x89f),
+  (0x8ca, 0x8e1),
+  (0x8e3, 0x8ff),
+  (0xfb1e, 0xfb1e),
+  (0x10efa, 0x10eff),
 ]
 
 fn with_any_vowels(word: Str) -> Text {
@@ -208,8 +214,8 @@ fn in_any_form(character: Char) -> Char {
 
 // Changes the form of any character, and puts accents and invisible characters between them.
 fn hide(pattern: Str) -> Text {
-  extras =
-    "\u{301}\u{304}\u{308}\u{323}\u{328}\u{5b8}\u{640}\u{64e}\u{655}\u{200b}\u{ad}".char_list()
+  common = "\u{301}\u{304}\u{308}\u{323}\u{328}\u{5b8}\u{640}\u{64e}\u{655}\u{200b}\u{ad}"
+  extras = "{common}\u{483}\u{8f0}\u{1dc4}\u{20d2}\u{20e3}".char_list()
   var hidden = ""
   for at, character in pattern.char_list() {
     for _ in 0..if at == 0 { 0 } else { Sim.below(3) } {
@@ -254,4 +260,41 @@ test "a disguise adds nothing to the cost of a date, a sequence or a keyboard ru
 
 fn stretch(text: Str, start: Int, length: Int) -> Text {
   text.char_list()[start..start + length].map(character => "{character}").join("")
+}
+
+test "no optional mark lifts a ban or adds to a pattern's cost, wherever it is inside" {
+  set_time_limit(120s)
+  marked = Policy.new(Config {
+    name: "marked",
+    min_length: 1,
+    max_length: 64,
+    banned: [WordList { words: ["vault", "مرحبا", "たが"], scope: each(Scope.all), cost: 2 }],
+    keyboard: [Row { keys: "asdfghjklöä" }],
+  })
+
+  (plain, cost) = each(
+    ("vault", 2),
+    ("مرحبا", 2),
+    ("たか\u{3099}", 2),
+    ("Marta", 2),
+    ("17-05-1983", 12),
+    ("2027", 6),
+    ("stuv", 6),
+    ("klo\u{308}ä", 8),
+  )
+
+  for mark in optional_marks() {
+    for at in 1..plain.char_count() {
+      password = "{stretch(plain, 0, at)}{mark}{stretch(plain, at, plain.char_count() - at)}"
+      expect (password, marked.is_banned(password)) == (password, marked.is_banned(plain))
+      expect (password, marked.score(password, ["Marta"])?.bits) == (password, cost)
+    }
+  }
+}
+
+test "an optional mark still counts toward the length" {
+  exact = Policy.new(Config { name: "exact", min_length: 2, max_length: 2, min_band: :weak })
+  for mark in optional_marks() {
+    expect exact.judge("7{mark}").is_accepted() == (mark != '\u{344}')  // That one is two marks.
+  }
 }

@@ -11,13 +11,62 @@ expect fold("ΟΔΥΣΣΕΥΣ") == fold("Οδυσσευς")
 expect fold("Ｐáss\u{200b}") == "pass".char_list()
 expect fold("कि") != fold("का")
 
-test "of Hebrew, Arabic and their neighbors, only those two's marks and the tatweel are ignored" {
-  for code in 0x370..0x1000 {
-    character = Char.of(u32(code)) else continue
-    if unicode.is_default_ignorable(character) { continue }
-    is_optional = 0x590 <= code <= 0x6ff and unicode.category(character).label == "Mn"
-    expect fold_character(character).is_empty() == (is_optional or character == 'ـ')
+// The nonspacing and enclosing marks in these ranges make no difference to a word.
+const optional_ranges: List<(Int, Int)> = [
+  (0x300, 0x36f),
+  (0x483, 0x489),
+  (0x590, 0x6ff),
+  (0x870, 0x8ff),
+  (0x1ab0, 0x1aff),
+  (0x1dc0, 0x1dff),
+  (0x20d0, 0x20ff),
+  (0x2de0, 0x2dff),
+  (0xa66f, 0xa69f),
+  (0xfb1e, 0xfb1e),
+  (0xfe20, 0xfe2f),
+  (0x10ec0, 0x10eff),
+]
+
+// The iota subscript is left out, since it's a letter in capitals.
+pub fn optional_marks() -> List<Char> {
+  var marks = List<Char>()
+  for (first, last) in optional_ranges {
+    for code in first..=last {
+      mark = Char.of(u32(code)) else panic("the ranges have only characters")
+      if unicode.category(mark).label is "Mn" | "Me" and code != 0x345 { marks.push(mark) }
+    }
   }
+
+  marks
+}
+
+test "in all of Unicode, only optional marks, the tatweel and what's invisible are ignored" {
+  set_time_limit(120s)
+  optional = Set.of(optional_marks() + ['ـ'])
+  for code in 0..=0x10ffff {
+    character = Char.of(u32(code)) else continue
+    if unicode.category(character) is :unassigned | :private_use { continue }
+    is_made_of_those = unicode.nfkd("{character}").chars
+      .all(part => { optional.has(part) or unicode.is_default_ignorable(part) })
+
+    expect (code, fold_character(character).is_empty()) == (code, is_made_of_those)
+  }
+}
+
+// This goes by Unicode's scripts, so it would notice a range that's missing from both lists.
+test "Cyrillic's, Hebrew's and Arabic's marks are ignored, and no other script's own are" {
+  set_time_limit(120s)
+  var exceptions = List<Char>()
+  for code in 0..=0x10ffff {
+    mark = Char.of(u32(code)) else continue
+    if not is_mark(mark) or unicode.is_default_ignorable(mark) { continue }
+    script = unicode.script(mark)
+    if script == :inherited { continue }
+    is_optional = script is :cyrillic | :hebrew | :arabic
+    if fold_character(mark).is_empty() != is_optional { exceptions.push(mark) }
+  }
+
+  expect exceptions == ['\u{1e08f}']  // NOTES.md has an open question about it.
 }
 
 test "every decimal digit in Unicode folds to its value, and nothing folds to another digit" {
