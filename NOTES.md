@@ -1,17 +1,18 @@
 # Notes
 
 ## Open questions
+- Should U+1E08F, a combining Cyrillic letter, be ignored too? It's the only mark of Cyrillic, Hebrew or Arabic that's outside the ranges below, so today it's part of a word, and can get one past a ban.
 - Should the tip about a passphrase be left out when it can't be followed, because `passphrase_length` is over some policy's `max_length`? Its ticket makes no exception, so today it's given, unless rule 7 forbids it.
 
 ## What must always hold
 1. Every character of my password is scored exactly once.
 2. My score is that of the most predictable way to piece my password together.
-3. A banned password stays banned, whatever its case, whichever listed look-alikes it uses, and with or without its Arabic or Hebrew vowels.
+3. A banned password stays banned, whatever its case, whichever listed look-alikes it uses, and with or without its accents, its Arabic or Hebrew vowels or any other ignored mark.
 4. No explanation quotes my password, or a piece taken from it.
 5. A password is accepted exactly when it meets every rule of every policy, and a refusal says which rules it missed.
 6. Policies are said to contradict each other only when no password could satisfy them.
 7. One report never tells me both to lengthen and to shorten my password.
-8. A date, sequence or keyboard run costs no more for wide characters, added accents, another script's digits or invisible characters inside it. The one limit is that a run through keys that type ignored characters, such as an Arabic layout's vowels, is found only as typed.
+8. A date, sequence or keyboard run costs no more for wide characters, added accents, another script's digits or invisible characters inside it. There are two limits. A run through keys that type ignored characters, such as an Arabic layout's vowels, is found only as typed. And a run through keys that type marks may be missed where Unicode puts those marks in another order.
 9. My password is accepted only if it meets every character rule of every policy, apart from those that rule 11 excuses, and a refusal lists exactly those that it missed, without showing any of its characters.
 10. The conflict of character rules is listed exactly when nothing could meet those rules, and each policy that it names is needed for the clash.
 11. If my password reaches a policy's `passphrase_length`, it's never refused for that policy's six minimums, and it's excused from nothing else.
@@ -21,7 +22,7 @@
 ## Other rules
 - A character is a Unicode code point, after accents are joined to their letters (NFC). Spaces count, and nothing is trimmed.
 - Words, details and repeats are matched without regard to case, Latin, Greek or Cyrillic accents, width or invisible characters. A disguised word costs no more than a plain one, unless the disguise changes the order of its marks. An accent that stands alone, such as ´, counts as a space.
-- The nonspacing marks from U+0590 to U+06FF (Hebrew's and Arabic's, with hamza and madda) and the tatweel are ignored wherever accents are. They still count toward a password's length.
+- The tatweel, and the nonspacing and enclosing marks in these ranges, are ignored wherever the accents from U+0300 to U+036F are: 0483–0489, 0590–06FF (Hebrew's and Arabic's, with hamza and madda), 0870–08FF, 1AB0–1AFF, 1DC0–1DFF, 20D0–20FF, 2DE0–2DFF, A66F–A69F, FB1E, FE20–FE2F and 10EC0–10EFF. They still count toward a password's length.
 - Every script's decimal digits count as 0 to 9 wherever width is ignored, and on a keyboard's keys. So a look-alike of ٤ is one of 4.
 - Other scripts' marks are part of a word. It's banned with each letter's marks in any order that Unicode counts as the same text.
 - Dates, years, sequences and keyboard runs are found as typed, in any case, and also once folded. A character that folds to several stays as typed for this, and look-alikes play no part.

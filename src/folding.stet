@@ -107,7 +107,22 @@ fn is_ignored(character: Char) -> Bool {
 fn is_accent(character: Char) -> Bool {
   match character {
     '\u{300}'..='\u{36f}' | '\u{640}' => true
-    '\u{590}'..='\u{6ff}' => unicode.category(character) == :nonspacing_mark
-    else => false
+    else => is_in_a_block_with_accents(character)
+      and unicode.category(character) is :nonspacing_mark | :enclosing_mark
   }
+}
+
+table is_in_a_block_with_accents(character: Char) -> Bool {
+  '\u{483}'..='\u{489}'     => true  // Cyrillic
+  '\u{590}'..='\u{6ff}'     => true  // Hebrew and Arabic
+  '\u{870}'..='\u{8ff}'     => true  // Arabic Extended-B and A
+  '\u{1ab0}'..='\u{1aff}'   => true  // Combining Diacritical Marks Extended
+  '\u{1dc0}'..='\u{1dff}'   => true  // Combining Diacritical Marks Supplement
+  '\u{20d0}'..='\u{20ff}'   => true  // Combining Diacritical Marks for Symbols
+  '\u{2de0}'..='\u{2dff}'   => true  // Cyrillic Extended-A
+  '\u{a66f}'..='\u{a69f}'   => true  // Cyrillic Extended-B
+  '\u{fb1e}'                => true  // Hebrew's varika
+  '\u{fe20}'..='\u{fe2f}'   => true  // Combining Half Marks
+  '\u{10ec0}'..='\u{10eff}' => true  // Arabic Extended-C
+  else                      => false
 }
