@@ -97,7 +97,25 @@ So `{"min_lower": 1, "min_digits": 1, "passphrase_length": 15}` asks for 15 char
 
 If no password of one or more characters could meet every policy's `characters` and `max_length` together, one more conflict is listed, last: "Nothing can meet the character and length rules of a, b and c." To choose the names, each policy is left out in turn, from last to first, if the rest still clash. A passphrase counts as a way to meet them, if every policy allows one that long. Bans, scores and `min_length` play no part in it.
 
-Scoring takes quadratic time at worst: about half a second for 10,000 characters, or up to three times that if some aren't ASCII. A password that's over `max_length` is refused without a score, but it's still searched for bans, at about ten million characters a second. It's held to `characters` too, which can make that two to five times slower. The user's details add work too, up to their total size times the password's. So a server should limit the size of a request. A million words take about a second and 180 MB to load.
+## How long it takes
+A server should limit the size of a request. These figures are measured, for one policy on one core.
+
+A million words of about ten letters take about a second and 180 MB to load, or 290 MB if they're banned `anywhere`.
+
+Scoring takes quadratic time at worst: about half a second for 10,000 characters, or up to three times that if some aren't ASCII. The user's details add work, up to their total size times the password's, and so do the listed words, counting one of each length. With words of 1,000 lengths, 10,000 characters take about 4 seconds.
+
+A password that's over `max_length` is refused without a score, but it's still searched for bans:
+
+| Words banned `anywhere` | Password | Seconds for a million characters |
+|-|-|-|
+| One, or 293 of 8 to 300 copies of x | Digits | 0.03 |
+| 100,000 of 8 to 64 random letters | Random letters | 0.06 |
+| One | Cyrillic letters, or Thai with its marks | 0.15, or 0.5 |
+| 293, each 7 to 299 ones and then an x | Ones | 1 |
+| The same, among a million others | Ones | 3 |
+| 3,000, each 7 to 3,006 ones and then an x | Ones | 15 |
+
+**The last three rows are the worst case that remains.** The password has the beginning of a long word at every position, so each position takes a step for every length that the list's words have. Leaving out long lines that repeat themselves avoids that. A password with a mark that isn't ignored is searched three times, which can take four times as long, and a character that folds to several counts as that many. It's held to `characters` too, which can add up to half a second for a million characters.
 
 ## What's proved, and what's only tested
 The proofs cover every call that returns. These are only tested, whichever rule relies on them:

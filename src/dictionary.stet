@@ -47,29 +47,6 @@ pub fn Dictionary.add_all(edit self, words: [List<Char>], cost: Bits) {
   for word in words { @add(word, cost) }
 }
 
-// Whether any of the words is somewhere in `key`.
-pub fn Dictionary.has_part_of(self, key: [Char]) -> Bool {
-  claim result == any start in 0..key.size {
-    any size in 1..key.size - start + 1 { @has(key[start..][..size]) }
-  }
-
-  for start in 0..key.size {
-    if @has_start_of(key[start..]) { return true }
-  }
-
-  false
-}
-
-pub fn Dictionary.has_start_of(self, key: [Char]) -> Bool {
-  claim result == any size in 1..key.size + 1 { @has(key[..size]) }
-
-  for size in @sizes {
-    if 1 <= size <= key.size and @has(key[..size]) { return true }
-  }
-
-  false
-}
-
 pub spec fn joined(keys: [List<Char>], start: Int, end: Int) -> [Char] {
   require 0 <= start <= end <= keys.size
 

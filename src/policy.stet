@@ -18,6 +18,7 @@ import ./repeats
 import ./runs
 import ./scoring { Match, Patterns, Piece, Score, covers, is_a_way, offers }
 import ./verdict { Unmet, Verdict }
+import ./word_search { WordSearch }
 
 pub type Policy {
   pub readonly config: Config,
@@ -26,7 +27,7 @@ pub type Policy {
   keyboard: Keyboard,
   // The words of every list, and those that are also banned inside a longer password.
   words: Dictionary,
-  banned_anywhere: Dictionary,
+  banned_anywhere: WordSearch,
 }
   claim every group in @config.look_alikes { @look_alikes.merges(folding.fold(group)) }
   claim every group in @config.look_alikes { folding.fold(group) returns _ }
@@ -97,7 +98,7 @@ pub fn Policy.new(take config: Config) -> Policy {
   claim result.config == old config
 
   look_alikes = LookAlikes.new(folded_groups(config))
-  var words = Dictionary.new(), banned_anywhere = Dictionary.new()
+  var words = Dictionary.new(), anywhere = Set<List<Char>>()
   for at, list in config.banned {
     invariant every key: [Char] {
       words.has(key) == any i in 0..at { lists(config.banned[i].words, look_alikes, key) }
@@ -107,10 +108,25 @@ pub fn Policy.new(take config: Config) -> Policy {
       if words.cost_of(key) is some(least) { is_least_cost(least, config, at, look_alikes, key) }
     }
 
+    invariant every i in 0..at {
+      every word in config.banned[i].words {
+        words.has(look_alikes.key(folding.fold(word)))
+          and (config.banned[i].scope == :whole
+            or anywhere.has(look_alikes.key(folding.fold(word))))
+      }
+    }
+
+    invariant every key: [Char] {
+      anywhere.has(key) == any i in 0..at {
+        config.banned[i].scope == :anywhere and lists(config.banned[i].words, look_alikes, key)
+      }
+    }
+
     cost = list.cost else config.costs.word
-    add_list(list, cost, look_alikes, edit words, edit banned_anywhere)
+    add_list(list, cost, look_alikes, edit words, edit anywhere)
   }
 
+  banned_anywhere = WordSearch.new(anywhere)
   keyboard = Keyboard.new(config.keyboard)
   character_rules = CharacterRules.new(config.characters)
   Policy { config, character_rules, look_alikes, keyboard, words, banned_anywhere }
@@ -121,7 +137,7 @@ fn add_list(
   cost: scoring.Bits,
   look_alikes: LookAlikes,
   edit words: Dictionary,
-  edit banned_anywhere: Dictionary,
+  edit banned_anywhere: Set<List<Char>>,
 ) {
   claim every key: [Char] {
     words.gained(old words, key, cost, lists(list.words, look_alikes, key))
@@ -157,7 +173,7 @@ fn add_list(
 
     keys = keys_of(word, look_alikes)
     words.add_all(keys, cost)
-    if list.scope == :anywhere { banned_anywhere.add_all(keys, cost) }
+    if list.scope == :anywhere { banned_anywhere.extend(keys) }
   }
 }
 
