@@ -137,3 +137,27 @@ test "a report that says to shorten a password doesn't also offer a passphrase" 
     expect has_the_tip(Checker.new(configs).check("plum viola").verdicts[1])
   }
 }
+
+test "the tip is only given if another policy allows a passphrase that long" {
+  (max_length, last_tip) = each(
+    (10, ""),
+    (14, ""),
+    (15, "  Tip: Make it at least 15 characters long, and it needs no particular mix.\n"),
+  )
+
+  report =
+    Checker.new([hub, Config { name: "legacy", min_length: 6, max_length }]).check("plum owls")
+  expect not report.is_accepted()
+  expect report.explain()
+    == "hub: refused (fair)\n  - It needs at least 1 digit.\n  Tip: Make it longer.\n{last_tip}"
+      + "legacy: accepted (fair)\n  Tip: Make it longer.\n"
+}
+
+test "the tip is only given if its own policy allows a passphrase that long" {
+  expect judged(Config { ..hub, max_length: 12 }, "plum and owl")
+    == Verdict { policy: "hub", band: :good, unmet: [:too_few(:digit, 1)], advice: [] }
+}
+
+test "the tip keeps its number where `min_length` is higher" {
+  expect judged(Config { ..hub, min_length: 16 }, "plum owls").advice.last() == :use_passphrase(15)
+}
