@@ -147,6 +147,22 @@ test "a refusal lists the rules that the model says it missed" (seed: u64) {
   }
 }
 
+test "a passphrase is offered for a missing mix exactly when every policy allows one" (seed: u64) {
+  var rng = random.new(seed)
+  configs = ["a", "b", "c"][..1 + rng.below(3)].map(name => draw_config(edit rng, name))
+  real = Checker.new(configs)
+  for _ in 0..8 {
+    password = typed(draw_text(edit rng, 1, 6).char_list()) else continue
+    for at, judged in real.check(password).verdicts {
+      rules = configs[at].characters
+      is_offered = missed(rules, password.char_list()).any(rule => rule != :not_allowed)
+        and rules.passphrase_length is some(length)
+        and configs.all(each_config => length <= each_config.max_length)
+      expect judged.advice.any(tip => tip is :use_passphrase(_)) == is_offered
+    }
+  }
+}
+
 test "policies clash exactly when the model finds no password, and it blames the same ones" (
   seed: u64,
 ) {

@@ -158,6 +158,20 @@ pub proof fn a_reports_advice_can_be_followed(
   }
 }
 
+// Nobody is told to reach a length that some policy would refuse.
+pub proof fn no_tip_names_too_great_a_length(
+  checker: Checker,
+  password: Str,
+  user_details: [Text],
+  length: Int,
+) {
+  claim if checker.check(password, user_details) returns report {
+    if report.advises(:use_passphrase(length)) {
+      every each_policy in checker.policies { length <= each_policy.config.max_length }
+    }
+  }
+}
+
 spec fn Report.advises(self, tip: Advice) -> Bool {
   any each_verdict in @verdicts { each_verdict.advice.has(tip) }
 }
