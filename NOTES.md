@@ -2,7 +2,6 @@
 
 ## Open questions
 - Should U+1E08F, a combining Cyrillic letter, be ignored too? It's the only mark of Cyrillic, Hebrew or Arabic that's outside the ranges below, so today it's part of a word, and can get one past a ban.
-- Should the tip about a passphrase be left out when it can't be followed, because `passphrase_length` is over some policy's `max_length`? Its ticket makes no exception, so today it's given, unless rule 7 forbids it.
 
 ## What must always hold
 1. Every character of my password is scored exactly once.
@@ -18,6 +17,7 @@
 11. If my password reaches a policy's `passphrase_length`, it's never refused for that policy's six minimums, and it's excused from nothing else.
 12. A shorter password is still held to all six.
 13. A listed word with a control character never leads to an answer.
+14. No tip names a length that's over some policy's `max_length`.
 
 ## Other rules
 - A character is a Unicode code point, after accents are joined to their letters (NFC). Spaces count, and nothing is trimmed.
@@ -44,7 +44,7 @@
 - A pattern is used, and advised against, only where it lowers the score. A strong password that's accepted gets no advice.
 - A coincidence with fixed wording isn't quoting. Someone whose password is "least" still sees that word in "It needs at least 12 characters".
 - "Make it longer" is only given if the password is shorter than the longest that each policy in the check allows. So it can be missing even beside "It needs at least 12 characters".
-- The tip about a passphrase says to lengthen, so by rule 7 it's left out if the password is too long for any policy in the check.
+- The tip about a passphrase gives `passphrase_length` even where a `min_length` is higher. Where rule 14 leaves it out, a refusal can have no tip at all.
 - Policies contradict each other if one's least length, or the score that it needs, doesn't fit in another's longest password. A policy can contradict itself. It still loads, and every report lists the conflict.
 - Character rules fold nothing. So a lone accent such as ´ counts as a symbol, and forbidding < forbids neither ＜ nor ≮, even where that's typed as < and a mark.
 - `allowed` and `forbidden` are each joined as a whole text, so a mark that's meant on its own has to come first, or after a character that it doesn't join.

@@ -93,7 +93,7 @@ So is a listed word that's empty or has a control character (Unicode's Cc), such
 
 Each of these is optional. The password and both texts are read with accents joined to their letters. Nothing else is folded, and look-alikes play no part. A character counts each time that it occurs, even if it isn't allowed. Spaces and ignored characters count toward no minimum, but still have to be allowed. A refusal lists the missed rules in the table's order, after the lengths and before the ban, with one line for `allowed`, `forbidden` and `ascii_only` together.
 
-So `{"min_lower": 1, "min_digits": 1, "passphrase_length": 15}` asks for 15 characters, or else a digit and a lowercase letter. A passphrase is counted as for `min_length`, and needs no spaces or words. It's still held to the policy's other rules, and to every other policy's. A password that misses any of the six gets one more tip, last: "Make it at least 15 characters long, and it needs no particular mix." In the library that's `:use_passphrase(15)`. It's left out if the password is too long for any policy in the check, since that report says to shorten it.
+So `{"min_lower": 1, "min_digits": 1, "passphrase_length": 15}` asks for 15 characters, or else a digit and a lowercase letter. A passphrase is counted as for `min_length`, and needs no spaces or words. It's still held to the policy's other rules, and to every other policy's. A password that misses any of the six gets one more tip, last: "Make it at least 15 characters long, and it needs no particular mix." In the library that's `:use_passphrase(15)`. It's only given if that length is within the `max_length` of every policy in the check, its own included.
 
 If no password of one or more characters could meet every policy's `characters` and `max_length` together, one more conflict is listed, last: "Nothing can meet the character and length rules of a, b and c." To choose the names, each policy is left out in turn, from last to first, if the rest still clash. A passphrase counts as a way to meet them, if every policy allows one that long. Bans, scores and `min_length` play no part in it.
 
@@ -136,11 +136,11 @@ Folding doesn't undo every disguise. It leaves the marks that are outside the ra
 | Score | The pieces cover every character exactly once, and the score is the sum of their costs. No other way to piece the password together from its patterns costs less. A pattern is only used if it costs less than its characters would. | |
 | Patterns | Every word, detail, date, year, repeat, sequence and keyboard run is found, at the policy's cost for it, and nothing else is. That includes a repeat that's spelled another way, as MASSE repeats maße, and a date or a run with ignored characters inside it. | What a disguised character can be read as in a date or a run, and so that the disguise adds nothing to its cost. Which spellings and dates a detail stands for, and which letter or digit comes next in a sequence. |
 | Explanations | Every line of an explanation comes from a fixed stock that depends only on the policies, so none can quote the password or a detail. No policy's outcome, missed rule or conflict is left out. A verdict's rules and tips come in a fixed order, with none twice. The `check` command adds nothing to the explanation. | |
-| Advice | Each tip is given exactly when it applies, except that a strong password that's accepted gets none. "Make it longer" is only given if every policy would allow a longer password. Neither it nor the tip about a passphrase is ever given beside "Make it shorter". | |
+| Advice | Each tip is given exactly when it applies, except that a strong password that's accepted gets none. "Make it longer" is only given if every policy would allow a longer password, and the tip about a passphrase only if the length that it names is within every policy's `max_length`. Neither is ever given beside "Make it shorter". | |
 | Conflicts | A report's conflicts are the same for every password. Two policies are flagged, with their own names and numbers, exactly when one's longest password is shorter than the other's `min_length`, or would score too little for the other even with no pattern in it. | |
 | Clashes | A *clash* is the conflict that begins "Nothing can meet". It's listed, once and last, exactly when no joined password meets every policy's `characters` and `max_length`. The policies that it names clash by themselves, and wouldn't without any one of them. | That a real password can meet those rules exactly when a joined one can (see below). Which policies are named if there's a choice, and their order. |
 
-It's also proved that policies which all accept some password are never said to conflict or clash. **The reverse doesn't hold:** "No conflicts" doesn't promise that any password is accepted. Bans, or too few allowed characters to reach the band, can still rule them all out. And the tip about a passphrase can name a length that some policy doesn't allow.
+It's also proved that policies which all accept some password are never said to conflict or clash. **The reverse doesn't hold:** "No conflicts" doesn't promise that any password is accepted. Bans, or too few allowed characters to reach the band, can still rule them all out.
 
 A *joined* password is the proof's stand-in for a real one with its accents joined. It isn't empty, it has no character that joining would change on its own, and it never has two copies in a row of U+16D67, U+113C2 or U+1611E, which would join each other. That this matches real passwords is tested against all of Unicode. A check that lists a clash also tests that its own password's characters are joined, and panics if they aren't.
 

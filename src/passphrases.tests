@@ -134,7 +134,7 @@ test "a report that says to shorten a password doesn't also offer a passphrase" 
     too_long = Checker.new(configs).check("plum violet")
     expect too_long.verdicts[0].advice.has(:shorten) and not too_long.verdicts.any(has_the_tip)
     expect too_long.verdicts[1].unmet == [:too_few(:digit, 1)]
-    expect has_the_tip(Checker.new(configs).check("plum viola").verdicts[1])
+    expect not has_the_tip(Checker.new(configs).check("plum viola").verdicts[1])
   }
 }
 

@@ -518,8 +518,8 @@ pub fn Policy.judge(
         :use_passphrase(least) => @config.characters.passphrase_length == least
           and size < least
           and not has_the_minimums(@config.characters, folding.characters(password))
-          and size <= @config.max_length
-          and size <= (shared_max_length else @config.max_length)
+          and least <= @config.max_length
+          and least <= (shared_max_length else @config.max_length)
         else => @score(password, user_details) is some(used)
           and any piece in used.pieces { advice.pattern_of(tip) == piece.kind }
       })
@@ -541,8 +541,13 @@ pub fn Policy.judge(
   kinds = score.map(scored => scored.pieces.map(piece => piece.kind)) else []
   longest = min(@config.max_length, shared_max_length else @config.max_length)
 
-  // A password that some policy says to shorten isn't also told to grow into a passphrase.
-  passphrase_length = if length <= longest { @config.characters.passphrase_length } else { none }
+  // A passphrase is only offered if every policy would allow one.
+  passphrase_length = if @config.characters.is_passphrase(longest) {
+    @config.characters.passphrase_length
+  } else {
+    none
+  }
+
   tips = advice.choose(unmet, band, kinds, has_room_to_grow: length < longest, passphrase_length)
   Verdict { policy: @config.name, band, unmet, advice: tips }
 }
