@@ -29,3 +29,20 @@ expect_run 'password' 1 'banned' check shop.json
 expect_run 'P@SSW0RD' 1 'banned' check shop.json
 expect_run 'MartaNowak' 1 'your own details' check shop.json --detail 'Marta Nowak'
 expect_run 'hunter2' 2 'no such file or folder' check missing.json
+
+# Jürgen Müller, in UTF-8 and in Latin-1.
+bank="$(dirname "$0")/../policies/bank.json"
+expect_run JurgenMuller7 1 'bank: refused (weak)' check "$bank" -d 'Jürgen Müller'
+latin_1=$(printf 'J\374rgen M\374ller')
+for command in check score; do
+  for earlier in '' '-d Marta'; do
+    expect_run JurgenMuller7 2 "isn't UTF-8" "$command" "$bank" $earlier -d "$latin_1"
+    if [ "$(cat out)" != "passcheck: a detail isn't UTF-8" ]; then
+      echo "$command: expected only the error, but got: $(cat out)"
+      exit 1
+    fi
+  done
+done
+
+# The replacement character is as good as any other.
+expect_run JurgenMuller7 0 'bank: accepted' check "$bank" -d "$(printf 'Ann\357\277\275')"
