@@ -1,5 +1,7 @@
 // These tests run the real main on a simulated machine.
 import json
+import shlex
+import sim
 import server/scenarios { CommandResult, run_command, write_file }
 
 const example_policies = embed "../policies/"
@@ -430,5 +432,39 @@ test "a rarer Arabic vowel doesn't lift a ban, and a Devanagari one still matter
     expect_only_banned("hello", "plum مر{each("\u{8f0}", "\u{8e4}")}حبا 9 owls")
     other = run_command("check hello.json", input: "plum का 9 owls")
     expect other.exit_code == 0 and other.stdout.starts_with("hello: accepted (good)\n")
+  })
+}
+
+// Whole characters, among them one that an argument's escapes use, and ways to break the encoding.
+table Fragment | bytes: [u8] {
+  letters      | "Jurgen"
+  accented     | "ü"
+  replacement  | "\u{fffd}"
+  private_use  | "\u{10fefc}"
+  latin_1      | [0xfc]
+  first_half   | [0xc3]
+  second_half  | [0xbc]
+  overlong     | [0xc0, 0xaf]
+  surrogate    | [0xed, 0xa0, 0x80]
+}
+
+test "a detail is read as the text that it is, or else there's no answer" (parts: [Fragment; 2])
+    with scenarios {
+  with_tool(() => {
+    detail = concat(["Ann", parts[0].bytes, parts[1].bytes])
+    var arguments: List<Text> = ["-d", "Marta", "-d", "Nowak"]
+    arguments[1 + 2 * Sim.below(2)] = system.decode_file_name(detail)
+    given = "shop.json {shlex.join(arguments)}"
+    if detail.utf8() is some(text) {
+      expect scored(text, given) == "1-{text.char_count()} detail 2\ntotal 2\n"
+      expect run_command("check {given}", input: text).stdout.contains("your own details")
+    } else {
+      for command in ["check", "score"] {
+        for password in ["AnnJurgen7", "x".repeat(65)] {
+          expect run_command("{command} {given}", input: password)
+            == failure("a detail isn't UTF-8")
+        }
+      }
+    }
   })
 }
