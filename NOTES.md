@@ -16,7 +16,7 @@
 10. The conflict of character rules is listed exactly when nothing could meet those rules, and each policy that it names is needed for the clash.
 11. If my password reaches a policy's `passphrase_length`, it's never refused for that policy's six minimums, and it's excused from nothing else.
 12. A shorter password is still held to all six.
-13. A listed word with a control character never leads to an answer.
+13. A listed word with a control character, or a detail that isn't UTF-8, never leads to an answer.
 14. No tip names a length that's over some policy's `max_length`.
 
 ## Other rules

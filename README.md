@@ -33,7 +33,7 @@ A library, with a small command, that judges a password against several organiza
     11-16 keyboard_run 10
     total 21
 
-`check` and `score` take `--detail` once for each of the user's details. `score` is for tuning costs. It shows the password's shape, so don't log it.
+`check` and `score` take `--detail` once for each of the user's details. One that isn't UTF-8 is an error. `score` is for tuning costs. It shows the password's shape, so don't log it.
 
 The exit code is 0 for yes, 1 for a refusal, a conflict or a password that's too long to score, and 2 for an error.
 
@@ -120,7 +120,8 @@ A password that's over `max_length` is refused without a score, but it's still s
 ## What's proved, and what's only tested
 The proofs cover every call that returns. These are only tested, whichever rule relies on them:
 - That a call doesn't panic. Indexes and sums are checked at run time.
-- Reading the policies, and the command's reading of the password and the details.
+- Reading the policies, including which words can be listed, and the command's reading of the password and the details.
+- How long a check takes.
 - The wording of every message, and the command's printing, errors and exit codes.
 - Joining accents to their letters, which decides how many characters a password has.
 - What each character folds to. To *fold* a character is to take away its case, accents and width, and to write any script's digit as 0 to 9. One that folds to nothing is *ignored*, as a zero-width space or an Arabic or Hebrew vowel is. That every case of a character folds the same is tested on all of Unicode.

@@ -22,7 +22,7 @@ data User {
 Command is cli.Cli
 User is cli.Cli { details as "-d --detail TEXT" }
 
-// Why the command couldn't give an answer. It never holds any of standard input.
+// Why the command couldn't give an answer. It never holds any of standard input, or of a detail.
 data Failure { message: Text }
 
 data Answer { output: Text, is_yes: Bool }
@@ -52,6 +52,13 @@ fn read_password() -> Text {
   line.utf8() else fail Failure { message: "standard input isn't UTF-8" }
 }
 
+// An argument comes with any bytes that aren't UTF-8 escaped, and would then match nothing.
+fn read_details(user: User) -> List<Text> {
+  user.details.map(escaped => {
+    system.raw_name_bytes(escaped).into_text() else fail Failure { message: "a detail isn't UTF-8" }
+  })
+}
+
 fn check(files: [cli.File], user: User) -> Answer {
   // The answer is the report's explanation, with nothing added.
   claim if succeeds {
@@ -60,12 +67,12 @@ fn check(files: [cli.File], user: User) -> Answer {
     }
   }
 
-  report = read_checker(files).check(read_password(), user.details)
+  report = read_checker(files).check(read_password(), read_details(user))
   Answer { output: report.explain(), is_yes: report.is_accepted() }
 }
 
 fn show_score(file: cli.File, user: User) -> Answer {
-  score = Policy.new(read_config(file)).score(read_password(), user.details)
+  score = Policy.new(read_config(file)).score(read_password(), read_details(user))
     else return Answer { output: "too long to score\n", is_yes: false }
 
   var output = ""
