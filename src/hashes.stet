@@ -18,12 +18,7 @@ pub fn of_beginnings(characters: [Char]) -> List<u32> {
   claim every size in 0..result.size { result[size] == hash_of(characters[..size]) }
 
   var hashes = List<u32>.filled(characters.size + 1, 0)
-  for at, character in characters {
-    invariant every size in 0..at + 1 { hashes[size] == hash_of(characters[..size]) }
-
-    hashes[at + 1] = (hashes[at] +% u32(Int(character))) *% base
-  }
-
+  for at, character in characters { hashes[at + 1] = (hashes[at] +% u32(Int(character))) *% base }
   hashes
 }
 

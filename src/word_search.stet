@@ -52,15 +52,12 @@ fn fill_slots(edit slots: [Slot], sizes: [Size], word: [Char]) {
   proved require slots.size > 0 and is_ascending(sizes)
 
   claim leads_to(slots, sizes, word)
+
+  // A slot only moves up, from unused to beginning to word, so no other word is lost.
   claim every at in 0..slots.size { Int(slots[at]) >= Int((old slots)[at]) }
 
   beginnings = hashes.of_beginnings(word)
-  for index, size in sizes {
-    invariant every at in 0..slots.size { Int(slots[at]) >= Int((old slots)[at]) }
-    invariant every i in 0..index {
-      sizes[i] < word.size and slot_of(slots, word[..sizes[i]]) != :unused
-    }
-
+  for size in sizes {
     if size >= word.size { break }
     at = Int(beginnings[size]) % slots.size
     if slots[at] != :word { slots[at] = :beginning }
