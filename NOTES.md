@@ -6,7 +6,7 @@
 ## What must always hold
 1. Every character of my password is scored exactly once.
 2. My score is that of the most predictable way to piece my password together.
-3. A banned password stays banned, whatever its case, whichever listed look-alikes it uses, and with or without its accents, its Arabic or Hebrew vowels or any other ignored mark.
+3. A banned password stays banned, whatever its case, whichever listed look-alikes it uses, and with or without its Arabic or Hebrew vowels, or any other mark that's ignored.
 4. No explanation quotes my password, or a piece taken from it.
 5. A password is accepted exactly when it meets every rule of every policy, and a refusal says which rules it missed.
 6. Policies are said to contradict each other only when no password could satisfy them.
