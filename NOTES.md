@@ -1,23 +1,15 @@
 # Notes
 
-## Open questions
-- Should U+1E08F, a combining Cyrillic letter, be ignored too? It's the only mark of Cyrillic, Hebrew or Arabic that's outside the ranges below, so today it's part of a word, and can get one past a ban.
-
 ## What must always hold
 1. Every character of my password is scored exactly once.
 2. My score is that of the most predictable way to piece my password together.
 3. A banned password stays banned, whatever its case, whichever listed look-alikes it uses, and with or without its Arabic or Hebrew vowels, or any other mark that's ignored.
-4. No explanation quotes my password, or a piece taken from it.
-5. A password is accepted exactly when it meets every rule of every policy, and a refusal says which rules it missed.
-6. Policies are said to contradict each other only when no password could satisfy them.
-7. One report never tells me both to lengthen and to shorten my password.
+4. No explanation quotes my password or a piece taken from it, or shows which of its characters broke a rule.
+5. My password is accepted exactly when it meets every rule of every policy, and a refusal lists exactly those that it missed. It's excused from a policy's six minimums exactly when it reaches that policy's `passphrase_length`, and is never excused from anything else.
+6. Policies are said to contradict each other only when no password could satisfy them. A clash of their character rules is listed exactly when nothing could meet those rules, and each policy that it names is needed for the clash.
+7. One report never tells me both to lengthen and to shorten my password, and no tip names a length that's over some policy's `max_length`.
 8. A date, sequence or keyboard run costs no more for wide characters, added accents, another script's digits or invisible characters inside it. There are two limits. A run through keys that type ignored characters, such as an Arabic layout's vowels, is found only as typed. And a run through keys that type marks may be missed where Unicode puts those marks in another order.
-9. My password is accepted only if it meets every character rule of every policy, apart from those that rule 11 excuses, and a refusal lists exactly those that it missed, without showing any of its characters.
-10. The conflict of character rules is listed exactly when nothing could meet those rules, and each policy that it names is needed for the clash.
-11. If my password reaches a policy's `passphrase_length`, it's never refused for that policy's six minimums, and it's excused from nothing else.
-12. A shorter password is still held to all six.
-13. A listed word with a control character, or a detail that isn't UTF-8, never leads to an answer.
-14. No tip names a length that's over some policy's `max_length`.
+9. A listed word with a control character, or a detail that isn't UTF-8, never leads to an answer.
 
 ## Other rules
 - A character is a Unicode code point, after accents are joined to their letters (NFC). Spaces count, and nothing is trimmed.
@@ -44,7 +36,7 @@
 - A pattern is used, and advised against, only where it lowers the score. A strong password that's accepted gets no advice.
 - A coincidence with fixed wording isn't quoting. Someone whose password is "least" still sees that word in "It needs at least 12 characters".
 - "Make it longer" is only given if the password is shorter than the longest that each policy in the check allows. So it can be missing even beside "It needs at least 12 characters".
-- The tip about a passphrase gives `passphrase_length` even where a `min_length` is higher. Where rule 14 leaves it out, a refusal can have no tip at all.
+- The tip about a passphrase gives `passphrase_length` even where a `min_length` is higher. Where it's left out because some policy's `max_length` is lower, a refusal can have no tip at all.
 - Policies contradict each other if one's least length, or the score that it needs, doesn't fit in another's longest password. A policy can contradict itself. It still loads, and every report lists the conflict.
 - Character rules fold nothing. So a lone accent such as ´ counts as a symbol, and forbidding < forbids neither ＜ nor ≮, even where that's typed as < and a mark.
 - `allowed` and `forbidden` are each joined as a whole text, so a mark that's meant on its own has to come first, or after a character that it doesn't join.

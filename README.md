@@ -126,7 +126,7 @@ The proofs cover every call that returns. These are only tested, whichever rule 
 - Joining accents to their letters, which decides how many characters a password has.
 - What each character folds to. To *fold* a character is to take away its case, accents and width, and to write any script's digit as 0 to 9. One that folds to nothing is *ignored*, as a zero-width space or an Arabic or Hebrew vowel is. That every case of a character folds the same is tested on all of Unicode.
 
-Folding doesn't undo every disguise. It leaves the marks that are outside the ranges in NOTES.md, such as Devanagari's and Thai's, the strokes of ł and ø, and control characters, and it reads Greek's iota subscript as a letter. So any of those can get a word past a ban. And a keyboard run through keys that type marks may be missed where Unicode puts those marks in another order, since that happens as accents are joined.
+Folding doesn't undo every disguise. It leaves the marks that are outside the ranges in NOTES.md, such as Devanagari's, Thai's and the Cyrillic U+1E08F, the strokes of ł and ø, and control characters, and it reads Greek's iota subscript as a letter. So any of those can get a word past a ban. And a keyboard run through keys that type marks may be missed where Unicode puts those marks in another order, since that happens as accents are joined.
 
 | | Proved | Also only tested |
 |-|-|-|

@@ -66,7 +66,7 @@ test "Cyrillic's, Hebrew's and Arabic's marks are ignored, and no other script's
     if fold_character(mark).is_empty() != is_optional { exceptions.push(mark) }
   }
 
-  expect exceptions == ['\u{1e08f}']  // NOTES.md has an open question about it.
+  expect exceptions == ['\u{1e08f}']  // It's part of a word, as README.md's limits say.
 }
 
 test "every decimal digit in Unicode folds to its value, and nothing folds to another digit" {
