@@ -468,3 +468,100 @@ test "a detail is read as the text that it is, or else there's no answer" (parts
     }
   })
 }
+
+// Writes p.json: a policy with lengths 8 to 64, these fields, and the defaults for the rest.
+fn write_policy(fields: Str) {
+  write_file("p.json", "\{\"name\": \"p\", \"min_length\": 8, \"max_length\": 64, {fields}}")
+}
+
+// What `check` prints for the password, without the tips.
+fn outcome(password: Str, policy: Str = "p.json") -> List<Text> {
+  answer = run_command("check {policy}", input: password)
+  expect answer.exit_code == if answer.stdout.contains(": accepted (") { 0 } else { 1 }
+  answer.stdout.lines().filter(line => not line.starts_with("  Tip:")).map(line => copy line)
+}
+
+const banned_line = "  - It is banned, or has a banned part."
+
+test "a blank line is an empty password" with scenarios {
+  with_tool(() => {
+    expect run_command("score shop.json", input: "\n") == CommandResult { stdout: "total 0\n" }
+    expect run_command("check shop.json", input: "\n") == CommandResult {
+      exit_code: 1,
+      stdout: """
+        shop: refused (weak)
+          - It needs at least 8 characters.
+          - It is too easy to guess: it has to rate as fair.
+          Tip: Make it longer.
+
+        """,
+    }
+  })
+}
+
+test "a listed word of only ignored characters stops a policy from loading" with scenarios {
+  with_tool(() => {
+    write_policy(`"banned": [{"words": ["dragon", "\u200b\u0301"]}]`)
+    expect run_command("check p.json", input: "x")
+      == failure(`p.json: "banned[0].words[1]": can't be empty`)
+  })
+}
+
+test "a name that changes the direction of text stops a policy from loading" with scenarios {
+  with_tool(() => {
+    write_file("p.json", `{"name": "sh\u202eop", "min_length": 8, "max_length": 64}`)
+    expect run_command("check p.json", input: "x")
+      == failure(`p.json: "name": can't have control characters`)
+  })
+}
+
+test "a postcode that can be read as a date stands for that date" with scenarios {
+  with_tool(() => {
+    expect scored("2010-09-02") == "1-10 date 12\ntotal 12\n"
+    expect scored("2010-09-02", "shop.json -d 90210") == "1-10 detail 2\ntotal 2\n"
+  })
+}
+
+test "look-alikes chain, so a ban can catch another word" with scenarios {
+  with_tool(() => {
+    list = `"banned": [{"words": ["fail"], "scope": "anywhere"}]`
+    write_policy(list + `, "look_alikes": ["i1", "l1"]`)
+    expect outcome("plum waterfall owls") == ["p: refused (strong)", banned_line]
+
+    write_policy(list + `, "look_alikes": ["i1"]`)
+    expect outcome("plum waterfall owls") == ["p: accepted (strong)"]
+  })
+}
+
+test "a ban can end partway through a character" with scenarios {
+  with_tool(() => {
+    write_policy(`"banned": [{"words": ["사과"], "scope": "anywhere"}]`)
+    expect outcome("plum 사관학교 owls") == ["p: refused (good)", banned_line]
+    expect outcome("plum 사고학교 owls") == ["p: accepted (good)"]
+  })
+}
+
+test "a lone accent is a space in a word, and an apostrophe isn't" with scenarios {
+  with_tool(() => {
+    write_policy(`"banned": [{"words": ["correct horse"]}]`)
+    expect scored("correct\u{b4}horse", "p.json") == "1-13 word 10\ntotal 10\n"
+    expect outcome("correct\u{b4}horse")
+      == ["p: refused (weak)", banned_line, "  - It is too easy to guess: it has to rate as fair."]
+    expect outcome("correct'horse") == ["p: accepted (good)"]
+  })
+}
+
+test "a sequence follows Unicode's order, and not the alphabet's" with scenarios {
+  with_tool(() => {
+    expect scored("στυ") == "1-3 sequence 6\ntotal 6\n"
+    expect scored("ρστ") == "1-1 character 3\n2-2 character 3\n3-3 character 3\ntotal 9\n"
+  })
+}
+
+test "the Kelvin sign is ASCII once it's joined, and a wide K isn't" with scenarios {
+  with_tool(() => {
+    expect outcome("plum tractor, 9 owls\u{212a}", "office.json") == ["office: accepted (strong)"]
+    expect outcome("plum tractor, 9 owls\u{ff2b}", "office.json")
+      == ["office: refused (strong)", "  - It has a character that isn't allowed."]
+  })
+}

@@ -229,6 +229,33 @@ test "dates and years are found" {
   expect shop().score("17.05.1990")?.bits == 12
 }
 
+test "a tie goes to a detail, a word, a date, a repeat, a sequence and a run, in that order" {
+  tied = Policy.new(Config {
+    ..shop().config,
+    banned: [WordList { words: ["mark", "1987"] }],
+    costs: config.Costs {
+      detail: 2,
+      word: 2,
+      year: 2,
+      repeat: 2,
+      sequence: 2,
+      keyboard_run: 2,
+      keyboard_key: 0,
+    },
+  })
+
+  (password, last_kind) = each(
+    ("mark", scoring.Kind.detail),
+    ("1987", scoring.Kind.word),
+    ("2027%2027", scoring.Kind.date),
+    ("stu%stu", scoring.Kind.repeat),
+    ("fgh", scoring.Kind.sequence),
+  )
+
+  score = tied.score(password, ["Mark"]) else panic("the password is too long")
+  expect score.pieces.last()?.kind == last_kind
+}
+
 test "the user's own details are found, even in disguise" {
   user: List<Text> = ["Marta Nowak", "mn77@post.example", "1983-05-17"]
   expect pieces("M@RT4#n0wak", user) == "detail:M@RT4 # detail:n0wak"
