@@ -18,77 +18,27 @@ import ./repeats
 import ./runs
 import ./scoring { Match, Patterns, Piece, Score, covers, is_a_way, offers }
 import ./verdict { Unmet, Verdict }
-import ./word_search { WordSearch }
+import ./word_lists { WordLists, lists, lists_anywhere }
 
 pub type Policy {
   pub readonly config: Config,
   character_rules: CharacterRules,
   look_alikes: LookAlikes,
   keyboard: Keyboard,
-  // The words of every list, and those that are also banned inside a longer password.
-  words: Dictionary,
-  banned_anywhere: WordSearch,
+  word_lists: WordLists,
 }
   claim every group in @config.look_alikes { @look_alikes.merges(folding.fold(group)) }
   claim every group in @config.look_alikes { folding.fold(group) returns _ }
   claim every list in @config.banned {
     every word in list.words {
-      @words.has(@look_alikes.key(folding.fold(word)))
-        and (list.scope == :whole or @banned_anywhere.has(@look_alikes.key(folding.fold(word))))
+      @word_lists.has(@look_alikes.key(folding.fold(word)), list.scope)
     }
   }
   claim @look_alikes.changes_only(folded_groups(@config))
   claim @look_alikes.keeps_apart(folded_groups(@config))
   claim @character_rules.written == @config.characters
   claim @keyboard.is_laid_out_as(@config.keyboard)
-  // The dictionaries have the listed words and no others.
-  claim every key: [Char] {
-    @words.has(key) == any list in @config.banned { lists(list.words, @look_alikes, key) }
-  }
-  claim every key: [Char] {
-    @banned_anywhere.has(key) == lists_anywhere(@config.banned, @look_alikes, key)
-  }
-  // A word costs the least that any of its lists says.
-  claim every key: [Char] {
-    if @words.cost_of(key) is some(cost) {
-      is_least_cost(cost, @config, @config.banned.size, @look_alikes, key)
-    }
-  }
-
-// Only the first `count` lists are looked at.
-spec fn is_least_cost(
-  cost: Int,
-  config: Config,
-  count: Int,
-  look_alikes: LookAlikes,
-  key: [Char],
-) -> Bool {
-  require 0 <= count <= config.banned.size
-
-  (any at in 0..count {
-    lists(config.banned[at].words, look_alikes, key)
-      and cost == (config.banned[at].cost else config.costs.word)
-  })
-    and every at in 0..count {
-      if lists(config.banned[at].words, look_alikes, key) {
-        cost <= (config.banned[at].cost else config.costs.word)
-      }
-    }
-}
-
-spec fn is_key_of(word: Str, look_alikes: LookAlikes, key: [Char]) -> Bool {
-  any spelling in folding.spellings(word) { look_alikes.key(spelling) == key }
-}
-
-spec fn lists(words: [config.Word], look_alikes: LookAlikes, key: [Char]) -> Bool {
-  any word in words { is_key_of(word, look_alikes, key) }
-}
-
-spec fn lists_anywhere(banned: [config.WordList], look_alikes: LookAlikes, key: [Char]) -> Bool {
-  any list in banned {
-    list.scope == :anywhere and lists(list.words, look_alikes, key)
-  }
-}
+  claim @word_lists.are_loaded_from(@config, @look_alikes)
 
 fn folded_groups(config: Config) -> List<List<Char>> {
   config.look_alikes.map(group => folding.fold(group))
@@ -98,90 +48,10 @@ pub fn Policy.new(take config: Config) -> Policy {
   claim result.config == old config
 
   look_alikes = LookAlikes.new(folded_groups(config))
-  var words = Dictionary.new(), anywhere = Set<List<Char>>()
-  for at, list in config.banned {
-    invariant every key: [Char] {
-      words.has(key) == any i in 0..at { lists(config.banned[i].words, look_alikes, key) }
-    }
-
-    invariant every key: [Char] {
-      if words.cost_of(key) is some(least) { is_least_cost(least, config, at, look_alikes, key) }
-    }
-
-    invariant every i in 0..at {
-      every word in config.banned[i].words {
-        words.has(look_alikes.key(folding.fold(word)))
-          and (config.banned[i].scope == :whole
-            or anywhere.has(look_alikes.key(folding.fold(word))))
-      }
-    }
-
-    invariant every key: [Char] {
-      anywhere.has(key) == any i in 0..at {
-        config.banned[i].scope == :anywhere and lists(config.banned[i].words, look_alikes, key)
-      }
-    }
-
-    cost = list.cost else config.costs.word
-    add_list(list, cost, look_alikes, edit words, edit anywhere)
-  }
-
-  banned_anywhere = WordSearch.new(anywhere)
+  word_lists = WordLists.new(config, look_alikes)
   keyboard = Keyboard.new(config.keyboard)
   character_rules = CharacterRules.new(config.characters)
-  Policy { config, character_rules, look_alikes, keyboard, words, banned_anywhere }
-}
-
-fn add_list(
-  list: config.WordList,
-  cost: scoring.Bits,
-  look_alikes: LookAlikes,
-  edit words: Dictionary,
-  edit banned_anywhere: Set<List<Char>>,
-) {
-  claim every key: [Char] {
-    words.gained(old words, key, cost, lists(list.words, look_alikes, key))
-  }
-
-  claim every key: [Char] {
-    banned_anywhere.has(key)
-      == ((old banned_anywhere).has(key)
-        or (list.scope == :anywhere and lists(list.words, look_alikes, key)))
-  }
-
-  claim every word in list.words {
-    lists(list.words, look_alikes, look_alikes.key(folding.fold(word)))
-  }
-
-  for at, word in list.words {
-    invariant every key: [Char] {
-      words.gained(old words, key, cost, any i in 0..at {
-        is_key_of(list.words[i], look_alikes, key)
-      })
-    }
-
-    invariant every key: [Char] {
-      banned_anywhere.has(key)
-        == ((old banned_anywhere).has(key)
-          or (list.scope == :anywhere
-            and any i in 0..at { is_key_of(list.words[i], look_alikes, key) }))
-    }
-
-    invariant every i in 0..at {
-      is_key_of(list.words[i], look_alikes, look_alikes.key(folding.fold(list.words[i])))
-    }
-
-    keys = keys_of(word, look_alikes)
-    words.add_all(keys, cost)
-    if list.scope == :anywhere { banned_anywhere.extend(keys) }
-  }
-}
-
-fn keys_of(word: Str, look_alikes: LookAlikes) -> List<List<Char>> {
-  claim every key: [Char] { result.has(key) == is_key_of(word, look_alikes, key) }
-  claim is_key_of(word, look_alikes, look_alikes.key(folding.fold(word)))
-
-  folding.spellings(word).map(spelling => look_alikes.key(spelling))
+  Policy { config, character_rules, look_alikes, keyboard, word_lists }
 }
 
 // The marks are ordered only after look-alikes are merged, so that a ban depends on the key alone.
@@ -195,7 +65,7 @@ pub fn Policy.is_banned(self, password: Str) -> Bool {
 fn Policy.bans(self, key: [Char]) -> Bool {
   claim result == @matches_a_word(key)
 
-  @words.has(key) or @banned_anywhere.has_part_of(key)
+  @word_lists.words.has(key) or @word_lists.banned_anywhere.has_part_of(key)
 }
 
 fn Policy.character_keys(self, characters: [Char]) -> List<List<Char>> {
@@ -219,7 +89,7 @@ pub spec fn Policy.is_pattern(
   keys = @character_keys(characters)
   Readings { visible, visible_before } = Readings.new(characters)
   (piece.kind == :detail and @details_dictionary(user_details).prices(keys, piece))
-    or (piece.kind == :word and @words.prices(keys, piece))
+    or (piece.kind == :word and @word_lists.words.prices(keys, piece))
     or repeats.is_repeat(piece, keys, @config.costs.repeat)
     or @is_date_or_run(piece, readings.as_typed(characters), user_details)
     or (scoring.has_visible_ends(piece, visible_before)
@@ -253,7 +123,7 @@ fn Policy.find_patterns(self, characters: [Char], user_details: [Text]) -> Patte
   typed = readings.as_typed(characters)
   var as_typed = List.filled(characters.size, List<Match>())
   @details_dictionary(user_details).find(keys, :detail, edit as_typed)
-  @words.find(keys, :word, edit as_typed)
+  @word_lists.words.find(keys, :word, edit as_typed)
   own_dates = details.dates_in(user_details)
   dates.find(readings.plainest(typed), own_dates, @config.costs, edit as_typed)
   repeats.find(keys, @config.costs.repeat, edit as_typed)
