@@ -7,16 +7,11 @@ import ./character_rules {
 }
 import ./classes { CharacterClass }
 import ./config { Config }
-import ./dates
-import ./details
-import ./dictionary { Dictionary }
 import ./folding
 import ./keyboard { Keyboard }
 import ./look_alikes { LookAlikes, is_listed, is_substitution, splits_no_group }
-import ./readings { Readings }
-import ./repeats
-import ./runs
-import ./scoring { Match, Patterns, Piece, Score, covers, is_a_way, offers }
+import ./pattern_finder { PatternFinder }
+import ./scoring { Piece, Score, covers, is_a_way }
 import ./verdict { Unmet, Verdict }
 import ./word_lists { WordLists, lists, lists_anywhere }
 
@@ -68,13 +63,13 @@ fn Policy.bans(self, key: [Char]) -> Bool {
   @word_lists.words.has(key) or @word_lists.banned_anywhere.has_part_of(key)
 }
 
-fn Policy.character_keys(self, characters: [Char]) -> List<List<Char>> {
-  claim result.size == characters.size
-  claim every at in 0..characters.size {
-    result[at] == @look_alikes.key(folding.fold_character(characters[at]))
+fn Policy.finder(self) -> PatternFinder {
+  PatternFinder {
+    words: @word_lists.words,
+    look_alikes: @look_alikes,
+    keyboard: @keyboard,
+    costs: @config.costs,
   }
-
-  characters.map(character => @look_alikes.key(folding.fold_character(character)))
 }
 
 // The piece is a predictable stretch of these characters, at the policy's cost for it.
@@ -84,27 +79,7 @@ pub spec fn Policy.is_pattern(
   characters: [Char],
   user_details: [Text],
 ) -> Bool {
-  opaque
-
-  keys = @character_keys(characters)
-  Readings { visible, visible_before } = Readings.new(characters)
-  (piece.kind == :detail and @details_dictionary(user_details).prices(keys, piece))
-    or (piece.kind == :word and @word_lists.words.prices(keys, piece))
-    or repeats.is_repeat(piece, keys, @config.costs.repeat)
-    or @is_date_or_run(piece, readings.as_typed(characters), user_details)
-    or (scoring.has_visible_ends(piece, visible_before)
-      and @is_date_or_run(scoring.closed_up(piece, visible_before), visible, user_details))
-}
-
-spec fn Policy.is_date_or_run(
-  self,
-  piece: Piece,
-  read_as: [List<Char>],
-  user_details: [Text],
-) -> Bool {
-  dates.is_date(piece, readings.plainest(read_as), details.dates_in(user_details), @config.costs)
-    or runs.is_sequence(piece, read_as, @config.costs.sequence)
-    or runs.is_keyboard_run(piece, read_as, @keyboard, @config.costs)
+  @finder().is_pattern(piece, characters, user_details)
 }
 
 spec fn Policy.is_lone_character(self, piece: Piece) -> Bool {
@@ -113,74 +88,13 @@ spec fn Policy.is_lone_character(self, piece: Piece) -> Bool {
     and piece.cost == @config.costs.character
 }
 
-fn Policy.find_patterns(self, characters: [Char], user_details: [Text]) -> Patterns {
-  claim result.size() == characters.size
-  claim every piece: Piece {
-    result.has(piece) == @is_pattern(piece, characters, user_details)
-  }
-
-  keys = @character_keys(characters)
-  typed = readings.as_typed(characters)
-  var as_typed = List.filled(characters.size, List<Match>())
-  @details_dictionary(user_details).find(keys, :detail, edit as_typed)
-  @word_lists.words.find(keys, :word, edit as_typed)
-  own_dates = details.dates_in(user_details)
-  dates.find(readings.plainest(typed), own_dates, @config.costs, edit as_typed)
-  repeats.find(keys, @config.costs.repeat, edit as_typed)
-  runs.find_sequences(typed, @config.costs.sequence, edit as_typed)
-  runs.find_keyboard_runs(typed, @keyboard, @config.costs, edit as_typed)
-
-  Readings { visible, visible_before } = Readings.new(characters)
-  var folded = List.filled(visible.size, List<Match>())
-  if visible != typed {
-    dates.find(readings.plainest(visible), own_dates, @config.costs, edit folded)
-    runs.find_sequences(visible, @config.costs.sequence, edit folded)
-    runs.find_keyboard_runs(visible, @keyboard, @config.costs, edit folded)
-  }
-
-  Patterns { as_typed, folded, visible_before }
-}
-
-fn Policy.details_dictionary(self, user_details: [Text]) -> Dictionary {
-  claim every key: [Char] {
-    result.cost_of(key)
-      == if any detail in user_details { @is_key_of_detail(detail, key) } {
-        some(@config.costs.detail)
-      } else {
-        none
-      }
-  }
-
-  var spellings = Dictionary.new()
-  for at, detail in user_details {
-    invariant every key: [Char] {
-      spellings.cost_of(key)
-        == if any i in 0..at { @is_key_of_detail(user_details[i], key) } {
-          some(@config.costs.detail)
-        } else {
-          none
-        }
-    }
-
-    keys = details.spellings(detail).map(spelling => @look_alikes.key(spelling))
-    prove every key: [Char] { keys.has(key) == @is_key_of_detail(detail, key) }
-    spellings.add_all(keys, @config.costs.detail)
-  }
-
-  spellings
-}
-
-spec fn Policy.is_key_of_detail(self, detail: Str, key: [Char]) -> Bool {
-  any spelling in details.spellings(detail) { @look_alikes.key(spelling) == key }
-}
-
 // The most predictable way to piece the password together. Scoring takes quadratic time at worst,
 // so a password that's over the policy's limit gets none.
 //
 // A score is for tuning a policy. It tells an attacker the password's shape, so don't log it.
 pub fn Policy.score(self, password: Str, user_details: [Text] = []) -> Score? {
   spec size = folding.characters(password).size
-  spec found = @find_patterns(folding.characters(password), user_details)
+  spec found = @finder().find(folding.characters(password), user_details)
 
   claim (result is none) == (size > @config.max_length)
   claim if result is some(score) {
@@ -229,7 +143,7 @@ pub fn Policy.score(self, password: Str, user_details: [Text] = []) -> Score? {
 
   characters = folding.characters(password)
   if characters.size > @config.max_length { return none }
-  scoring.cheapest(@find_patterns(characters, user_details), @config.costs.character)
+  scoring.cheapest(@finder().find(characters, user_details), @config.costs.character)
 }
 
 // Every rule that a password could miss, in the order that a refusal lists them.

@@ -130,7 +130,7 @@ test "words are found in disguise, and the cheapest ones are used" {
 }
 
 fn match_count(characters: [Char]) -> Int {
-  found = shop().find_patterns(characters, [])
+  found = shop().finder().find(characters, [])
   (found.as_typed + found.folded).sum(here => here.size)
 }
 
