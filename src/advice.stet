@@ -1,4 +1,5 @@
-// Chooses what to advise. It's given the kinds of the pieces, and not the password.
+// Chooses what to advise. It's given the password's length and the kinds of its pieces, and never
+// its characters.
 import ./bands { Band }
 import ./scoring { Kind }
 import ./verdict { Advice, Unmet }
@@ -48,11 +49,13 @@ fn tips_to_try(passphrase_length: Int?) -> List<Advice> {
 }
 
 // The advice comes in a fixed order, so that it doesn't give away the order of the pieces.
+// `max_length` is the longest password that every policy allows, and no tip leads past it.
 pub fn choose(
   unmet: [Unmet],
   band: Band?,
-  kinds: [Kind],
-  has_room_to_grow: Bool,
+  piece_kinds: [Kind],
+  length: Size,
+  max_length: Int,
   passphrase_length: Int?,
 ) -> List<Advice> {
   claim result == all_tips(passphrase_length).filter(tip => result.has(tip))
@@ -61,11 +64,12 @@ pub fn choose(
       == (not (unmet.is_empty() and band == :strong) and match tip {
         :start_over => unmet.has(:banned)
         :lengthen =>
-          has_room_to_grow and (band != :strong or any rule in unmet { rule is :too_short(_) })
+          length < max_length and (band != :strong or any rule in unmet { rule is :too_short(_) })
         :shorten => any rule in unmet { rule is :too_long(_) }
-        :use_passphrase(length) => passphrase_length == length
+        :use_passphrase(least) => passphrase_length == least
+          and least <= max_length
           and any rule in unmet { rule is :too_few(_, _) | :too_few_kinds(_) }
-        else => pattern_of(tip) is some(kind) and kinds.has(kind)
+        else => pattern_of(tip) is some(kind) and piece_kinds.has(kind)
       })
   }
 
@@ -73,14 +77,16 @@ pub fn choose(
 
   tips_to_try(passphrase_length).filter(tip => match tip {
     :start_over => unmet.has(:banned)
-    :avoid_words => kinds.has(:word)
-    :avoid_details => kinds.has(:detail)
-    :avoid_dates => kinds.has(:date)
-    :avoid_repeats => kinds.has(:repeat)
-    :avoid_keyboard_runs => kinds.has(:keyboard_run)
-    :avoid_sequences => kinds.has(:sequence)
-    :lengthen => has_room_to_grow and (band != :strong or unmet.any(rule => rule is :too_short(_)))
+    :avoid_words => piece_kinds.has(:word)
+    :avoid_details => piece_kinds.has(:detail)
+    :avoid_dates => piece_kinds.has(:date)
+    :avoid_repeats => piece_kinds.has(:repeat)
+    :avoid_keyboard_runs => piece_kinds.has(:keyboard_run)
+    :avoid_sequences => piece_kinds.has(:sequence)
+    :lengthen =>
+      length < max_length and (band != :strong or unmet.any(rule => rule is :too_short(_)))
     :shorten => unmet.any(rule => rule is :too_long(_))
-    :use_passphrase(_) => unmet.any(rule => rule is :too_few(_, _) | :too_few_kinds(_))
+    :use_passphrase(least) =>
+      least <= max_length and unmet.any(rule => rule is :too_few(_, _) | :too_few_kinds(_))
   })
 }

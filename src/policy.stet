@@ -321,18 +321,12 @@ pub fn Policy.judge(
   // This keeps the proof of the tip about a passphrase quick.
   prove (any rule in unmet { rule is :too_few(_, _) | :too_few_kinds(_) })
     == not (excuses(@config.characters, length) or has_the_minimums(@config.characters, characters))
+
   band = score.map(scored => @config.bands.band_of(scored.bits))
-  kinds = score.map(scored => scored.pieces.map(piece => piece.kind)) else []
-  longest = min(@config.max_length, shared_max_length else @config.max_length)
-
-  // A passphrase is only offered if every policy would allow one.
-  passphrase_length = if @config.characters.is_passphrase(longest) {
-    @config.characters.passphrase_length
-  } else {
-    none
-  }
-
-  tips = advice.choose(unmet, band, kinds, has_room_to_grow: length < longest, passphrase_length)
+  piece_kinds = score.map(scored => scored.pieces.map(piece => piece.kind)) else []
+  max_length = min(@config.max_length, shared_max_length else @config.max_length)
+  passphrase_length = @config.characters.passphrase_length
+  tips = advice.choose(unmet, band, piece_kinds, length, max_length, passphrase_length)
   Verdict { policy: @config.name, band, unmet, advice: tips }
 }
 
