@@ -16,7 +16,7 @@ pub type Checker {
 }
   // With no policies, every password would be accepted.
   claim @policies.size > 0
-  claim @clashing.is_empty() == clashes.can_all_agree(configs_of(@policies))
+  claim @clashing.is_empty() == clashes.some_password_fits(configs_of(@policies))
   claim @clashing.is_empty() or clashes.are_the_culprits(configs_of(@policies), @clashing)
 
 spec fn configs_of(policies: [Policy]) -> [Config] {
@@ -158,7 +158,7 @@ pub proof fn a_reports_advice_can_be_followed(
   }
 }
 
-// Nobody is told to reach a length that some policy would refuse.
+// Nobody is told to padded_length a length that some policy would refuse.
 pub proof fn no_tip_names_too_great_a_length(
   checker: Checker,
   password: Str,

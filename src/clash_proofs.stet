@@ -21,13 +21,13 @@ proof fn copies_need_room(characters: [Char]) {
 }
 
 proof fn what_is_used_is_available(parties: [Party], characters: [Char], class: CharacterClass) {
-  require suits(parties, characters)
+  require fits_parties(parties, characters)
 
   claim if tally(characters, class) > 0 { is_available(parties, class, none) }
 }
 
 proof fn a_lone_letter_needs_room(parties: [Party], characters: [Char]) {
-  require suits(parties, characters), not is_available(parties, :letter, self_joining_letter)
+  require fits_parties(parties, characters), not is_available(parties, :letter, self_joining_letter)
 
   claim 2 * tally(characters, :letter) - 1 <= characters.size
   claim if characters.size > 1 { is_available(parties, none, self_joining_letter) }
@@ -57,14 +57,14 @@ spec fn mix_of(characters: [Char]) -> Mix {
   }
 }
 
-spec fn is_enough(parties: [Party], reach: Int, mix: Mix) -> Bool {
+spec fn is_enough(parties: [Party], padded_length: Int, mix: Mix) -> Bool {
   mix.lower >= 0
     and mix.upper >= 0
     and mix.digits >= 0
     and mix.symbols >= 0
     and mix.lower + mix.upper <= mix.letters
     and every party in parties {
-      excuses(party.rules.written, reach)
+      excuses(party.rules.written, padded_length)
         or (mix.lower >= party.rules.written.min_lower
           and mix.upper >= party.rules.written.min_upper
           and mix.letters >= party.rules.written.min_letters
@@ -107,17 +107,19 @@ proof fn a_cased_letter_can_be_repeated(parties: [Party], class: CharacterClass)
   prove not class.has(self_joining_letter)
 }
 
-proof fn a_password_has_a_mix(parties: [Party], reach: Int, characters: [Char]) {
-  require suits(parties, characters)
+proof fn a_password_has_a_mix(parties: [Party], padded_length: Int, characters: [Char]) {
+  require fits_parties(parties, characters)
   require every party in parties {
-    if excuses(party.rules.written, characters.size) { excuses(party.rules.written, reach) }
+    if excuses(party.rules.written, characters.size) { excuses(party.rules.written, padded_length) }
   }
 
   require characters.size <= 0xffff_ffff
 
   spec mix = mix_of(characters)
 
-  claim is_enough(parties, reach, mix) and is_in_stock(parties, mix) and can_be_typed(parties, mix)
+  claim is_enough(parties, padded_length, mix)
+    and is_in_stock(parties, mix)
+    and can_be_typed(parties, mix)
   claim length_with(parties, mix) <= characters.size
 
   prove may_use(parties, none, characters[0])
@@ -217,7 +219,7 @@ spec fn can_be_padded(parties: [Party]) -> Bool {
 }
 
 proof fn a_long_password_can_be_padded(parties: [Party], characters: [Char]) {
-  require suits(parties, characters)
+  require fits_parties(parties, characters)
 
   claim characters.size == 1 or can_be_padded(parties)
 
@@ -226,33 +228,39 @@ proof fn a_long_password_can_be_padded(parties: [Party], characters: [Char]) {
   }
 }
 
-// The characters would suit the parties if there were at least `reach` of them.
-spec fn would_suit(parties: [Party], reach: Int, characters: [Char]) -> Bool {
+// The characters would fit the parties if there were at least `padded_length` of them.
+spec fn would_fit(parties: [Party], padded_length: Int, characters: [Char]) -> Bool {
   is_password(characters)
     and (every character in characters { may_use(parties, none, character) })
     and every party in parties {
-      max(characters.size, reach) <= party.max_length
-        and (excuses(party.rules.written, reach)
+      max(characters.size, padded_length) <= party.max_length
+        and (excuses(party.rules.written, padded_length)
           or has_the_minimums(party.rules.written, characters))
     }
 }
 
-proof fn one_more_does_no_harm(parties: [Party], reach: Int, characters: [Char], next: Char) {
-  require would_suit(parties, reach, characters), characters.size < reach
+proof fn one_more_does_no_harm(
+  parties: [Party],
+  padded_length: Int,
+  characters: [Char],
+  next: Char,
+) {
+  require would_fit(parties, padded_length, characters), characters.size < padded_length
   require may_use(parties, none, next)
   require characters[characters.size - 1] != next or not folding.self_joining.has(next)
 
-  claim would_suit(parties, reach, characters + [next])
+  claim would_fit(parties, padded_length, characters + [next])
 }
 
-proof fn padding_makes_a_passphrase(parties: [Party], reach: Int, characters: [Char]) {
-  require would_suit(parties, reach, characters), reach == 1 or can_be_padded(parties)
-  require max(characters.size, reach) <= 0xffff_ffff
+proof fn padding_makes_a_passphrase(parties: [Party], padded_length: Int, characters: [Char]) {
+  require would_fit(parties, padded_length, characters),
+    padded_length == 1 or can_be_padded(parties)
+  require max(characters.size, padded_length) <= 0xffff_ffff
 
-  claim can_be_suited(parties)
-  decreases reach - characters.size
+  claim some_password_fits_parties(parties)
+  decreases padded_length - characters.size
 
-  if characters.size >= reach { return }
+  if characters.size >= padded_length { return }
 
   spec last = characters[characters.size - 1]
   spec next = if folding.self_joining.has(last) {
@@ -262,8 +270,8 @@ proof fn padding_makes_a_passphrase(parties: [Party], reach: Int, characters: [C
   }
 
   if next is some(character) {
-    one_more_does_no_harm(parties, reach, characters, character)
-    padding_makes_a_passphrase(parties, reach, characters + [character])
+    one_more_does_no_harm(parties, padded_length, characters, character)
+    padding_makes_a_passphrase(parties, padded_length, characters + [character])
   }
 }
 
@@ -286,18 +294,23 @@ proof fn weaving_makes_a_password(parties: [Party], others: [Char], count: Int) 
   weaving_keeps_copies_apart(others, count)
 }
 
-proof fn a_password_can_be_made(parties: [Party], reach: Int, mix: Mix, length: Int) {
-  require is_enough(parties, reach, mix), is_in_stock(parties, mix), can_be_typed(parties, mix)
-  require length == length_with(parties, mix), max(length, reach) <= 0xffff_ffff
-  require every party in parties { length <= party.max_length and reach <= party.max_length }
-  require reach == 1 or can_be_padded(parties)
+proof fn a_password_can_be_made(parties: [Party], padded_length: Int, mix: Mix, length: Int) {
+  require is_enough(parties, padded_length, mix),
+    is_in_stock(parties, mix),
+    can_be_typed(parties, mix)
+  require length == length_with(parties, mix), max(length, padded_length) <= 0xffff_ffff
+  require every party in parties {
+    length <= party.max_length and padded_length <= party.max_length
+  }
 
-  claim any characters: [Char] { suits(parties, characters) }
+  require padded_length == 1 or can_be_padded(parties)
+
+  claim any characters: [Char] { fits_parties(parties, characters) }
 
   spec count = copies_needed(parties, mix)
   spec others = other_characters(parties, mix)
   spec all = woven(others, count)
-  the_others_have_the_mix(parties, reach, mix)
+  the_others_have_the_mix(parties, padded_length, mix)
   prove if count > 0 { may_use(parties, none, self_joining_letter) }
   prove if not is_available(parties, :letter, self_joining_letter) and mix.letters > 0 {
     CharacterClass.letter.has(self_joining_letter)
@@ -312,8 +325,8 @@ proof fn a_password_can_be_made(parties: [Party], reach: Int, mix: Mix, length: 
   prove tally(all, :letter) >= mix.letters
   prove tally(all, :lower) >= mix.lower and tally(all, :upper) >= mix.upper
   prove tally(all, :digit) >= mix.digits and tally(all, :symbol) >= mix.symbols
-  prove would_suit(parties, reach, all)
-  padding_makes_a_passphrase(parties, reach, all)
+  prove would_fit(parties, padded_length, all)
+  padding_makes_a_passphrase(parties, padded_length, all)
 }
 
 // How often the planned password has the self-joining letter, which is a last resort.
@@ -352,8 +365,10 @@ proof fn the_marks_are_in_no_class() {
   claim every class: CharacterClass { not class.has('\u{113c2}') and not class.has('\u{1611e}') }
 }
 
-proof fn the_others_have_the_mix(parties: [Party], reach: Int, mix: Mix) {
-  require is_enough(parties, reach, mix), is_in_stock(parties, mix), can_be_typed(parties, mix)
+proof fn the_others_have_the_mix(parties: [Party], padded_length: Int, mix: Mix) {
+  require is_enough(parties, padded_length, mix),
+    is_in_stock(parties, mix),
+    can_be_typed(parties, mix)
 
   spec others = other_characters(parties, mix)
 
@@ -388,9 +403,10 @@ proof fn the_others_have_the_mix(parties: [Party], reach: Int, mix: Mix) {
 }
 
 proof fn fewer_parties_are_easier(parties: [Party], at: Int, later: Int) {
-  require 0 <= at <= later < parties.size - 1, can_be_suited(parties.without(later + 1))
+  require 0 <= at <= later < parties.size - 1,
+    some_password_fits_parties(parties.without(later + 1))
 
-  claim can_be_suited(parties.without(at).without(later))
+  claim some_password_fits_parties(parties.without(at).without(later))
 }
 
 spec fn is_party_to(party: Party, policy: Config) -> Bool {
@@ -416,12 +432,12 @@ proof fn the_names_are_to_blame(
   }
 
   require names.size == blamed.size, every at in 0..names.size { names[at] == blamed[at].name }
-  require not can_be_suited(blamed),
-    every at in 0..blamed.size { can_be_suited(blamed.without(at)) }
+  require not some_password_fits_parties(blamed),
+    every at in 0..blamed.size { some_password_fits_parties(blamed.without(at)) }
 
   claim not names.is_empty() and are_the_culprits(configs, names)
 
-  prove if blamed.is_empty() { suits(blamed, ['a']) }
+  prove if blamed.is_empty() { fits_parties(blamed, ['a']) }
   prove every party in blamed {
     any policy in configs { is_party_to(party, policy) }
   }
@@ -434,19 +450,17 @@ proof fn the_names_are_to_blame(
 
   prove every characters: [Char] {
     if is_password(characters)
-        and (every policy in configs {
-          if names.has(policy.name) { fits(policy, characters) }
-        }) {
-      suits(blamed, characters)
+        and every policy in named(configs, names, except: none) { fits(policy, characters) } {
+      fits_parties(blamed, characters)
     }
   }
 
-  prove every at in 0..names.size { can_agree(configs, names, names[at]) } by {
+  prove every at in 0..names.size {
+    some_password_fits(named(configs, names, except: names[at]))
+  } by {
     prove every characters: [Char] {
-      if suits(blamed.without(at), characters) {
-        every policy in configs {
-          if names.has(policy.name) and names[at] != policy.name { fits(policy, characters) }
-        }
+      if fits_parties(blamed.without(at), characters) {
+        every policy in named(configs, names, except: names[at]) { fits(policy, characters) }
       }
     } by {
       prove every other in 0..blamed.size {
