@@ -1,5 +1,29 @@
 // Why the search is exact: no password is shorter than the one that it plans, and that one exists.
+// Wherever a step sets the self-joining letter apart, self_joining.stet says why.
 part of clashes
+
+// These two say of parties what clash_rules.stet says of policies.
+spec fn fits_parties(parties: [Party], characters: [Char]) -> Bool {
+  is_password(characters) and every party in parties {
+    characters.size <= party.max_length and meets(party.rules.written, characters)
+  }
+}
+
+spec fn some_password_fits_parties(parties: [Party]) -> Bool {
+  any characters: [Char] { fits_parties(parties, characters) }
+}
+
+spec fn may_use(parties: [Party], class: CharacterClass?, character: Char) -> Bool {
+  (if class is some(wanted) { wanted.has(character) })
+    and (every party in parties { permits(party.rules.written, character) })
+    and folding.survives_joining(character)
+}
+
+spec fn is_available(parties: [Party], class: CharacterClass?, except: Char?) -> Bool {
+  opaque
+
+  any character: Char { character != except and may_use(parties, class, character) }
+}
 
 proof fn tallies_fit(characters: [Char]) {
   claim tally(characters, :lower) + tally(characters, :upper) <= tally(characters, :letter)
@@ -9,40 +33,10 @@ proof fn tallies_fit(characters: [Char]) {
   if characters.last() is some(last) { tallies_fit(characters[..characters.size - 1]) }
 }
 
-proof fn copies_need_room(characters: [Char]) {
-  require every at in 1..characters.size {
-    characters[at - 1] != self_joining_letter or characters[at] != self_joining_letter
-  }
-
-  claim 2 * characters.count(character => character == self_joining_letter)
-    <= characters.size + Int(characters.last() == self_joining_letter)
-
-  if characters.size > 0 { copies_need_room(characters[..characters.size - 1]) }
-}
-
 proof fn what_is_used_is_available(parties: [Party], characters: [Char], class: CharacterClass) {
   require fits_parties(parties, characters)
 
   claim if tally(characters, class) > 0 { is_available(parties, class, none) }
-}
-
-proof fn a_lone_letter_needs_room(parties: [Party], characters: [Char]) {
-  require fits_parties(parties, characters), not is_available(parties, :letter, self_joining_letter)
-
-  claim 2 * tally(characters, :letter) - 1 <= characters.size
-  claim if characters.size > 1 { is_available(parties, none, self_joining_letter) }
-
-  prove every character in characters { may_use(parties, none, character) }
-  prove every character in characters {
-    if CharacterClass.letter.has(character) { may_use(parties, :letter, character) }
-  }
-
-  copies_need_room(characters)
-  prove tally(characters, :letter)
-    <= characters.count(character => character == self_joining_letter)
-  prove if characters.size > 1 {
-    may_use(parties, none, characters[0]) and may_use(parties, none, characters[1])
-  }
 }
 
 spec fn mix_of(characters: [Char]) -> Mix {
@@ -83,10 +77,6 @@ spec fn is_in_stock(parties: [Party], mix: Mix) -> Bool {
     and (mix.symbols == 0 or is_available(parties, :symbol, none))
 }
 
-spec fn needs_gaps(parties: [Party], mix: Mix) -> Bool {
-  mix.letters > 1 and not is_available(parties, :letter, self_joining_letter)
-}
-
 spec fn can_be_typed(parties: [Party], mix: Mix) -> Bool {
   is_available(parties, none, none)
     and if needs_gaps(parties, mix) { is_available(parties, none, self_joining_letter) }
@@ -97,14 +87,26 @@ spec fn length_with(parties: [Party], mix: Mix) -> Int {
   max(mix.letters + mix.digits + mix.symbols, least)
 }
 
-proof fn a_cased_letter_can_be_repeated(parties: [Party], class: CharacterClass) {
-  require class == :lower or class == :upper
-
-  claim if is_available(parties, class, none) {
-    is_available(parties, :letter, self_joining_letter) and is_available(parties, :letter, none)
+proof fn every_password_has_a_mix(parties: [Party], max_length: config.Length, padded_length: Int) {
+  require padded_length >= 1, any party in parties { party.max_length == max_length }
+  require if can_be_padded(parties) {
+    every party in parties {
+      if excuses(party.rules.written, max_length) { excuses(party.rules.written, padded_length) }
+    }
   }
 
-  prove not class.has(self_joining_letter)
+  claim every characters: [Char] {
+    if fits_parties(parties, characters) {
+      characters.size <= max_length
+        and is_enough(parties, padded_length, mix_of(characters))
+        and is_in_stock(parties, mix_of(characters))
+        and can_be_typed(parties, mix_of(characters))
+        and length_with(parties, mix_of(characters)) <= characters.size
+    }
+  } by {
+    a_long_password_can_be_padded(parties, characters)
+    a_password_has_a_mix(parties, padded_length, characters)
+  }
 }
 
 proof fn a_password_has_a_mix(parties: [Party], padded_length: Int, characters: [Char]) {
@@ -178,56 +180,6 @@ spec fn first_available(
   first_available(parties, class, except, below - 1)
 }
 
-// Puts the self-joining letter before each of the first `count` characters, or at the end.
-spec fn woven(others: [Char], count: Int) -> [Char] {
-  if count <= 0 { return others }
-  if others.is_empty() { return [self_joining_letter] }
-  [self_joining_letter, others[0]] + woven(others[1..], count - 1)
-}
-
-proof fn weaving_keeps_copies_apart(others: [Char], count: Int) {
-  require 0 <= count <= others.size + 1, not others.has(self_joining_letter)
-  require others.size <= max(count, 1)
-    or every character in others { not folding.self_joining.has(character) }
-
-  spec all = woven(others, count)
-
-  claim all.size == others.size + count
-  claim every character in all {
-    others.has(character) or (count > 0 and character == self_joining_letter)
-  }
-
-  claim every at in 1..all.size {
-    all[at - 1] != all[at] or not folding.self_joining.has(all[at])
-  }
-
-  if count > 0 and others.size > 0 { weaving_keeps_copies_apart(others[1..], count - 1) }
-}
-
-proof fn weaving_adds_copies(others: [Char], count: Int, class: CharacterClass) {
-  require 0 <= count <= others.size + 1
-
-  claim tally(woven(others, count), class)
-    == tally(others, class) + if class.has(self_joining_letter) { count } else { 0 }
-
-  if count > 0 and others.size > 0 { weaving_adds_copies(others[1..], count - 1, class) }
-}
-
-// Whatever a password ends with, some character can follow it.
-spec fn can_be_padded(parties: [Party]) -> Bool {
-  every character in folding.self_joining { is_available(parties, none, character) }
-}
-
-proof fn a_long_password_can_be_padded(parties: [Party], characters: [Char]) {
-  require fits_parties(parties, characters)
-
-  claim characters.size == 1 or can_be_padded(parties)
-
-  prove if characters.size > 1 {
-    may_use(parties, none, characters[0]) and may_use(parties, none, characters[1])
-  }
-}
-
 // The characters would fit the parties if there were at least `padded_length` of them.
 spec fn would_fit(parties: [Party], padded_length: Int, characters: [Char]) -> Bool {
   is_password(characters)
@@ -275,25 +227,6 @@ proof fn padding_makes_a_passphrase(parties: [Party], padded_length: Int, charac
   }
 }
 
-proof fn weaving_makes_a_password(parties: [Party], others: [Char], count: Int) {
-  require 0 <= count <= others.size + 1, others.size + count > 0
-  require every character in others {
-    character != self_joining_letter and may_use(parties, none, character)
-  }
-
-  require others.size <= max(count, 1)
-    or every character in others { not folding.self_joining.has(character) }
-  require count == 0 or may_use(parties, none, self_joining_letter)
-
-  spec all = woven(others, count)
-
-  claim all.size == others.size + count and is_password(all)
-  claim every character in all { may_use(parties, none, character) }
-
-  // No character that joins its own copy ends up next to one.
-  weaving_keeps_copies_apart(others, count)
-}
-
 proof fn a_password_can_be_made(parties: [Party], padded_length: Int, mix: Mix, length: Int) {
   require is_enough(parties, padded_length, mix),
     is_in_stock(parties, mix),
@@ -329,12 +262,6 @@ proof fn a_password_can_be_made(parties: [Party], padded_length: Int, mix: Mix, 
   padding_makes_a_passphrase(parties, padded_length, all)
 }
 
-// How often the planned password has the self-joining letter, which is a last resort.
-spec fn copies_needed(parties: [Party], mix: Mix) -> Int {
-  if not is_available(parties, none, self_joining_letter) { return 1 }
-  if is_available(parties, :letter, self_joining_letter) { 0 } else { mix.letters }
-}
-
 spec fn other_characters(parties: [Party], mix: Mix) -> [Char] {
   opaque
 
@@ -359,10 +286,6 @@ proof fn copies_of_a_kind(parties: [Party], kind: CharacterClass, count: Int) {
   prove not kind.has(self_joining_letter) by { cases kind }
   prove count == 0 or is_available(parties, kind, self_joining_letter)
   tallies_fit(run)
-}
-
-proof fn the_marks_are_in_no_class() {
-  claim every class: CharacterClass { not class.has('\u{113c2}') and not class.has('\u{1611e}') }
 }
 
 proof fn the_others_have_the_mix(parties: [Party], padded_length: Int, mix: Mix) {
@@ -399,81 +322,5 @@ proof fn the_others_have_the_mix(parties: [Party], padded_length: Int, mix: Mix)
   prove if rest.size > 0 { is_available(parties, :letter, self_joining_letter) }
   prove if is_available(parties, :letter, self_joining_letter) {
     is_available(parties, none, self_joining_letter)
-  }
-}
-
-proof fn fewer_parties_are_easier(parties: [Party], at: Int, later: Int) {
-  require 0 <= at <= later < parties.size - 1,
-    some_password_fits_parties(parties.without(later + 1))
-
-  claim some_password_fits_parties(parties.without(at).without(later))
-}
-
-spec fn is_party_to(party: Party, policy: Config) -> Bool {
-  party.name == policy.name
-    and party.max_length == policy.max_length
-    and party.rules.written == policy.characters
-}
-
-spec fn are_parties_to(parties: [Party], configs: [Config]) -> Bool {
-  parties.size == configs.size
-    and every at in 0..configs.size { is_party_to(parties[at], configs[at]) }
-}
-
-proof fn the_names_are_to_blame(
-  configs: [Config],
-  parties: [Party],
-  blamed: [Party],
-  names: [Text],
-) {
-  require has_distinct_names(configs), are_parties_to(parties, configs)
-  require every party in blamed {
-    any given in parties { identical(party, given) }
-  }
-
-  require names.size == blamed.size, every at in 0..names.size { names[at] == blamed[at].name }
-  require not some_password_fits_parties(blamed),
-    every at in 0..blamed.size { some_password_fits_parties(blamed.without(at)) }
-
-  claim not names.is_empty() and are_the_culprits(configs, names)
-
-  prove if blamed.is_empty() { fits_parties(blamed, ['a']) }
-  prove every party in blamed {
-    any policy in configs { is_party_to(party, policy) }
-  }
-
-  prove every party in blamed {
-    every policy in configs {
-      if party.name == policy.name { is_party_to(party, policy) }
-    }
-  }
-
-  prove every characters: [Char] {
-    if is_password(characters)
-        and every policy in named(configs, names, except: none) { fits(policy, characters) } {
-      fits_parties(blamed, characters)
-    }
-  }
-
-  prove every at in 0..names.size {
-    some_password_fits(named(configs, names, except: names[at]))
-  } by {
-    prove every characters: [Char] {
-      if fits_parties(blamed.without(at), characters) {
-        every policy in named(configs, names, except: names[at]) { fits(policy, characters) }
-      }
-    } by {
-      prove every other in 0..blamed.size {
-        if other != at {
-          characters.size <= blamed[other].max_length
-            and meets(blamed[other].rules.written, characters)
-        }
-      } by {
-        prove identical(
-          blamed[other],
-          blamed.without(at)[if other < at { other } else { other - 1 }],
-        )
-      }
-    }
   }
 }

@@ -1,5 +1,13 @@
 // Finds policies whose rules for characters can't be met together, within their longest passwords.
-part clash_proofs
+//
+// The idea is to find the shortest password that has every character that's needed, and to compare
+// its length with the least `max_length`. That password is never written out. It's only counted, as
+// a Mix. A passphrase adds one step: if every policy allows one, the password is taken to be padded
+// to that length, and the minimums that this excuses aren't counted.
+//
+// Counting takes it that an allowed character can be typed again and again. Three rare ones can't,
+// and self_joining.stet deals with those.
+part clash_rules, clash_blame, self_joining, clash_proofs
 
 import ./character_rules {
   CharacterRules, excuses, has_the_minimums, kind_count, meets, permits, tally,
@@ -14,151 +22,26 @@ type Party { name: Text, max_length: config.Length, rules: CharacterRules }
 // How many characters of each class a password has. `letters` includes `lower` and `upper`.
 data Mix { lower: Int, upper: Int, letters: Int, digits: Int, symbols: Int }
 
-// These could be a password's characters.
-pub spec fn is_password(characters: [Char]) -> Bool {
-  characters.size > 0 and folding.is_joined(characters)
-}
+fn is_clash(parties: [Party]) -> Bool {
+  claim result == not some_password_fits_parties(parties)
 
-spec fn fits_parties(parties: [Party], characters: [Char]) -> Bool {
-  is_password(characters) and every party in parties {
-    characters.size <= party.max_length and meets(party.rules.written, characters)
-  }
-}
-
-spec fn may_use(parties: [Party], class: CharacterClass?, character: Char) -> Bool {
-  (if class is some(wanted) { wanted.has(character) })
-    and (every party in parties { permits(party.rules.written, character) })
-    and folding.survives_joining(character)
-}
-
-spec fn is_available(parties: [Party], class: CharacterClass?, except: Char?) -> Bool {
-  opaque
-
-  any character: Char { character != except and may_use(parties, class, character) }
-}
-
-pub spec fn fits(policy: Config, characters: [Char]) -> Bool {
-  characters.size <= policy.max_length and meets(policy.characters, characters)
-}
-
-// The policies that are named clash by themselves, and wouldn't without any one of them.
-pub spec fn are_the_culprits(configs: [Config], names: [Text]) -> Bool {
-  opaque
-
-  not some_password_fits(named(configs, names, except: none))
-    and every name in names { some_password_fits(named(configs, names, except: name)) }
-}
-
-spec fn named(configs: [Config], names: [Text], except: Text?) -> [Config] {
-  configs.filter(policy => names.has(policy.name) and except != policy.name)
-}
-
-pub spec fn some_password_fits(configs: [Config]) -> Bool {
-  opaque
-
-  any characters: [Char] {
-    is_password(characters) and every policy in configs { fits(policy, characters) }
-  }
-}
-
-// The names of the policies to blame, in the order that they were given.
-pub fn blame(configs: [Config]) -> List<Text> {
-  claim result.is_empty() == some_password_fits(configs)
-  claim if has_distinct_names(configs) and not result.is_empty() {
-    are_the_culprits(configs, result)
+  max_length = parties.map(party => party.max_length).min() else {
+    prove fits_parties(parties, ['a'])
+    return false
   }
 
-  parties = configs.map(each_config => Party {
-    name: each_config.name,
-    max_length: each_config.max_length,
-    rules: CharacterRules.new(each_config.characters),
-  })
+  padded_length = longest_passphrase(parties, max_length)
+  proof every_password_has_a_mix(parties, max_length, padded_length)
 
-  prove every characters: [Char] {
-    fits_parties(parties, characters)
-      == (is_password(characters) and every policy in configs { fits(policy, characters) })
+  // A count can be as large as any Int, so this comes before they're added up.
+  if CharacterClass.all.any(class => needed(parties, padded_length, class) > max_length) {
+    return true
   }
 
-  if not is_clash(parties) { return [] }
-  blamed = narrowed(parties)
-  prove if blamed.is_empty() { fits_parties(blamed, ['a']) }
-  names = blamed.map(party => party.name)
-  proof if has_distinct_names(configs) { the_names_are_to_blame(configs, parties, blamed, names) }
-  names
-}
-
-pub spec fn has_distinct_names(configs: [Config]) -> Bool {
-  every at in 0..configs.size {
-    every earlier in 0..at { configs[earlier].name != configs[at].name }
-  }
-}
-
-spec fn some_password_fits_parties(parties: [Party]) -> Bool {
-  any characters: [Char] { fits_parties(parties, characters) }
-}
-
-// Goes from last to first, and leaves out each party that the clash doesn't need.
-fn narrowed(parties: [Party]) -> List<Party> {
-  proved require not some_password_fits_parties(parties)
-
-  claim not some_password_fits_parties(result)
-  claim every party in result {
-    any given in parties { identical(party, given) }
-  }
-
-  claim every at in 0..result.size { some_password_fits_parties(result.without(at)) }
-
-  var kept = copy parties
-  for at in reverse 0..parties.size {
-    invariant at <= kept.size and not some_password_fits_parties(kept)
-    invariant every party in kept {
-      any given in parties { identical(party, given) }
-    }
-
-    invariant every later in at..kept.size { some_password_fits_parties(kept.without(later)) }
-
-    spec before = kept
-    left_out = kept.remove(at)
-    if not is_clash(kept) {
-      kept.insert(at, left_out)
-      prove identical(kept, before)
-    } else {
-      prove every later in at..kept.size { some_password_fits_parties(kept.without(later)) } by {
-        fewer_parties_are_easier(before, at, later)
-      }
-    }
-  }
-
-  kept
-}
-
-// How many characters of the class a password has to have, if it's `padded_length` characters long.
-fn needed(parties: [Party], padded_length: Int, class: CharacterClass) -> Int {
-  claim result >= 0 and every party in parties {
-    excuses(party.rules.written, padded_length) or party.rules.written.minimum(class) <= result
-  }
-
-  claim result == 0 or any party in parties {
-    not excuses(party.rules.written, padded_length) and party.rules.written.minimum(class) == result
-  }
-
-  parties.map(party => party.asks(party.rules.written.minimum(class), padded_length)).max() else 0
-}
-
-fn needed_kinds(parties: [Party], padded_length: Int) -> Int {
-  claim result >= 0 and every party in parties {
-    excuses(party.rules.written, padded_length) or party.rules.written.min_kinds <= result
-  }
-
-  claim result == 0 or any party in parties {
-    not excuses(party.rules.written, padded_length) and party.rules.written.min_kinds == result
-  }
-
-  parties.map(party => party.asks(party.rules.written.min_kinds, padded_length)).max() else 0
-}
-
-fn Party.asks(self, minimum: Int, padded_length: Int) -> Int {
-  if @rules.written.is_passphrase(padded_length) { 0 } else { minimum }
+  mix = least_mix(parties, padded_length) else return true
+  length = shortest_with(parties, mix) else return true
+  proof if length <= max_length { a_password_can_be_made(parties, padded_length, mix, length) }
+  length > max_length
 }
 
 // The greatest `passphrase_length` that a password can reach, or else 1. Padding a password to that
@@ -174,43 +57,7 @@ fn longest_passphrase(parties: [Party], max_length: config.Length) -> Int {
 
   lengths = parties.filter_map(party => party.rules.written.passphrase_length)
   longest = lengths.filter(length => length <= max_length).max() else return 1
-
-  // A character that joins its own copy can't be repeated with nothing between.
-  can_pad = folding.self_joining.all(character => all_allow_some(parties, none, except: character))
-  if can_pad { longest } else { 1 }
-}
-
-fn is_clash(parties: [Party]) -> Bool {
-  claim result == not some_password_fits_parties(parties)
-
-  max_length = parties.map(party => party.max_length).min() else {
-    prove fits_parties(parties, ['a'])
-    return false
-  }
-
-  padded_length = longest_passphrase(parties, max_length)
-  prove every characters: [Char] {
-    if fits_parties(parties, characters) {
-      characters.size <= max_length
-        and is_enough(parties, padded_length, mix_of(characters))
-        and is_in_stock(parties, mix_of(characters))
-        and can_be_typed(parties, mix_of(characters))
-        and length_with(parties, mix_of(characters)) <= characters.size
-    }
-  } by {
-    a_long_password_can_be_padded(parties, characters)
-    a_password_has_a_mix(parties, padded_length, characters)
-  }
-
-  // A count can be as large as any Int, so this comes before they're added up.
-  if CharacterClass.all.any(class => needed(parties, padded_length, class) > max_length) {
-    return true
-  }
-
-  mix = least_mix(parties, padded_length) else return true
-  length = shortest_with(parties, mix) else return true
-  proof if length <= max_length { a_password_can_be_made(parties, padded_length, mix, length) }
-  length > max_length
+  if can_pad(parties) { longest } else { 1 }
 }
 
 // The mix that meets every minimum with the fewest characters.
@@ -253,22 +100,6 @@ fn least_mix(parties: [Party], padded_length: Int) -> Mix? {
   }
 }
 
-// The length of the shortest password that has the mix.
-fn shortest_with(parties: [Party], mix: Mix) -> Int? {
-  claim (result is not none) == can_be_typed(parties, mix)
-  claim if result is some(length) { length == length_with(parties, mix) }
-
-  if not all_allow_some(parties, none) { return none }
-  var others = mix.digits + mix.symbols
-  if mix.letters > 1 and not all_allow_some(parties, :letter, except: self_joining_letter) {
-    // Each copy of that letter has to be kept apart from the next.
-    if not all_allow_some(parties, none, except: self_joining_letter) { return none }
-    others = max(others, mix.letters - 1)
-  }
-
-  max(mix.letters + others, 1)
-}
-
 // How many of this kind the shortest password has. It gets one if a kind is still missing.
 fn planned(parties: [Party], padded_length: Int, kind: CharacterClass, edit missing: Int) -> Int {
   spec is_added = needed(parties, padded_length, kind) == 0
@@ -284,7 +115,49 @@ fn planned(parties: [Party], padded_length: Int, kind: CharacterClass, edit miss
   1
 }
 
+// The length of the shortest password that has the mix.
+fn shortest_with(parties: [Party], mix: Mix) -> Int? {
+  proved require mix.digits >= 0 and mix.symbols >= 0
+
+  claim (result is not none) == can_be_typed(parties, mix)
+  claim if result is some(length) { length == length_with(parties, mix) }
+
+  if not all_allow_some(parties, none) { return none }
+  gaps = try gaps_between_letters(parties, mix)
+  max(mix.letters + max(mix.digits + mix.symbols, gaps), 1)
+}
+
+// How many characters of the class a password has to have, if it's `padded_length` characters long.
+fn needed(parties: [Party], padded_length: Int, class: CharacterClass) -> Int {
+  claim result >= 0 and every party in parties {
+    excuses(party.rules.written, padded_length) or party.rules.written.minimum(class) <= result
+  }
+
+  claim result == 0 or any party in parties {
+    not excuses(party.rules.written, padded_length) and party.rules.written.minimum(class) == result
+  }
+
+  parties.map(party => party.asks(party.rules.written.minimum(class), padded_length)).max() else 0
+}
+
+fn needed_kinds(parties: [Party], padded_length: Int) -> Int {
+  claim result >= 0 and every party in parties {
+    excuses(party.rules.written, padded_length) or party.rules.written.min_kinds <= result
+  }
+
+  claim result == 0 or any party in parties {
+    not excuses(party.rules.written, padded_length) and party.rules.written.min_kinds == result
+  }
+
+  parties.map(party => party.asks(party.rules.written.min_kinds, padded_length)).max() else 0
+}
+
+fn Party.asks(self, minimum: Int, padded_length: Int) -> Int {
+  if @rules.written.is_passphrase(padded_length) { 0 } else { minimum }
+}
+
 // Whether a password can have some character of the class, or given none, any character at all.
+// `except` is one that doesn't count.
 fn all_allow_some(parties: [Party], class: CharacterClass?, except: Char? = none) -> Bool {
   claim result == is_available(parties, class, except)
 
