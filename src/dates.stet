@@ -65,7 +65,7 @@ fn find_between(
     offer(edit matches, start, Match.whole(:date, written.size, costs.year))
   }
 
-  dates = readings(written)
+  dates = possible_dates(written)
   if dates.is_empty() { return }
   offer(edit matches, start, Match.whole(:date, written.size, costs.date))
   if dates.any(date => own_dates.has(date)) {
@@ -75,7 +75,7 @@ fn find_between(
 
 // Every date that this could be, with the day, the month or the year first. It has either no
 // separators or the same one twice.
-pub fn readings(written: [Char]) -> List<Date> {
+pub fn possible_dates(written: [Char]) -> List<Date> {
   claim every date: Date { result.has(date) == spells(written, date) }
 
   if written.size > longest_date { return [] }
@@ -85,10 +85,10 @@ pub fn readings(written: [Char]) -> List<Date> {
     return in_each_order(written[..first], written[first + 1..second], written[second + 1..])
   }
 
-  readings_without_separators(written)
+  possible_dates_without_separators(written)
 }
 
-fn readings_without_separators(written: [Char]) -> List<Date> {
+fn possible_dates_without_separators(written: [Char]) -> List<Date> {
   claim every date: Date { result.has(date) == spells_without_separators(written, date) }
 
   var dates = List<Date>()

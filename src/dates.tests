@@ -1,5 +1,5 @@
 fn read_as(written: Str) -> Text {
-  readings(written.char_list()).sorted().map(date => "{date}").join(" ")
+  possible_dates(written.char_list()).sorted().map(date => "{date}").join(" ")
 }
 
 test "a date is read in each order, with or without separators" {

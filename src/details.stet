@@ -24,7 +24,7 @@ fn spellings_of(whole: [Char]) -> List<List<Char>> {
 }
 
 pub fn dates_in(details: [Text]) -> List<Date> {
-  details.flat_map(detail => with_user_name(detail)).flat_map(whole => dates.readings(whole))
+  details.flat_map(detail => with_user_name(detail)).flat_map(whole => dates.possible_dates(whole))
 }
 
 // What comes before the first @, of any width, is a detail of its own. Both are folded.

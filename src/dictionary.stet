@@ -47,7 +47,7 @@ pub fn Dictionary.add_all(edit self, words: [List<Char>], cost: Bits) {
   for word in words { @add(word, cost) }
 }
 
-pub spec fn joined(keys: [List<Char>], start: Int, end: Int) -> [Char] {
+pub spec fn concatenated(keys: [List<Char>], start: Int, end: Int) -> [Char] {
   require 0 <= start <= end <= keys.size
 
   keys[start..end].flat_map(key => key)
@@ -56,7 +56,7 @@ pub spec fn joined(keys: [List<Char>], start: Int, end: Int) -> [Char] {
 // The piece's characters spell one of the words, and it has that word's cost.
 pub spec fn Dictionary.prices(self, keys: [List<Char>], piece: Piece) -> Bool {
   piece.start < piece.end <= keys.size
-    and @cost_of(joined(keys, piece.start, piece.end)) is some(cost)
+    and @cost_of(concatenated(keys, piece.start, piece.end)) is some(cost)
     and cost == piece.cost
 }
 
@@ -107,7 +107,9 @@ fn Dictionary.find_at(
 
   var key = List<Char>(), end = start
   while end < keys.size {
-    invariant start <= end <= keys.size and key == joined(keys, start, end) and key.size <= @longest
+    invariant start <= end <= keys.size
+      and key == concatenated(keys, start, end)
+      and key.size <= @longest
     invariant end == start or end == keys.size or not keys[end].is_empty()
     invariant every at in 0..keys.size {
       matches[at].size
@@ -141,7 +143,9 @@ fn skip_invisible(keys: [List<Char>], start: Size, from: Size) -> Size {
   require start <= from <= keys.size
 
   claim from <= result <= keys.size and (result == keys.size or not keys[result].is_empty())
-  claim every end in from..result + 1 { joined(keys, start, end) == joined(keys, start, from) }
+  claim every end in from..result + 1 {
+    concatenated(keys, start, end) == concatenated(keys, start, from)
+  }
 
   var at = from
   while at < keys.size and keys[at].is_empty() { at += 1 }

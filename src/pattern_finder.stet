@@ -62,22 +62,22 @@ pub fn PatternFinder.find(self, characters: [Char], user_details: [Text]) -> Pat
 
   // A tie goes to the pattern that's found first, and so decides which tip is given. That's why
   // repeats come between dates and runs.
-  var as_typed = List.filled(characters.size, List<Match>())
-  @details_dictionary(user_details).find(keys, :detail, edit as_typed)
-  @words.find(keys, :word, edit as_typed)
-  @find_dates(typed, own_dates, edit as_typed)
-  repeats.find(keys, @costs.repeat, edit as_typed)
-  @find_runs(typed, edit as_typed)
+  var among_all = List.filled(characters.size, List<Match>())
+  @details_dictionary(user_details).find(keys, :detail, edit among_all)
+  @words.find(keys, :word, edit among_all)
+  @find_dates(typed, own_dates, edit among_all)
+  repeats.find(keys, @costs.repeat, edit among_all)
+  @find_runs(typed, edit among_all)
 
   // Keys already see through a disguise, so only dates and runs need a second look.
   Readings { visible, visible_before } = Readings.new(characters)
-  var folded = List.filled(visible.size, List<Match>())
+  var among_visible = List.filled(visible.size, List<Match>())
   if visible != typed {
-    @find_dates(visible, own_dates, edit folded)
-    @find_runs(visible, edit folded)
+    @find_dates(visible, own_dates, edit among_visible)
+    @find_runs(visible, edit among_visible)
   }
 
-  Patterns { as_typed, folded, visible_before }
+  Patterns { among_all, among_visible, visible_before }
 }
 
 fn PatternFinder.find_dates(

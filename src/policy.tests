@@ -131,7 +131,7 @@ test "words are found in disguise, and the cheapest ones are used" {
 
 fn match_count(characters: [Char]) -> Int {
   found = shop().finder().find(characters, [])
-  (found.as_typed + found.folded).sum(here => here.size)
+  (found.among_all + found.among_visible).sum(here => here.size)
 }
 
 test "a word between invisible characters doesn't need a match for every pair of them" {

@@ -70,20 +70,21 @@ pub fn offer(edit matches: [List<Match>], start: Size, found: Match) {
 
 // All the patterns in a password.
 pub data Patterns {
-  // For each character, the patterns that begin there.
-  as_typed: List<List<Match>>,
-  // The same for the password without its ignored characters, which add nothing to these matches'
-  // lengths or costs.
-  folded: List<List<Match>>,
+  // For each character, the patterns that begin there: words, details and repeats in any disguise,
+  // and the dates, sequences and runs that are there as typed.
+  among_all: List<List<Match>>,
+  // For each character that isn't ignored, the dates, sequences and runs that begin there once a
+  // disguise is seen through. Ignored characters add nothing to these matches' lengths or costs.
+  among_visible: List<List<Match>>,
   // For each position, and for the end, how many characters before it aren't ignored.
   visible_before: List<Size>,
 }
-  where visible_before.size == as_typed.size + 1,
+  where visible_before.size == among_all.size + 1,
     visible_before.is_sorted(),
-    visible_before.last() == folded.size
+    visible_before.last() == among_visible.size
 
 // The number of characters.
-pub fn Patterns.size(self) -> Size { @as_typed.size }
+pub fn Patterns.size(self) -> Size { @among_all.size }
 
 pub spec fn has_visible_ends(piece: Piece, visible_before: [Size]) -> Bool {
   piece.start < piece.end < visible_before.size
@@ -98,12 +99,13 @@ pub spec fn closed_up(piece: Piece, visible_before: [Size]) -> Piece {
   Piece { ..piece, start: visible_before[piece.start], end: visible_before[piece.end] }
 }
 
-spec fn Patterns.has_folded(self, piece: Piece) -> Bool {
-  has_visible_ends(piece, @visible_before) and offers(@folded, closed_up(piece, @visible_before))
+spec fn Patterns.has_among_visible(self, piece: Piece) -> Bool {
+  has_visible_ends(piece, @visible_before)
+    and offers(@among_visible, closed_up(piece, @visible_before))
 }
 
 pub spec fn Patterns.has(self, piece: Piece) -> Bool {
-  offers(@as_typed, piece) or @has_folded(piece)
+  offers(@among_all, piece) or @has_among_visible(piece)
 }
 
 // The piece is a lone character or comes from a match, and has the cost that goes with that.
@@ -221,8 +223,8 @@ fn plan_from_the_end(patterns: Patterns, character_cost: Bits) -> Plan {
       is_settled(at, totals, firsts[at], patterns, character_cost)
     }
 
-    as_typed = cheapest_first_piece(start, patterns.as_typed[start], totals, character_cost)
-    piece = cheapest_once_folded(as_typed, patterns, totals)
+    rival = cheapest_first_piece(start, patterns.among_all[start], totals, character_cost)
+    piece = cheapest_among_visible(rival, patterns, totals)
     totals[start] = piece.cost + totals[piece.end]
     firsts[start] = piece
   }
@@ -266,8 +268,9 @@ fn cheapest_first_piece(
   best
 }
 
-// No cut of this folded match that ends before `reach` is a cheaper way on than `total`.
-spec fn cannot_beat_folded(
+// No cut of this match in `among_visible` that ends before `reach` is a cheaper way on than
+// `total`.
+spec fn cannot_beat_among_visible(
   found: Match,
   start: Int,
   reach: Int,
@@ -285,17 +288,18 @@ spec fn cannot_beat_folded(
   }
 }
 
-// The cheapest way on from where `rival` starts, which is `rival` unless a folded match beats it.
-fn cheapest_once_folded(rival: Piece, patterns: Patterns, totals: [Int]) -> Piece {
+// The cheapest way on from where `rival` starts. That's `rival`, unless a match in `among_visible`
+// beats it.
+fn cheapest_among_visible(rival: Piece, patterns: Patterns, totals: [Int]) -> Piece {
   require rival.start < rival.end < totals.size and totals.size == patterns.size() + 1
 
   claim result.start == rival.start
   claim result == rival
-    or (patterns.has_folded(result)
+    or (patterns.has_among_visible(result)
       and result.cost >= 0
       and result.cost + totals[result.end] < rival.cost + totals[rival.end])
   claim every piece: Piece {
-    if piece.start == rival.start and patterns.has_folded(piece) {
+    if piece.start == rival.start and patterns.has_among_visible(piece) {
       result.cost + totals[result.end] <= piece.cost + totals[piece.end]
     }
   }
@@ -304,10 +308,10 @@ fn cheapest_once_folded(rival: Piece, patterns: Patterns, totals: [Int]) -> Piec
   before = patterns.visible_before
   if before[start] == before[start + 1] { return rival }
   var best = rival
-  matches = patterns.folded[before[start]]
+  matches = patterns.among_visible[before[start]]
   for at, found in matches {
     invariant every i in 0..at {
-      cannot_beat_folded(
+      cannot_beat_among_visible(
         matches[i],
         start,
         totals.size,
@@ -320,7 +324,14 @@ fn cheapest_once_folded(rival: Piece, patterns: Patterns, totals: [Int]) -> Piec
     spec total_so_far = best.cost + totals[best.end]
     for end in start + 1..totals.size {
       invariant best.cost + totals[best.end] <= total_so_far
-      invariant cannot_beat_folded(found, start, end, before, totals, best.cost + totals[best.end])
+      invariant cannot_beat_among_visible(
+        found,
+        start,
+        end,
+        before,
+        totals,
+        best.cost + totals[best.end],
+      )
 
       length = before[end] - before[start]
       if length > found.longest { break }

@@ -1,9 +1,9 @@
 fn word(length: Size, cost: Bits) -> Match { Match.whole(:word, length, cost) }
 
-fn cheapest_of(take as_typed: List<List<Match>>, character_cost: Bits) -> Score {
-  folded = List.filled(as_typed.size, List<Match>())
-  visible_before = List<Size>.filled_by(as_typed.size + 1, at => at)
-  cheapest(Patterns { as_typed, folded, visible_before }, character_cost)
+fn cheapest_of(take among_all: List<List<Match>>, character_cost: Bits) -> Score {
+  among_visible = List.filled(among_all.size, List<Match>())
+  visible_before = List<Size>.filled_by(among_all.size + 1, at => at)
+  cheapest(Patterns { among_all, among_visible, visible_before }, character_cost)
 }
 
 expect cheapest_of([], 3) == Score { bits: 0, pieces: [] }
