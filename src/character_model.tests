@@ -3,6 +3,7 @@
 import random { Rng }
 import ./checker { Checker }
 import ./config { Characters, Config }
+import ./helpers { asking, draw_text }
 import ./verdict { Unmet }
 
 // Two of the first in a row become the second.
@@ -90,15 +91,6 @@ fn to_blame(configs: [Config]) -> List<Text> {
   kept.map(each_config => "{each_config.name}")
 }
 
-fn draw_text(edit rng: Rng, least: Int, most: Int) -> Text {
-  var text = ""
-  for _ in 0..least + rng.below(most - least + 1) {
-    text.push_char(drawn_characters[rng.below(drawn_characters.size)])
-  }
-
-  text
-}
-
 fn draw_count(edit rng: Rng, most: Int) -> Int {
   if rng.below(4) == 0 { 1 + rng.below(most) } else { 0 }
 }
@@ -112,17 +104,17 @@ fn draw_config(edit rng: Rng, name: Str) -> Config {
     min_symbols: draw_count(edit rng, 2),
     min_kinds: draw_count(edit rng, 4),
     allowed: match rng.below(6) {
-      0 => some(draw_text(edit rng, 1, 12))
-      1 => some("{rai}{draw_text(edit rng, 0, 3)}")
+      0 => some(draw_text(edit rng, drawn_characters, 1, 12))
+      1 => some("{rai}{draw_text(edit rng, drawn_characters, 0, 3)}")
       else => none
     },
-    forbidden: draw_text(edit rng, 0, 2),
+    forbidden: draw_text(edit rng, drawn_characters, 0, 2),
     ascii_only: rng.below(6) == 0,
     passphrase_length: if rng.below(2) == 0 { some(1 + rng.below(6)) } else { none },
   }
 
   max_length = max(1 + rng.below(5), 1 + rng.below(5))
-  Config { name, min_length: 1, max_length, min_band: :weak, characters }
+  asking(name, characters, max_length)
 }
 
 test "a refusal lists the rules that the model says it missed" (seed: u64) {
@@ -130,7 +122,7 @@ test "a refusal lists the rules that the model says it missed" (seed: u64) {
   drawn = Config { ..draw_config(edit rng, "drawn"), max_length: 64 }
   real = Checker.new([drawn])
   for _ in 0..8 {
-    password = typed(draw_text(edit rng, 1, 8).char_list()) else continue
+    password = typed(draw_text(edit rng, drawn_characters, 1, 8).char_list()) else continue
     decomposed = password.replace("é", "e\u{301}")
     judged = real.check(decomposed).verdicts[0]
     unmet = missed(drawn.characters, password.char_list())
@@ -152,7 +144,7 @@ test "a passphrase is offered for a missing mix exactly when every policy allows
   configs = ["a", "b", "c"][..1 + rng.below(3)].map(name => draw_config(edit rng, name))
   real = Checker.new(configs)
   for _ in 0..8 {
-    password = typed(draw_text(edit rng, 1, 6).char_list()) else continue
+    password = typed(draw_text(edit rng, drawn_characters, 1, 6).char_list()) else continue
     for at, judged in real.check(password).verdicts {
       rules = configs[at].characters
       is_offered = missed(rules, password.char_list()).any(rule => rule != :not_allowed)

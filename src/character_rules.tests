@@ -1,12 +1,10 @@
-import ./config { Config }
+import ./helpers { asking }
 import ./policy { Policy }
 
-fn asking(characters: Characters) -> Policy {
-  Policy.new(Config { name: "office", min_length: 1, max_length: 64, min_band: :weak, characters })
-}
+fn office_with(characters: Characters) -> Policy { Policy.new(asking("office", characters)) }
 
 test "a strong password is refused if it has too few kinds, and gets no tip" {
-  office = asking(Characters { min_kinds: 3 })
+  office = office_with(Characters { min_kinds: 3 })
   expect office.judge("plum tractor, 9 owls").explain() == "office: accepted (strong)\n"
   expect office.judge("plum tractor 9 owls").explain() == """
     office: refused (strong)
@@ -16,25 +14,26 @@ test "a strong password is refused if it has too few kinds, and gets no tip" {
 }
 
 test "every script's characters count, but ignored ones don't" {
-  expect asking(Characters { min_kinds: 4 }).judge("Ñß٤€").unmet == []
-  expect asking(Characters { min_kinds: 4 }).judge("Ñß²€").unmet == [:too_few_kinds(4)]
-  expect asking(Characters { min_letters: 2 }).judge("猫犬").unmet == []
-  expect asking(Characters { min_letters: 2 }).judge("猫\u{640}").unmet == [:too_few(:letter, 2)]
-  expect asking(Characters { min_lower: 1 }).judge("猫犬").unmet == [:too_few(:lower, 1)]
-  expect asking(Characters { min_kinds: 1 }).judge("猫 犬").unmet == [:too_few_kinds(1)]
+  expect office_with(Characters { min_kinds: 4 }).judge("Ñß٤€").unmet == []
+  expect office_with(Characters { min_kinds: 4 }).judge("Ñß²€").unmet == [:too_few_kinds(4)]
+  expect office_with(Characters { min_letters: 2 }).judge("猫犬").unmet == []
+  expect office_with(Characters { min_letters: 2 }).judge("猫\u{640}").unmet
+    == [:too_few(:letter, 2)]
+  expect office_with(Characters { min_lower: 1 }).judge("猫犬").unmet == [:too_few(:lower, 1)]
+  expect office_with(Characters { min_kinds: 1 }).judge("猫 犬").unmet == [:too_few_kinds(1)]
 }
 
 test "a character counts each time that it occurs, once it's joined" {
-  expect asking(Characters { min_digits: 3 }).judge("777").unmet == []
-  expect asking(Characters { min_digits: 4 }).judge("777").unmet == [:too_few(:digit, 4)]
+  expect office_with(Characters { min_digits: 3 }).judge("777").unmet == []
+  expect office_with(Characters { min_digits: 4 }).judge("777").unmet == [:too_few(:digit, 4)]
 
   // These two letters make one Korean syllable.
-  expect asking(Characters { min_letters: 2 }).judge("\u{1100}\u{1161}").unmet
+  expect office_with(Characters { min_letters: 2 }).judge("\u{1100}\u{1161}").unmet
     == [:too_few(:letter, 2)]
 }
 
 fn lines_when_all_are(count: Int) -> List<Text> {
-  demanding = asking(Characters {
+  demanding = office_with(Characters {
     min_lower: count,
     min_upper: count,
     min_letters: count,
@@ -67,7 +66,7 @@ expect lines_when_all_are(2) == [
 ]
 
 fn refuses(characters: Characters, password: Str) -> Bool {
-  unmet = asking(characters).judge(password).unmet
+  unmet = office_with(characters).judge(password).unmet
   expect unmet == [] or unmet == [:not_allowed]
   not unmet.is_empty()
 }
@@ -97,5 +96,6 @@ test "`allowed` has no ranges, and `forbidden` overrules it" {
 }
 
 test "a character counts even if it isn't allowed" {
-  expect asking(Characters { min_digits: 2, allowed: "a" }).judge("a12").unmet == [:not_allowed]
+  expect office_with(Characters { min_digits: 2, allowed: "a" }).judge("a12").unmet
+    == [:not_allowed]
 }

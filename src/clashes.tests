@@ -1,10 +1,7 @@
 import unicode
 import ./checker { Checker }
 import ./config { Characters }
-
-fn asking(name: Str, characters: Characters, max_length: Int = 64) -> Config {
-  Config { name, min_length: 1, max_length, min_band: :weak, characters }
-}
+import ./helpers { all_characters, as_text, asking, assigned_characters }
 
 fn accepts(configs: [Config], password: Str) -> Bool {
   report = Checker.new(configs).check(password)
@@ -78,13 +75,7 @@ test "the largest counts clash, and don't overflow" {
 }
 
 fn all_in_category(label: Str) -> Text {
-  var text = ""
-  for code in 0..=0x10ffff {
-    character = Char.of(u32(code)) else continue
-    if unicode.category(character).label == label { text.push_char(character) }
-  }
-
-  text
+  as_text(all_characters().filter(character => unicode.category(character).label == label))
 }
 
 test "forbidding every digit in Unicode clashes with needing one, but leaving one doesn't" {
@@ -169,9 +160,7 @@ test "where characters join, a passphrase is a way out exactly when one can be t
 test "but for that letter, a character of any class can be typed again and again" {
   set_time_limit(120s)
   var counted = List<Char>(), attachments = Set<Char>()
-  for code in 0..=0x10ffff {
-    character = Char.of(u32(code)) else continue
-    if unicode.category(character) is :unassigned | :private_use { continue }
+  for character in assigned_characters() {
     if not folding.survives_joining(character) { continue }
     attachments.extend(unicode.nfd("{character}").char_list()[1..])
     if CharacterClass.all.any(class => class.has(character)) { counted.push(character) }

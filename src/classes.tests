@@ -1,3 +1,5 @@
+import ./helpers { all_characters }
+
 fn classes_of(character: Char) -> List<CharacterClass> {
   CharacterClass.all.filter(class => class.has(character))
 }
@@ -14,8 +16,7 @@ expect classes_of(each('\u{200b}', '\u{640}', '\u{fe77}', '\u{3164}')) == []
 
 test "every character in Unicode is in the classes that its category gives" {
   set_time_limit(120s)
-  for code in 0..=0x10ffff {
-    character = Char.of(u32(code)) else continue
+  for character in all_characters() {
     label = unicode.category(character).label
     var expected = List<CharacterClass>()
     if label == "Ll" { expected.push(:lower) }
@@ -24,6 +25,6 @@ test "every character in Unicode is in the classes that its category gives" {
     if label == "Nd" { expected.push(:digit) }
     if label.starts_with("P") or label.starts_with("S") { expected.push(:symbol) }
     if not expected.is_empty() and folding.fold("{character}").is_empty() { expected.clear() }
-    expect (code, classes_of(character)) == (code, expected)
+    expect (Int(character), classes_of(character)) == (Int(character), expected)
   }
 }

@@ -1,5 +1,6 @@
 import json
 import unicode
+import ./helpers { assigned_characters }
 
 fn with_fields(fields: Str) -> Config {
   parse("\{\"name\": \"shop\", \"min_length\": 8, \"max_length\": 64{fields}}")
@@ -23,10 +24,8 @@ expect with_fields(`, "banned": [{"words": ["a", ""]}]`) fails json.Error {
 // Every list is made of Words, whether it comes from JSON or from a caller of the library.
 test "a word can have any character in Unicode, in any place, but a control character" {
   set_time_limit(120s)
-  for code in 0..=0x10ffff {
-    character = Char.of(u32(code)) else continue
+  for character in assigned_characters() {
     category = unicode.category(character).label
-    if category is "Cn" | "Co" { continue }
     for word in ["{character}ab", "a{character}b", "ab{character}"] {
       expect (word, Word.of(word) is none) == (word, category == "Cc")
     }
@@ -90,12 +89,10 @@ test "a look-alike that Unicode writes as a letter and a mark is refused, and no
 
 test "no mark in Unicode can be a look-alike, and nor can a mark's other forms" {
   set_time_limit(120s)
-  for code in 0..=0x10ffff {
-    character = Char.of(u32(code)) else continue
-    if unicode.category(character) is :unassigned | :private_use { continue }
+  for character in assigned_characters() {
     parts = unicode.nfkd("{character}").char_list()
     if parts.all(part => unicode.category(part).label.starts_with("M")) {
-      expect (code, LookAlikeGroup.of("#{character}")) == (code, none)
+      expect (Int(character), LookAlikeGroup.of("#{character}")) == (Int(character), none)
     }
   }
 }

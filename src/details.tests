@@ -1,6 +1,6 @@
-fn spelled(detail: Str) -> List<Text> {
-  spellings(detail).map(spelling => spelling.map(character => "{character}").join(""))
-}
+import ./helpers { as_text }
+
+fn spelled(detail: Str) -> List<Text> { spellings(detail).map(spelling => as_text(spelling)) }
 
 expect spelled("José O. Núñez") == ["jose", "nunez", "joseonunez", "jose o. nunez"]
 

@@ -3,6 +3,7 @@ import sim
 import unicode
 import ./config { Config, Scope, WordList }
 import ./folding { optional_marks }
+import ./helpers { as_text }
 import ./keyboard { Row }
 import ./policy { Policy }
 
@@ -111,7 +112,7 @@ test "a word is banned with its marks in any order, whatever its letters look li
 }
 
 // Hebrew's and Arabic's nonspacing marks, and the tatweel, from Unicode's charts.
-const optional_ranges: List<(u32, u32)> = [
+const vowel_ranges: List<(u32, u32)> = [
   (0x591, 0x5bd),
   (0x5bf, 0x5bf),
   (0x5c1, 0x5c2),
@@ -137,7 +138,7 @@ fn with_any_vowels(word: Str) -> Text {
   for letter in word.chars {
     written.push_char(letter)
     for _ in 0..Sim.below(3) {
-      (first, last) = optional_ranges[Sim.below(optional_ranges.size)]
+      (first, last) = vowel_ranges[Sim.below(vowel_ranges.size)]
       code = first + u32(Sim.below(last - first + 1))
       written.push_char(Char.of(code) else panic("the ranges have only characters"))
     }
@@ -259,7 +260,7 @@ test "a disguise adds nothing to the cost of a date, a sequence or a keyboard ru
 }
 
 fn stretch(text: Str, start: Int, length: Int) -> Text {
-  text.char_list()[start..start + length].map(character => "{character}").join("")
+  as_text(text.char_list()[start..start + length])
 }
 
 test "no optional mark lifts a ban or adds to a pattern's cost, wherever it is inside" {

@@ -2,6 +2,7 @@
 // costs and user all vary. The model calls none of the library's code, and folds by its own table.
 import random { Rng }
 import ./config { Config, Costs, WordList }
+import ./helpers { as_text, draw_text }
 import ./keyboard { Row }
 import ./model { is_model_date, is_spelling_of }
 import ./policy { Policy }
@@ -26,8 +27,6 @@ table folded(character: Char) -> Text {
   '\u{200b}' => ""
   else       => "{lower(character)}"
 }
-
-fn text_of(characters: [Char]) -> Text { characters.map(character => "{character}").join("") }
 
 // The user was born on 2019-01-02.
 data World { config: Config, first_name: Text, last_name: Text }
@@ -150,7 +149,7 @@ fn World.pieces(self, password: [Char]) -> List<scoring.Piece> {
     for end in start + 1..=password.size {
       piece = password[start..end]
       has_visible_ends = password[start] != invisible and password[end - 1] != invisible
-      text = if has_visible_ends { once_folded(piece) } else { text_of(piece) }
+      text = if has_visible_ends { once_folded(piece) } else { as_text(piece) }
       key = keys[start..end].join("")
       var ways = List<(Kind, Int)>()
       if piece.size == 1 { ways.push((:character, costs.character)) }
@@ -202,15 +201,6 @@ fn least_total(pieces: [scoring.Piece], size: Int) -> Int {
   }
 
   best[size]
-}
-
-fn draw_text(edit rng: Rng, alphabet: [Char], least: Int, most: Int) -> Text {
-  var text = ""
-  for _ in 0..least + rng.below(most - least + 1) {
-    text.push_char(alphabet[rng.below(alphabet.size)])
-  }
-
-  text
 }
 
 fn draw_world(edit rng: Rng) -> World {
@@ -265,7 +255,7 @@ fn World.draw_password(self, edit rng: Rng) -> Text {
         .replace("|", gap)
       3 => pick(edit rng, ["aBc", "cba", "вБа", "0123", "bab", "ß"])
       4 => draw_text(edit rng, keys.char_list(), 3, 5)
-      5 => text_of(plain.char_list().first_items(2 + rng.below(4)))
+      5 => as_text(plain.char_list().first_items(2 + rng.below(4)))
       6 => draw_text(edit rng, ['a', 's', 'ß'], 2, 6)
       else => draw_text(edit rng, letters + symbols, 0, 3)
     }

@@ -1,4 +1,5 @@
 import unicode
+import ./helpers { all_characters, assigned_characters }
 
 expect characters("cafe\u{301}") == characters("caf\u{e9}")
 expect characters("cafe\u{301}").size == 4
@@ -43,13 +44,12 @@ pub fn optional_marks() -> List<Char> {
 test "in all of Unicode, only optional marks, the tatweel and what's invisible are ignored" {
   set_time_limit(120s)
   optional = Set.of(optional_marks() + ['ـ'])
-  for code in 0..=0x10ffff {
-    character = Char.of(u32(code)) else continue
-    if unicode.category(character) is :unassigned | :private_use { continue }
+  for character in assigned_characters() {
     is_made_of_those = unicode.nfkd("{character}").chars
       .all(part => { optional.has(part) or unicode.is_default_ignorable(part) })
 
-    expect (code, fold_character(character).is_empty()) == (code, is_made_of_those)
+    expect (Int(character), fold_character(character).is_empty())
+      == (Int(character), is_made_of_those)
   }
 }
 
@@ -57,8 +57,7 @@ test "in all of Unicode, only optional marks, the tatweel and what's invisible a
 test "Cyrillic's, Hebrew's and Arabic's marks are ignored, and no other script's own are" {
   set_time_limit(120s)
   var exceptions = List<Char>()
-  for code in 0..=0x10ffff {
-    mark = Char.of(u32(code)) else continue
+  for mark in all_characters() {
     if not is_mark(mark) or unicode.is_default_ignorable(mark) { continue }
     script = unicode.script(mark)
     if script == :inherited { continue }
@@ -71,9 +70,7 @@ test "Cyrillic's, Hebrew's and Arabic's marks are ignored, and no other script's
 
 test "every decimal digit in Unicode folds to its value, and nothing folds to another digit" {
   set_time_limit(120s)
-  for code in 0..=0x10ffff {
-    character = Char.of(u32(code)) else continue
-    if unicode.category(character) is :unassigned | :private_use { continue }
+  for character in assigned_characters() {
     folded = fold_character(character)
     if unicode.digit_value(character) is some(value) { expect text_of(folded) == "{value}" }
     expect folded.all(each_part => each_part.is_digit() == unicode.is_digit(each_part))
@@ -82,8 +79,7 @@ test "every decimal digit in Unicode folds to its value, and nothing folds to an
 
 test "every character in Unicode folds the same in every case" {
   set_time_limit(120s)
-  for code in 0..=0x10ffff {
-    character = Char.of(u32(code)) else continue
+  for character in all_characters() {
     text = "{character}"
     for changed in [unicode.upper(text), unicode.lower(text), "{unicode.title_char(character)}"] {
       if changed != text { expect fold(changed) == fold(text) }
@@ -98,10 +94,8 @@ test "a text folds the same in upper and lower case" (text: Text) {
 
 test "only marks are ever put in another order" {
   set_time_limit(120s)
-  for code in 0..=0x10ffff {
-    character = Char.of(u32(code)) else continue
-    if is_mark(character) or unicode.category(character) is :unassigned | :private_use { continue }
-    if unicode.nfd("{character}") != "{character}" { continue }
+  for character in assigned_characters() {
+    if is_mark(character) or unicode.nfd("{character}") != "{character}" { continue }
 
     // These marks sort last and first, so whatever can move at all would pass one of them.
     between = "\u{345}{character}\u{334}"
@@ -111,8 +105,7 @@ test "only marks are ever put in another order" {
 
 test "every character folds the same when it's typed as a letter and its marks" {
   set_time_limit(120s)
-  for code in 0..=0x10ffff {
-    character = Char.of(u32(code)) else continue
+  for character in all_characters() {
     parts = unicode.nfd("{character}")
     if parts != "{character}" { expect fold(parts) == fold_character(character) }
   }
@@ -120,8 +113,7 @@ test "every character folds the same when it's typed as a letter and its marks" 
 
 test "every character in Unicode is the same key in every case" {
   set_time_limit(120s)
-  for code in 0..=0x10ffff {
-    character = Char.of(u32(code)) else continue
+  for character in all_characters() {
     for changed in [unicode.upper_char(character), unicode.lower_char(character)] {
       if changed != character { expect without_case(changed) == without_case(character) }
     }
@@ -137,9 +129,9 @@ test "joining leaves no character that it would change alone, and no two that jo
 
 test "whatever any character in Unicode becomes when it's joined, it stays" {
   set_time_limit(120s)
-  for code in 0..=0x10ffff {
-    character = Char.of(u32(code)) else continue
-    expect (code, looks_joined(characters("{character}{character}"))) == (code, true)
+  for character in all_characters() {
+    expect (Int(character), looks_joined(characters("{character}{character}")))
+      == (Int(character), true)
   }
 }
 
@@ -148,12 +140,10 @@ expect not looks_joined([each('\u{113c2}', '\u{1611e}'); 2]) and looks_joined(se
 
 test "only three characters can't be typed again and again, and any two of those can take turns" {
   set_time_limit(120s)
-  for code in 0..=0x10ffff {
-    character = Char.of(u32(code)) else continue
-    if unicode.category(character) is :unassigned | :private_use { continue }
+  for character in assigned_characters() {
     if not survives_joining(character) { continue }
     is_kept = characters("{character}".repeat(3)) == [character; 3]
-    expect (code, is_kept) == (code, not self_joining.has(character))
+    expect (Int(character), is_kept) == (Int(character), not self_joining.has(character))
   }
 
   for first in self_joining {

@@ -1,9 +1,8 @@
+import ./helpers { as_text }
+
 fn neighbors(rows: [Row], character: Char, candidates: Str) -> Text {
   keyboard = Keyboard.new(rows)
-  candidates.char_list()
-    .filter(other => keyboard.are_neighbors(character, other))
-    .map(other => "{other}")
-    .join("")
+  as_text(candidates.char_list().filter(other => keyboard.are_neighbors(character, other)))
 }
 
 const letters_and_digits = "abcdefghijklmnopqrstuvwxyz0123456789"

@@ -1,5 +1,6 @@
 import unicode
 import ./config { WordList }
+import ./helpers { as_text }
 
 fn shop() -> Policy {
   Policy.new(Config {
@@ -116,7 +117,7 @@ fn pieces(password: Str, user_details: [Text] = []) -> Text {
   characters = folding.characters(password)
   score.pieces
     .map(piece => {
-      text = characters[piece.start..piece.end].map(character => "{character}").join("")
+      text = as_text(characters[piece.start..piece.end])
       if piece.kind == :character { text } else { "{piece.kind.name}:{text}" }
     })
     .join(" ")
