@@ -1,4 +1,5 @@
-// These tests run the real main on a simulated machine.
+// The command's own behavior: its input, output, errors and exit codes. These tests run the real
+// main on a simulated machine, and so do those in other files that use the helpers here.
 import json
 import shlex
 import sim
@@ -6,15 +7,32 @@ import server/scenarios { CommandResult, run_command, write_file }
 
 const example_policies = embed "../policies/"
 
-fn with_tool(scene: fn()) {
+pub fn with_tool(scene: fn()) {
   scenarios.run(main, autostart: false, () => {
     for (name, contents) in example_policies { write_file(name, contents) }
     scene()
   })
 }
 
-fn failure(message: Str) -> CommandResult {
+pub fn failure(message: Str) -> CommandResult {
   CommandResult { exit_code: 2, stderr: "passcheck: {message}\n" }
+}
+
+// Writes p.json: a policy with lengths 8 to 64, these fields, and the defaults for the rest.
+pub fn write_policy(fields: Str) {
+  write_file("p.json", "\{\"name\": \"p\", \"min_length\": 8, \"max_length\": 64, {fields}}")
+}
+
+// What `score` prints for the password, given a policy and any details.
+pub fn scored(password: Str, arguments: Str = "shop.json") -> Text {
+  run_command("score {arguments}", input: password).stdout
+}
+
+// What `check` prints for the password, without the tips.
+pub fn outcome(password: Str, policy: Str = "p.json") -> List<Text> {
+  answer = run_command("check {policy}", input: password)
+  expect answer.exit_code == if answer.stdout.contains(": accepted (") { 0 } else { 1 }
+  answer.stdout.lines().filter(line => not line.starts_with("  Tip:")).map(line => copy line)
 }
 
 test "check exits with 0 only if every policy accepts" with scenarios {
@@ -100,46 +118,6 @@ test "a missing or mistaken policy is an error" with scenarios {
       == failure("two policies are named shop")
     expect run_command("check", input: "x").exit_code == 2
   })
-}
-
-fn write_policy_with_marks(look_alikes: Str = "") {
-  write_file(
-    "marks.json",
-    """
-      \{"name": "marks", "min_length": 1, "max_length": 64, "look_alikes": ["{look_alikes}"],
-       "banned": [\{"words": ["محمد", "احمد", "שלום", "काम"]}]}
-      """,
-  )
-}
-
-test "an Arabic or Hebrew vowel doesn't lift a ban, but another script's is part of a word"
-    with scenarios {
-  with_tool(() => {
-    write_policy_with_marks()
-    for password in ["مُحَمَّد", "محـــمد", "أحمد", "שָׁלוֹם"] {
-      expect run_command("check marks.json", input: password).stdout.contains("It is banned")
-      expect run_command("score marks.json", input: password).stdout.ends_with("total 10\n")
-    }
-
-    expect not run_command("check marks.json", input: "कम").stdout.contains("It is banned")
-    expect run_command("score marks.json", input: "कम").stdout.ends_with("total 6\n")
-  })
-}
-
-test "a mark can't be a look-alike, but an accented letter can" with scenarios {
-  with_tool(() => {
-    write_policy_with_marks(look_alikes: "\u{e48}\u{e49}")
-    expect run_command("conflicts marks.json")
-      == failure(`marks.json: "look_alikes[0]": can't have a mark as a look-alike of its own`)
-
-    write_policy_with_marks(look_alikes: each("x\u{e9}", "xe\u{301}"))
-    expect run_command("conflicts marks.json").exit_code == 0
-  })
-}
-
-// What `score` prints for the password, given a policy and any details.
-fn scored(password: Str, arguments: Str = "shop.json") -> Text {
-  run_command("score {arguments}", input: password).stdout
 }
 
 test "a short name in an e-mail address is one of the user's details" with scenarios {
@@ -365,49 +343,6 @@ test "a passphrase needs no mix, and a shorter password is told of that choice" 
   })
 }
 
-// Writes lists.json, whose second list has this word, as JSON spells it, after another.
-fn write_policy_listing(word: Str) {
-  write_file(
-    "lists.json",
-    """
-      \{"name": "lists", "min_length": 8, "max_length": 64,
-       "banned": [\{"words": ["password"]}, \{"words": ["dragon", "{word}"]}]}
-      """,
-  )
-}
-
-test "a listed word with a control character stops a policy from loading" with scenarios {
-  with_tool(() => {
-    write_policy_listing(each(`correct horse\r`, `correct\thorse`, `correct horse\n`))
-    expect run_command("{each("check", "score", "conflicts")} lists.json", input: "correct horse")
-      == failure(`lists.json: "banned[1].words[1]": can't have control characters`)
-  })
-}
-
-test "a space at the end of a listed word is part of it" with scenarios {
-  with_tool(() => {
-    write_policy_listing("correct horse ")
-    expect run_command("check lists.json", input: "correct horse ").stdout.contains("It is banned")
-
-    unspaced = run_command("check lists.json", input: "correct horse")
-    expect unspaced.exit_code == 0 and unspaced.stdout.starts_with("lists: accepted (good)\n")
-  })
-}
-
-test "a rarer accent doesn't lift a ban" with scenarios {
-  with_tool(() => {
-    mark = each("\u{304}", "\u{1dc4}", "\u{1ab0}", "\u{483}", "\u{20d7}", "\u{fe20}")
-    expect_only_banned("bank", "plum va{mark}ult 9 owls")
-  })
-}
-
-fn expect_only_banned(policy: Str, password: Str) {
-  refusal = run_command("check {policy}.json", input: password)
-  expect refusal.exit_code == 1
-  expect refusal.stdout.lines().filter(line => not line.starts_with("  Tip:"))
-    == ["{policy}: refused (good)", "  - It is banned, or has a banned part."]
-}
-
 test "a rarer accent doesn't hide a date or a run" with scenarios {
   with_tool(() => {
     (password, piece) =
@@ -416,22 +351,6 @@ test "a rarer accent doesn't hide a date or a run" with scenarios {
 
     refusal = run_command("check shop.json", input: password)
     expect refusal.exit_code == 1 and refusal.stdout.contains("It is too easy to guess")
-  })
-}
-
-test "a rarer Arabic vowel doesn't lift a ban, and a Devanagari one still matters" with scenarios {
-  with_tool(() => {
-    write_file(
-      "hello.json",
-      """
-        \{"name": "hello", "min_length": 8, "max_length": 64,
-         "banned": [\{"words": ["مرحبا", "कि"], "scope": "anywhere"}]}
-        """,
-    )
-
-    expect_only_banned("hello", "plum مر{each("\u{8f0}", "\u{8e4}")}حبا 9 owls")
-    other = run_command("check hello.json", input: "plum का 9 owls")
-    expect other.exit_code == 0 and other.stdout.starts_with("hello: accepted (good)\n")
   })
 }
 
@@ -469,20 +388,6 @@ test "a detail is read as the text that it is, or else there's no answer" (parts
   })
 }
 
-// Writes p.json: a policy with lengths 8 to 64, these fields, and the defaults for the rest.
-fn write_policy(fields: Str) {
-  write_file("p.json", "\{\"name\": \"p\", \"min_length\": 8, \"max_length\": 64, {fields}}")
-}
-
-// What `check` prints for the password, without the tips.
-fn outcome(password: Str, policy: Str = "p.json") -> List<Text> {
-  answer = run_command("check {policy}", input: password)
-  expect answer.exit_code == if answer.stdout.contains(": accepted (") { 0 } else { 1 }
-  answer.stdout.lines().filter(line => not line.starts_with("  Tip:")).map(line => copy line)
-}
-
-const banned_line = "  - It is banned, or has a banned part."
-
 test "a blank line is an empty password" with scenarios {
   with_tool(() => {
     expect run_command("score shop.json", input: "\n") == CommandResult { stdout: "total 0\n" }
@@ -499,14 +404,6 @@ test "a blank line is an empty password" with scenarios {
   })
 }
 
-test "a listed word of only ignored characters stops a policy from loading" with scenarios {
-  with_tool(() => {
-    write_policy(`"banned": [{"words": ["dragon", "\u200b\u0301"]}]`)
-    expect run_command("check p.json", input: "x")
-      == failure(`p.json: "banned[0].words[1]": can't be empty`)
-  })
-}
-
 test "a name that changes the direction of text stops a policy from loading" with scenarios {
   with_tool(() => {
     write_file("p.json", `{"name": "sh\u202eop", "min_length": 8, "max_length": 64}`)
@@ -519,35 +416,6 @@ test "a postcode that can be read as a date stands for that date" with scenarios
   with_tool(() => {
     expect scored("2010-09-02") == "1-10 date 12\ntotal 12\n"
     expect scored("2010-09-02", "shop.json -d 90210") == "1-10 detail 2\ntotal 2\n"
-  })
-}
-
-test "look-alikes chain, so a ban can catch another word" with scenarios {
-  with_tool(() => {
-    list = `"banned": [{"words": ["fail"], "scope": "anywhere"}]`
-    write_policy(list + `, "look_alikes": ["i1", "l1"]`)
-    expect outcome("plum waterfall owls") == ["p: refused (strong)", banned_line]
-
-    write_policy(list + `, "look_alikes": ["i1"]`)
-    expect outcome("plum waterfall owls") == ["p: accepted (strong)"]
-  })
-}
-
-test "a ban can end partway through a character" with scenarios {
-  with_tool(() => {
-    write_policy(`"banned": [{"words": ["사과"], "scope": "anywhere"}]`)
-    expect outcome("plum 사관학교 owls") == ["p: refused (good)", banned_line]
-    expect outcome("plum 사고학교 owls") == ["p: accepted (good)"]
-  })
-}
-
-test "a lone accent is a space in a word, and an apostrophe isn't" with scenarios {
-  with_tool(() => {
-    write_policy(`"banned": [{"words": ["correct horse"]}]`)
-    expect scored("correct\u{b4}horse", "p.json") == "1-13 word 10\ntotal 10\n"
-    expect outcome("correct\u{b4}horse")
-      == ["p: refused (weak)", banned_line, "  - It is too easy to guess: it has to rate as fair."]
-    expect outcome("correct'horse") == ["p: accepted (good)"]
   })
 }
 

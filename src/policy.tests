@@ -1,8 +1,7 @@
-import unicode
 import ./config { WordList }
 import ./helpers { as_text }
 
-fn shop() -> Policy {
+pub fn shop() -> Policy {
   Policy.new(Config {
     name: "shop",
     min_length: 8,
@@ -22,93 +21,6 @@ test "the length limits are inclusive, and count characters and not bytes" {
   expect shop().judge("zqé8x#mw").unmet == []
   expect shop().judge("zqé8x#mw2v猫h%t7b_n;ü").unmet == []
   expect shop().judge("zqé8x#mw2v猫h%t7b_n;üc").unmet == [:too_long(20)]
-}
-
-test "a banned password is banned in any disguise" {
-  password = each("password", "PASSWORD", "P@$5w0rd", "pässword", "STRASSE", "5tr4ß3", "LetMeIn")
-  expect shop().judge(password).unmet.has(:banned)
-}
-
-test "only a list that says so bans its words inside a longer password" {
-  expect not shop().is_banned("my password")
-  expect shop().is_banned(each("acme", "4CM3 rocks", "we love @cme", "xAcmEx"))
-  expect not shop().is_banned(each("", "acm", "ac me"))
-}
-
-test "any mix of substitutions and changes of case stays banned" (
-  choices: [u8; 8],
-  is_upper: Bool,
-) {
-  var disguised = ""
-  for at, options in ["pP", "aA@4", "sS$5", "sS$5", "wW", "oO0", "rR", "dD"] {
-    disguised.push_char(options.char_list()[Int(choices[at]) % options.size])
-  }
-
-  expect shop().is_banned(if is_upper { unicode.upper(disguised) } else { disguised })
-}
-
-fn banning(word: Str, look_alikes: Str = "", scope: config.Scope = :whole) -> Policy {
-  Policy.new(Config {
-    ..shop().config,
-    banned: [WordList { words: [word], scope }],
-    look_alikes: [look_alikes],
-  })
-}
-
-test "a ban survives a swap of a letter that NFC joins to one of its marks" {
-  // Ahmad, in Arabic, whose alef has a hamza and a vowel. The kana's marks aren't ignored.
-  (letter, rest) =
-    each(("\u{627}", "\u{654}\u{64e}\u{62d}\u{645}\u{62f}"), ("か", "\u{3099}\u{93c}さな"))
-  marked = banning("{letter}{rest}", look_alikes: each("{letter}1", "1{letter}"))
-  password = each("{letter}{rest}", "1{rest}")
-  expect marked.is_banned(password)
-  expect marked.score(password)?.bits == 10
-}
-
-test "a ban survives a change of case that turns a mark into a letter" {
-  word = each("x\u{345}\u{5b0}", "x\u{345}\u{e38}")
-  expect banning(word).is_banned(unicode.upper(word))
-}
-
-test "a mark after a word doesn't hide it" {
-  expect banning("\u{62d}\u{628}\u{651}", scope: :anywhere)
-    .is_banned("\u{62d}\u{628}\u{651}\u{64f}")
-  expect banning("กป\u{e48}", scope: :anywhere).is_banned("กป\u{e48}\u{e38}")
-}
-
-test "a mark that's typed before the last mark of a word doesn't hide it" {
-  arabic = banning("\u{642}\u{631}\u{623}", scope: :anywhere)
-  expect arabic.is_banned("\u{642}\u{631}\u{627}\u{64e}\u{654}")
-  expect banning("たが", scope: :anywhere).is_banned("たか\u{93c}\u{3099}")
-}
-
-test "a letter's look-alike doesn't stop its marks from being typed in another order" {
-  arabic = banning("\u{623}\u{64e}\u{62d}", look_alikes: each("\u{627}1", "1\u{627}"))
-  expect arabic.is_banned("\u{627}\u{64e}\u{654}\u{62d}")
-  expect banning("が\u{93c}さ", look_alikes: each("か1", "1か")).is_banned("か\u{93c}\u{3099}さ")
-}
-
-test "the marks on a letter can be listed in one order and typed in another" {
-  orders = ["กป\u{e48}\u{e38}", "กป\u{e38}\u{e48}"]
-  thai = banning(orders[each(0..2)])
-  password = orders[each(0..2)]
-  expect thai.is_banned(password)
-  expect thai.score(password)?.bits == 10
-  expect not thai.is_banned("ก\u{e38}ป\u{e48}")
-}
-
-test "a letter's marks can be in either order when NFC joins one to the letter's look-alike" {
-  // A hamza joins the Arabic yeh, and not the dotless one that's often typed in its place.
-  arabic = banning("\u{634}\u{649}\u{64e}\u{654}", each("\u{64a}\u{649}", "\u{649}\u{64a}"))
-  expect arabic.is_banned("\u{634}\u{649}\u{654}\u{64e}")
-
-  // In the same way, a dakuten joins the kana カ and not the kanji 力.
-  expect banning("さ力\u{93c}\u{3099}", each("カ力", "力カ")).is_banned("さ力\u{3099}\u{93c}")
-}
-
-test "an invisible character between a listed word's marks doesn't fix their order" {
-  expect banning("\u{5dc}\u{5b7}\u{34f}\u{5b4}\u{5dd}").is_banned("\u{5dc}\u{5b4}\u{5b7}\u{5dd}")
-  expect banning("ป\u{e48}\u{34f}\u{e38}ก").is_banned("ป\u{e38}\u{e48}ก")
 }
 
 // Shows the pieces as in "word:dragon x", where x is a lone character.
@@ -144,12 +56,6 @@ test "a word between invisible characters doesn't need a match for every pair of
 test "a run that's full of invisible characters doesn't need a match for every pair of its keys" {
   characters = folding.characters("q\u{200b}".repeat(100))
   expect match_count(characters) <= 5 * characters.size
-}
-
-test "a word costs what its cheapest list says" {
-  expect shop().score("password")?.bits == 10
-  expect shop().score("acme")?.bits == 8
-  expect shop().score("dragon#password")?.bits == 8 + 3 + 10
 }
 
 test "the band comes from the score, and has to reach the policy's" {
