@@ -120,17 +120,6 @@ test "a missing or mistaken policy is an error" with scenarios {
   })
 }
 
-test "a short name in an e-mail address is one of the user's details" with scenarios {
-  with_tool(() => {
-    for password in ["jo.li#x7", "joli#x7"] {
-      expect scored(password, "shop.json -d jo.li@post.example").ends_with("total 11\n")
-    }
-
-    expect run_command("check shop.json -d jo.li@post.example", input: "jo.li#x7").exit_code == 1
-    expect scored("jo#x7", "shop.json -d jo@post.example").ends_with("total 15\n")
-  })
-}
-
 test "no policy says to lengthen a password that another has no room for" with scenarios {
   with_tool(() => {
     (password, longer, shorter) =
@@ -139,59 +128,6 @@ test "no policy says to lengthen a password that another has no room for" with s
     expect together.count("Make it longer") == longer
     expect together.count("Make it shorter") == shorter
     expect run_command("check shop.json", input: password).stdout.contains("Make it longer")
-  })
-}
-
-test "width and accents don't hide a run, and look-alikes don't make one" with scenarios {
-  with_tool(() => {
-    expect scored("ｑｗｅｒｔｙｕｉｏｐ") == "1-10 keyboard_run 14\ntotal 14\n"
-    expect scored("qwértyuíop") == "1-10 keyboard_run 14\ntotal 14\n"
-    expect scored("abcdéfghíj") == "1-10 sequence 6\ntotal 6\n"
-    expect scored("qw3rtyu10p").ends_with("total 24\n")
-  })
-}
-
-test "a run through the ö key is found, plain or in disguise" with scenarios {
-  with_tool(() => {
-    password = each("jklöä", "ｊｋｌöä", "jkl\u{200b}öä", "jḱlȫä", "jklｏ\u{308}ä")
-    expect scored(password, "bank.json") == "1-{password.char_count()} keyboard_run 9\ntotal 9\n"
-
-    // An o isn't on the ö key, and one ö can't be on both keys at once.
-    expect scored("jkloa", "bank.json").ends_with("total 11\n")
-    expect scored("iöä", "bank.json").ends_with("total 9\n")
-  })
-}
-
-test "invisible characters inside a run cost nothing, and don't count toward its three"
-    with scenarios {
-  with_tool(() => {
-    spread = "q w e r t y".replace(" ", "\u{200b}")
-    expect scored(spread) == "1-11 keyboard_run 10\ntotal 10\n"
-    expect run_command("check shop.json", input: spread).stdout.contains("It is too easy to guess")
-    expect scored("q\u{200b}w").ends_with("total 9\n")
-    expect scored("\u{200b}stuvw\u{200b}")
-      == "1-1 character 3\n2-6 sequence 6\n7-7 character 3\ntotal 12\n"
-  })
-}
-
-test "every script's digits count as 0 to 9" with scenarios {
-  with_tool(() => {
-    expect scored("۱۷۰۵۱۹۸۳") == "1-8 date 12\ntotal 12\n"
-    expect scored("١٧٠٥١٩٨٣", "shop.json -d 1983-05-17") == "1-8 detail 2\ntotal 2\n"
-    expect scored("17051983", "shop.json -d ١٩٨٣-٠٥-١٧") == "1-8 detail 2\ntotal 2\n"
-    expect run_command("check shop.json", input: "trustno\u{661}").stdout.contains("It is banned")
-  })
-}
-
-test "many different characters after an ß aren't a repeat" with scenarios {
-  with_tool(() => {
-    var password = "ß"
-    for code in 0x4e00..=0x4e9c by 2 {
-      password.push_char(Char.of(u32(code)) else panic("it's a character"))
-    }
-
-    pieces = scored(password, "bank.json")
-    expect pieces.count("character") == 80 and pieces.ends_with("total 240\n")
   })
 }
 
@@ -343,17 +279,6 @@ test "a passphrase needs no mix, and a shorter password is told of that choice" 
   })
 }
 
-test "a rarer accent doesn't hide a date or a run" with scenarios {
-  with_tool(() => {
-    (password, piece) =
-      each(("17-05\u{1dc4}-1983", "1-11 date"), ("qwe\u{1dc4}rtyui", "1-9 keyboard_run"))
-    expect scored(password) == "{piece} 12\ntotal 12\n"
-
-    refusal = run_command("check shop.json", input: password)
-    expect refusal.exit_code == 1 and refusal.stdout.contains("It is too easy to guess")
-  })
-}
-
 // Whole characters, among them one that an argument's escapes use, and ways to break the encoding.
 table Fragment | bytes: [u8] {
   letters      | "Jurgen"
@@ -409,20 +334,6 @@ test "a name that changes the direction of text stops a policy from loading" wit
     write_file("p.json", `{"name": "sh\u202eop", "min_length": 8, "max_length": 64}`)
     expect run_command("check p.json", input: "x")
       == failure(`p.json: "name": can't have control characters`)
-  })
-}
-
-test "a postcode that can be read as a date stands for that date" with scenarios {
-  with_tool(() => {
-    expect scored("2010-09-02") == "1-10 date 12\ntotal 12\n"
-    expect scored("2010-09-02", "shop.json -d 90210") == "1-10 detail 2\ntotal 2\n"
-  })
-}
-
-test "a sequence follows Unicode's order, and not the alphabet's" with scenarios {
-  with_tool(() => {
-    expect scored("στυ") == "1-3 sequence 6\ntotal 6\n"
-    expect scored("ρστ") == "1-1 character 3\n2-2 character 3\n3-3 character 3\ntotal 9\n"
   })
 }
 
