@@ -1,4 +1,8 @@
+import json
+import server/scenarios { CommandResult, run_command, write_file }
+import ./config { Config }
 import ./helpers { asking }
+import ./main { outcome, scored, with_tool }
 import ./policy { Policy }
 
 fn office_with(characters: Characters) -> Policy { Policy.new(asking("office", characters)) }
@@ -98,4 +102,83 @@ test "`allowed` has no ranges, and `forbidden` overrules it" {
 test "a character counts even if it isn't allowed" {
   expect office_with(Characters { min_digits: 2, allowed: "a" }).judge("a12").unmet
     == [:not_allowed]
+}
+
+test "the office's sample has rules for characters" with scenarios {
+  with_tool(() => {
+    expect run_command("check office.json", input: "plum tractor, 9 owls")
+      == CommandResult { stdout: "office: accepted (strong)\n" }
+
+    expect run_command("check office.json", input: "plum <tractor> and owls") == CommandResult {
+      exit_code: 1,
+      stdout: """
+        office: refused (strong)
+          - It needs at least 1 digit.
+          - It needs at least 3 of these: lowercase, uppercase, digits, symbols.
+          - It has a character that isn't allowed.
+
+        """,
+    }
+  })
+}
+
+test "the Kelvin sign is ASCII once it's joined, and a wide K isn't" with scenarios {
+  with_tool(() => {
+    expect outcome("plum tractor, 9 owls\u{212a}", "office.json") == ["office: accepted (strong)"]
+    expect outcome("plum tractor, 9 owls\u{ff2b}", "office.json")
+      == ["office: refused (strong)", "  - It has a character that isn't allowed."]
+  })
+}
+
+const shop_sample: [u8] = embed "../policies/shop.json"
+
+// Writes the shop's sample to strict.json, with rules for characters.
+fn write_strict_shop(max_length: Int) {
+  strict = Config {
+    ..config.parse(shop_sample),
+    max_length,
+    characters: Characters { min_upper: 2, min_digits: 1, min_symbols: 2, forbidden: "@<" },
+  }
+
+  write_file("strict.json", json.encode(strict))
+}
+
+test "character rules come after the lengths and before the ban, and change no score"
+    with scenarios {
+  with_tool(() => {
+    write_strict_shop(max_length: 64)
+    expect scored("P@ssw0rd", "strict.json") == "1-8 word 10\ntotal 10\n"
+    expect run_command("check strict.json", input: "P@ssw0rd") == CommandResult {
+      exit_code: 1,
+      stdout: """
+        shop: refused (weak)
+          - It needs at least 2 uppercase letters.
+          - It needs at least 2 symbols.
+          - It has a character that isn't allowed.
+          - It is banned, or has a banned part.
+          - It is too easy to guess: it has to rate as fair.
+          Tip: Start over, since changing case or swapping in look-alikes won't help.
+          Tip: Avoid common words, even with look-alike characters.
+          Tip: Make it longer.
+
+        """,
+    }
+  })
+}
+
+test "character rules are checked even if the password is too long to score" with scenarios {
+  with_tool(() => {
+    write_strict_shop(max_length: 8)
+    expect run_command("check strict.json", input: "P@ssw0rd##") == CommandResult {
+      exit_code: 1,
+      stdout: """
+        shop: refused (not rated)
+          - It can have at most 8 characters.
+          - It needs at least 2 uppercase letters.
+          - It has a character that isn't allowed.
+          Tip: Make it shorter.
+
+        """,
+    }
+  })
 }

@@ -1,7 +1,9 @@
 import unicode
+import server/scenarios { CommandResult, run_command, write_file }
 import ./checker { Checker }
 import ./config { Characters }
 import ./helpers { all_characters, as_text, asking, assigned_characters }
+import ./main { with_tool }
 
 fn accepts(configs: [Config], password: Str) -> Bool {
   report = Checker.new(configs).check(password)
@@ -178,4 +180,28 @@ test "but for that letter, a character of any class can be typed again and again
       expect not attachments.has(unicode.nfd("{character}").char_list()[0])
     }
   }
+}
+
+test "conflicts names the policies whose rules for characters clash" with scenarios {
+  with_tool(() => {
+    for (name, max_length, rules) in [
+      ("a", 64, `{"min_digits": 4}`),
+      ("b", 64, `{"min_symbols": 4}`),
+      ("c", 7, `{}`),
+      ("d", 64, `{}`),
+    ] {
+      write_file(
+        "{name}.json",
+        """
+          \{"name": "{name}", "min_length": 1, "max_length": {max_length}, "min_band": "weak",
+           "characters": {rules}}
+          """,
+      )
+    }
+
+    expect run_command("conflicts a.json d.json b.json c.json") == CommandResult {
+      exit_code: 1,
+      stdout: "Nothing can meet the character and length rules of a, b and c.\n",
+    }
+  })
 }

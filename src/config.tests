@@ -1,6 +1,8 @@
 import json
 import unicode
+import server/scenarios { run_command, write_file }
 import ./helpers { assigned_characters }
+import ./main { failure, with_tool }
 
 fn with_fields(fields: Str) -> Config {
   parse("\{\"name\": \"shop\", \"min_length\": 8, \"max_length\": 64{fields}}")
@@ -100,4 +102,38 @@ test "no mark in Unicode can be a look-alike, and nor can a mark's other forms" 
 test "a name can't start a line of its own in an explanation" {
   source = `{"name": "bank: accepted (strong)\nshop", "min_length": 8, "max_length": 64}`
   expect parse(source) fails json.Error { path: "name", .. }
+}
+
+test "a name that changes the direction of text stops a policy from loading" with scenarios {
+  with_tool(() => {
+    write_file("p.json", `{"name": "sh\u202eop", "min_length": 8, "max_length": 64}`)
+    expect run_command("check p.json", input: "x")
+      == failure(`p.json: "name": can't have control characters`)
+  })
+}
+
+test "a mistaken rule for characters stops a policy from loading" with scenarios {
+  with_tool(() => {
+    (rule, message) = each(
+      (`"min_kinds": 5`, `"characters.min_kinds": must be 0 to 4`),
+      (`"min_digits": -1`, `"characters.min_digits": must be at least 0`),
+      (`"passphrase_length": 0`, `"characters.passphrase_length": must be 1 to 4294967295`),
+      (`"passphrase_length": -1`, `"characters.passphrase_length": must be 1 to 4294967295`),
+      (`"passphrase_length": 2.5`, `"characters.passphrase_length": must be a whole number`),
+      (`"allowed": ""`, `"characters.allowed": can't be empty`),
+      (
+        `"min_digit": 1`,
+        `"characters": line 1: min_digit isn't allowed here. Did you mean min_digits?`,
+      ),
+    )
+
+    write_file(
+      "bad.json",
+      """
+        \{"name": "bad", "min_length": 1, "max_length": 64, "characters": \{{rule}}}
+        """,
+    )
+
+    expect run_command("check bad.json", input: "x") == failure("bad.json: {message}")
+  })
 }

@@ -3,6 +3,7 @@
 import sim
 import ./checker { Checker }
 import ./config { Config, WordList }
+import ./policy { shop }
 import ./verdict { Advice }
 
 fn rivals() -> Checker {
@@ -96,4 +97,16 @@ test "an explanation has only known lines, and always the same conflicts" (
     expect lines.count(is_heading) == 3
     for line in lines { expect is_heading(line) or reasons.has(copy line) }
   }
+}
+
+test "different passwords with the same faults get the very same explanation" {
+  expect shop().judge(each("password", "P@$5w0rd", "5tr4ß3\u{200b}\u{200b}")).explain() == """
+    shop: refused (weak)
+      - It is banned, or has a banned part.
+      - It is too easy to guess: it has to rate as fair.
+      Tip: Start over, since changing case or swapping in look-alikes won't help.
+      Tip: Avoid common words, even with look-alike characters.
+      Tip: Make it longer.
+
+    """
 }

@@ -1,6 +1,5 @@
 // The command's own behavior: its input, output, errors and exit codes. These tests run the real
 // main on a simulated machine, and so do those in other files that use the helpers here.
-import json
 import shlex
 import sim
 import server/scenarios { CommandResult, run_command, write_file }
@@ -70,6 +69,22 @@ test "a line ending or a byte-order mark isn't part of the password" with scenar
   })
 }
 
+test "a blank line is an empty password" with scenarios {
+  with_tool(() => {
+    expect run_command("score shop.json", input: "\n") == CommandResult { stdout: "total 0\n" }
+    expect run_command("check shop.json", input: "\n") == CommandResult {
+      exit_code: 1,
+      stdout: """
+        shop: refused (weak)
+          - It needs at least 8 characters.
+          - It is too easy to guess: it has to rate as fair.
+          Tip: Make it longer.
+
+        """,
+    }
+  })
+}
+
 test "score shows positions and costs, and no characters" with scenarios {
   with_tool(() => {
     expect run_command("score shop.json", input: "Dr4gon#1987qwerty") == CommandResult {
@@ -120,165 +135,6 @@ test "a missing or mistaken policy is an error" with scenarios {
   })
 }
 
-test "no policy says to lengthen a password that another has no room for" with scenarios {
-  with_tool(() => {
-    (password, longer, shorter) =
-      each(("password123", 0, 1), ("password12", 0, 0), ("password1", 2, 0))
-    together = run_command("check shop.json legacy.json", input: password).stdout
-    expect together.count("Make it longer") == longer
-    expect together.count("Make it shorter") == shorter
-    expect run_command("check shop.json", input: password).stdout.contains("Make it longer")
-  })
-}
-
-test "the office's sample has rules for characters" with scenarios {
-  with_tool(() => {
-    expect run_command("check office.json", input: "plum tractor, 9 owls")
-      == CommandResult { stdout: "office: accepted (strong)\n" }
-
-    expect run_command("check office.json", input: "plum <tractor> and owls") == CommandResult {
-      exit_code: 1,
-      stdout: """
-        office: refused (strong)
-          - It needs at least 1 digit.
-          - It needs at least 3 of these: lowercase, uppercase, digits, symbols.
-          - It has a character that isn't allowed.
-
-        """,
-    }
-  })
-}
-
-const shop_sample: [u8] = embed "../policies/shop.json"
-
-// Writes the shop's sample to strict.json, with rules for characters.
-fn write_strict_shop(max_length: Int) {
-  strict = Config {
-    ..config.parse(shop_sample),
-    max_length,
-    characters: config.Characters { min_upper: 2, min_digits: 1, min_symbols: 2, forbidden: "@<" },
-  }
-
-  write_file("strict.json", json.encode(strict))
-}
-
-test "character rules come after the lengths and before the ban, and change no score"
-    with scenarios {
-  with_tool(() => {
-    write_strict_shop(max_length: 64)
-    expect scored("P@ssw0rd", "strict.json") == "1-8 word 10\ntotal 10\n"
-    expect run_command("check strict.json", input: "P@ssw0rd") == CommandResult {
-      exit_code: 1,
-      stdout: """
-        shop: refused (weak)
-          - It needs at least 2 uppercase letters.
-          - It needs at least 2 symbols.
-          - It has a character that isn't allowed.
-          - It is banned, or has a banned part.
-          - It is too easy to guess: it has to rate as fair.
-          Tip: Start over, since changing case or swapping in look-alikes won't help.
-          Tip: Avoid common words, even with look-alike characters.
-          Tip: Make it longer.
-
-        """,
-    }
-  })
-}
-
-test "character rules are checked even if the password is too long to score" with scenarios {
-  with_tool(() => {
-    write_strict_shop(max_length: 8)
-    expect run_command("check strict.json", input: "P@ssw0rd##") == CommandResult {
-      exit_code: 1,
-      stdout: """
-        shop: refused (not rated)
-          - It can have at most 8 characters.
-          - It needs at least 2 uppercase letters.
-          - It has a character that isn't allowed.
-          Tip: Make it shorter.
-
-        """,
-    }
-  })
-}
-
-test "a mistaken rule for characters stops a policy from loading" with scenarios {
-  with_tool(() => {
-    (rule, message) = each(
-      (`"min_kinds": 5`, `"characters.min_kinds": must be 0 to 4`),
-      (`"min_digits": -1`, `"characters.min_digits": must be at least 0`),
-      (`"passphrase_length": 0`, `"characters.passphrase_length": must be 1 to 4294967295`),
-      (`"passphrase_length": -1`, `"characters.passphrase_length": must be 1 to 4294967295`),
-      (`"passphrase_length": 2.5`, `"characters.passphrase_length": must be a whole number`),
-      (`"allowed": ""`, `"characters.allowed": can't be empty`),
-      (
-        `"min_digit": 1`,
-        `"characters": line 1: min_digit isn't allowed here. Did you mean min_digits?`,
-      ),
-    )
-
-    write_file(
-      "bad.json",
-      """
-        \{"name": "bad", "min_length": 1, "max_length": 64, "characters": \{{rule}}}
-        """,
-    )
-
-    expect run_command("check bad.json", input: "x") == failure("bad.json: {message}")
-  })
-}
-
-test "conflicts names the policies whose rules for characters clash" with scenarios {
-  with_tool(() => {
-    for (name, max_length, rules) in [
-      ("a", 64, `{"min_digits": 4}`),
-      ("b", 64, `{"min_symbols": 4}`),
-      ("c", 7, `{}`),
-      ("d", 64, `{}`),
-    ] {
-      write_file(
-        "{name}.json",
-        """
-          \{"name": "{name}", "min_length": 1, "max_length": {max_length}, "min_band": "weak",
-           "characters": {rules}}
-          """,
-      )
-    }
-
-    expect run_command("conflicts a.json d.json b.json c.json") == CommandResult {
-      exit_code: 1,
-      stdout: "Nothing can meet the character and length rules of a, b and c.\n",
-    }
-  })
-}
-
-test "a passphrase needs no mix, and a shorter password is told of that choice" with scenarios {
-  with_tool(() => {
-    write_file(
-      "hub.json",
-      """
-        \{"name": "hub", "min_length": 8, "max_length": 64,
-         "characters": \{"min_lower": 1, "min_digits": 1, "passphrase_length": 15}}
-        """,
-    )
-
-    accepted = run_command("check hub.json", input: "plum and violet")
-    expect accepted.exit_code == 0 and accepted.stdout.starts_with("hub: accepted (good)\n")
-    expect run_command("check hub.json office.json", input: "plum and violet").exit_code == 1
-    expect run_command("check hub.json", input: "plum and viola") == CommandResult {
-      exit_code: 1,
-      stdout: """
-        hub: refused (good)
-          - It needs at least 1 digit.
-          Tip: Avoid runs of neighboring keys.
-          Tip: Make it longer.
-          Tip: Make it at least 15 characters long, and it needs no particular mix.
-
-        """,
-    }
-  })
-}
-
 // Whole characters, among them one that an argument's escapes use, and ways to break the encoding.
 table Fragment | bytes: [u8] {
   letters      | "Jurgen"
@@ -310,37 +166,5 @@ test "a detail is read as the text that it is, or else there's no answer" (parts
         }
       }
     }
-  })
-}
-
-test "a blank line is an empty password" with scenarios {
-  with_tool(() => {
-    expect run_command("score shop.json", input: "\n") == CommandResult { stdout: "total 0\n" }
-    expect run_command("check shop.json", input: "\n") == CommandResult {
-      exit_code: 1,
-      stdout: """
-        shop: refused (weak)
-          - It needs at least 8 characters.
-          - It is too easy to guess: it has to rate as fair.
-          Tip: Make it longer.
-
-        """,
-    }
-  })
-}
-
-test "a name that changes the direction of text stops a policy from loading" with scenarios {
-  with_tool(() => {
-    write_file("p.json", `{"name": "sh\u202eop", "min_length": 8, "max_length": 64}`)
-    expect run_command("check p.json", input: "x")
-      == failure(`p.json: "name": can't have control characters`)
-  })
-}
-
-test "the Kelvin sign is ASCII once it's joined, and a wide K isn't" with scenarios {
-  with_tool(() => {
-    expect outcome("plum tractor, 9 owls\u{212a}", "office.json") == ["office: accepted (strong)"]
-    expect outcome("plum tractor, 9 owls\u{ff2b}", "office.json")
-      == ["office: refused (strong)", "  - It has a character that isn't allowed."]
   })
 }

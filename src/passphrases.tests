@@ -1,6 +1,8 @@
 // A password that reaches a policy's `passphrase_length` needs no mix of characters.
+import server/scenarios { CommandResult, run_command, write_file }
 import ./checker { Checker }
 import ./config { Characters, Config, WordList }
+import ./main { with_tool }
 import ./verdict { Advice, Verdict }
 
 const hub = Config {
@@ -160,4 +162,31 @@ test "the tip is only given if its own policy allows a passphrase that long" {
 
 test "the tip keeps its number where `min_length` is higher" {
   expect judged(Config { ..hub, min_length: 16 }, "plum owls").advice.last() == :use_passphrase(15)
+}
+
+test "a passphrase needs no mix, and a shorter password is told of that choice" with scenarios {
+  with_tool(() => {
+    write_file(
+      "hub.json",
+      """
+        \{"name": "hub", "min_length": 8, "max_length": 64,
+         "characters": \{"min_lower": 1, "min_digits": 1, "passphrase_length": 15}}
+        """,
+    )
+
+    accepted = run_command("check hub.json", input: "plum and violet")
+    expect accepted.exit_code == 0 and accepted.stdout.starts_with("hub: accepted (good)\n")
+    expect run_command("check hub.json office.json", input: "plum and violet").exit_code == 1
+    expect run_command("check hub.json", input: "plum and viola") == CommandResult {
+      exit_code: 1,
+      stdout: """
+        hub: refused (good)
+          - It needs at least 1 digit.
+          Tip: Avoid runs of neighboring keys.
+          Tip: Make it longer.
+          Tip: Make it at least 15 characters long, and it needs no particular mix.
+
+        """,
+    }
+  })
 }

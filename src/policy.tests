@@ -48,35 +48,3 @@ test "a password that's too long isn't scored, but its ban is still reported" {
     advice: [:start_over, :shorten],
   }
 }
-
-test "advice names the patterns that lowered the score, in a fixed order" {
-  expect shop().judge("qwerty2027marta", ["Marta"]).advice
-    == [:avoid_details, :avoid_dates, :avoid_keyboard_runs, :lengthen]
-  expect shop().judge("abcdefabcdef").advice == [:avoid_repeats, :avoid_sequences, :lengthen]
-}
-
-test "advice never asks for more than the policy's longest password" {
-  expect shop().judge("x".repeat(20)).advice == [:avoid_repeats]
-}
-
-test "a strong password needs no advice, unless it's refused" {
-  expect shop().judge("zqé8x#mw2v猫h%t2027").advice == []
-  expect shop().judge("zqé8x#mw2v猫h%tacme").advice == [:start_over, :avoid_words]
-}
-
-test "a refusal always comes with advice" (password: Text) {
-  judged = shop().judge(password)
-  expect judged.is_accepted() or not judged.advice.is_empty()
-}
-
-test "different passwords with the same faults get the very same explanation" {
-  expect shop().judge(each("password", "P@$5w0rd", "5tr4ß3\u{200b}\u{200b}")).explain() == """
-    shop: refused (weak)
-      - It is banned, or has a banned part.
-      - It is too easy to guess: it has to rate as fair.
-      Tip: Start over, since changing case or swapping in look-alikes won't help.
-      Tip: Avoid common words, even with look-alike characters.
-      Tip: Make it longer.
-
-    """
-}
