@@ -29,7 +29,8 @@ test "a strong password needs no advice, unless it's refused" {
   expect shop().judge("zqé8x#mw2v猫h%tacme").advice == [:start_over, :avoid_words]
 }
 
-test "a refusal always comes with advice" (password: Text) {
+// A password that's refused only for its characters can have no tip at all.
+test "the shop, which has no rules for characters, never refuses without advice" (password: Text) {
   judged = shop().judge(password)
   expect judged.is_accepted() or not judged.advice.is_empty()
 }

@@ -59,7 +59,7 @@ test "a lone accent is a space in a word, and an apostrophe isn't" with scenario
   })
 }
 
-test "a rarer accent doesn't lift a ban" with scenarios {
+test "an accent doesn't lift a ban, whichever block of Unicode it's from" with scenarios {
   with_tool(() => {
     mark = each("\u{304}", "\u{1dc4}", "\u{1ab0}", "\u{483}", "\u{20d7}", "\u{fe20}")
     expect outcome("plum va{mark}ult 9 owls", "bank.json") == ["bank: refused (good)", banned_line]
@@ -90,7 +90,8 @@ test "an Arabic or Hebrew vowel doesn't lift a ban, but another script's is part
   })
 }
 
-test "a rarer Arabic vowel doesn't lift a ban, and a Devanagari one still matters" with scenarios {
+test "an extended Arabic vowel doesn't lift a ban, but a Devanagari one makes another word"
+    with scenarios {
   with_tool(() => {
     write_policy(`"banned": [{"words": ["مرحبا", "कि"], "scope": "anywhere"}]`)
     expect outcome("plum مر{each("\u{8f0}", "\u{8e4}")}حبا 9 owls")

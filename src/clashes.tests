@@ -46,7 +46,7 @@ test "another script's digit is a way around forbidden ones, unless only ASCII i
     == ["Nothing can meet the character and length rules of odd."]
 }
 
-test "one letter counts toward several rules, and a report lists the new conflict last" {
+test "one letter counts toward several rules, and a report lists the clash last" {
   rules = Characters { min_letters: 3, min_upper: 1, min_kinds: 3 }
   expect accepts([asking("tight", rules, max_length: 4)], "Axq7")
 
@@ -159,7 +159,7 @@ test "where characters join, a passphrase is a way out exactly when one can be t
 
 // The search counts characters as if none joined another. This shows that they can be typed that
 // way: first the letters that have no case, and then each other class.
-test "but for that letter, a character of any class can be typed again and again" {
+test "any character in a class can be typed again and again, except the self-joining letter" {
   set_time_limit(120s)
   var counted = List<Char>(), attachments = Set<Char>()
   for character in assigned_characters() {

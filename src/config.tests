@@ -75,7 +75,7 @@ test "a passphrase's length is one that `min_length` could be" {
   expect with_passphrase_length("{length}").characters == Characters { passphrase_length: length }
 }
 
-test "anything else is an error" {
+test "a passphrase's length that's null, out of range or not an integer is an error" {
   value = each("0", "-1", "2.5", "15.0", "4294967296", `"15"`, "true", "null")
   expect with_passphrase_length(value) fails json.Error { path: "characters.passphrase_length", .. }
 }

@@ -293,7 +293,7 @@ test "no optional mark lifts a ban or adds to a pattern's cost, wherever it is i
   }
 }
 
-test "an optional mark still counts toward the length" {
+test "an optional mark counts toward the length" {
   exact = Policy.new(Config { name: "exact", min_length: 2, max_length: 2, min_band: :weak })
   for mark in optional_marks() {
     expect exact.judge("7{mark}").is_accepted() == (mark != '\u{344}')  // That one is two marks.

@@ -29,7 +29,7 @@ test "a passphrase needs no digit, but one character less does" {
   expect judged(hub, "plum and viola").unmet == [:too_few(:digit, 1)]
 }
 
-test "a shorter password that has the mix is judged as before" {
+test "a shorter password that has the mix isn't refused for it, or told of a passphrase" {
   expect judged(hub, "plum7owls")
     == Verdict { policy: "hub", band: :fair, unmet: [], advice: [:lengthen] }
   expect judged(hub, "plum7").unmet == [:too_short(8), :too_predictable(:fair)]
@@ -91,7 +91,7 @@ test "with none of the six minimums, a passphrase's length changes no answer" (n
 expect Advice.use_passphrase(1).message()
   == "Make it at least 1 character long, and it needs no particular mix."
 
-test "missing any of the six brings the tip, even to a strong password" {
+test "missing any of the six minimums brings the passphrase tip, even to a strong password" {
   characters = each(
     Characters { min_lower: 20 },
     Characters { min_upper: 1 },
@@ -108,7 +108,7 @@ test "missing any of the six brings the tip, even to a strong password" {
 
 fn has_the_tip(given: Verdict) -> Bool { given.advice.any(tip => tip is :use_passphrase(_)) }
 
-test "no other refusal brings the tip" {
+test "a refusal for anything but the mix brings no passphrase tip" {
   banning = Config { ..hub, banned: [WordList { words: ["violet"], scope: :anywhere }] }
   for (policy, password) in [
     (hub, "a".repeat(15)),
@@ -120,7 +120,7 @@ test "no other refusal brings the tip" {
   }
 }
 
-test "each policy gives its own length, and the tip is all that it adds" {
+test "a passphrase tip names its own policy's length, and is all that the length adds" {
   report = Checker.new([hub, office(20)]).check("plum and violet")
   before = Checker.new([hub, office(none)]).check("plum and violet")
   expect not report.is_accepted() and not has_the_tip(report.verdicts[0])
@@ -140,7 +140,7 @@ test "a report that says to shorten a password doesn't also offer a passphrase" 
   }
 }
 
-test "the tip is only given if another policy allows a passphrase that long" {
+test "the passphrase tip is only given if another policy allows a passphrase that long" {
   (max_length, last_tip) = each(
     (10, ""),
     (14, ""),
@@ -155,12 +155,12 @@ test "the tip is only given if another policy allows a passphrase that long" {
       + "legacy: accepted (fair)\n  Tip: Make it longer.\n"
 }
 
-test "the tip is only given if its own policy allows a passphrase that long" {
+test "the passphrase tip is only given if its own policy allows a passphrase that long" {
   expect judged(Config { ..hub, max_length: 12 }, "plum and owl")
     == Verdict { policy: "hub", band: :good, unmet: [:too_few(:digit, 1)], advice: [] }
 }
 
-test "the tip keeps its number where `min_length` is higher" {
+test "the passphrase tip names `passphrase_length`, even where `min_length` is higher" {
   expect judged(Config { ..hub, min_length: 16 }, "plum owls").advice.last() == :use_passphrase(15)
 }
 

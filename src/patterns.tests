@@ -155,7 +155,7 @@ test "every script's digits count as 0 to 9" with scenarios {
   })
 }
 
-test "a rarer accent doesn't hide a date or a run" with scenarios {
+test "an accent from outside the common block doesn't hide a date or a run" with scenarios {
   with_tool(() => {
     (password, piece) =
       each(("17-05\u{1dc4}-1983", "1-11 date"), ("qwe\u{1dc4}rtyui", "1-9 keyboard_run"))

@@ -1,5 +1,6 @@
 import ./config { WordList }
 
+// Tests in other files use this too. It isn't the sample in policies/shop.json.
 pub fn shop() -> Policy {
   Policy.new(Config {
     name: "shop",
