@@ -2,6 +2,7 @@
 # Runs the built program on a million banned words, the slowest kind of password that a generous
 # limit allows, and a password that's far over the limit.
 set -eu
+. "$(dirname "$0")/helpers.sh"
 
 awk 'BEGIN {
   printf "{\"name\": \"big\", \"min_length\": 8, \"max_length\": 10000, \"look_alikes\": [\"o0\"],"
@@ -11,16 +12,7 @@ awk 'BEGIN {
 }' > big.json
 
 # Usage: expect_refusal TEXT, with the password on standard input.
-expect_refusal() {
-  code=0
-  "$PROGRAM" check big.json > out || code=$?
-  if [ "$code" != 1 ] || ! grep -qF -- "$1" out; then
-    echo "expected 1 and '$1', but got $code: $(cat out)"
-    exit 1
-  fi
-}
-
-ones() { head -c "$1" /dev/zero | tr '\0' 1; }
+expect_refusal() { expect_exit 1 "$1" "$PROGRAM" check big.json; }
 
 echo W0RD999999 | expect_refusal 'It is banned'
 ones 10000 | expect_refusal 'big: refused (weak)'

@@ -1,6 +1,7 @@
 #!/bin/sh
 # A password that's far too long is still searched for bans, and mustn't tie up a server.
 set -eu
+. "$(dirname "$0")/helpers.sh"
 
 # Lists the words on standard input, to be banned anywhere.
 ban_anywhere() {
@@ -17,15 +18,14 @@ too_long='p: refused (not rated)
 banned="$too_long
   - It is banned, or has a banned part."
 
-# Usage: expect_refusal SECONDS LINES, with the password in the file `password`.
 # The limit is on the processor's time, so that other scripts can run beside this one.
+check_within() { (ulimit -t "$1" && exec "$PROGRAM" check p.json < password); }
+
+# Usage: expect_refusal SECONDS LINES, with the password in the file `password`.
 expect_refusal() {
-  code=0
-  (ulimit -t "$1" && exec "$PROGRAM" check p.json < password > out) || code=$?
-  if [ "$code" != 1 ] || [ "$(grep -vF 'Tip:' out)" != "$2" ]; then
-    echo "$(head -c 150 p.json): expected 1 within $1 s, but got $code: $(cat out)"
-    exit 1
-  fi
+  echo "Trying $(head -c 150 p.json)"
+  expect_exit 1 'p: refused' check_within "$1"
+  [ "$(grep -vF 'Tip:' out)" = "$2" ] || fail "expected just '$2', but got"
 }
 
 awk 'BEGIN { for (word = "xxxxxxxx"; length(word) <= 300; word = word "x") print word }' |
@@ -76,8 +76,6 @@ done
 
 # In the worst case, the password has the beginning of a long word at every position. Each then takes
 # a step for each length of word, however long those are.
-ones() { head -c "$1" /dev/zero | tr '\0' 1; }
-
 ones 5000000 > password
 echo "$(ones 100000)#" | expect_quick_search 5
 

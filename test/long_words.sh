@@ -2,20 +2,13 @@
 # A long word mustn't make a check take cubic time. Each of these takes about a second, and would
 # take minutes if every stretch of the password were looked up.
 set -eu
-
-# Usage: run_of COUNT CHARACTER
-run_of() { head -c "$1" /dev/zero | tr '\0' "$2"; }
+. "$(dirname "$0")/helpers.sh"
 
 # Usage: expect_weak LISTS ARGUMENT...
 expect_weak() {
   echo "{\"name\": \"big\", \"min_length\": 8, \"max_length\": 10000, \"banned\": [$1]}" > big.json
   shift
-  code=0
-  run_of 10000 1 | timeout 30 "$PROGRAM" check big.json "$@" > out || code=$?
-  if [ "$code" != 1 ] || ! grep -qF 'big: refused (weak)' out; then
-    echo "expected 1 and a weak refusal, but got $code: $(cat out)"
-    exit 1
-  fi
+  ones 10000 | expect_exit 1 'big: refused (weak)' timeout 30 "$PROGRAM" check big.json "$@"
 }
 
 long="$(run_of 10000 x) one two three four five six seven eight nine ten"
@@ -28,4 +21,4 @@ expect_weak "{\"words\": [$words]}"
 expect_weak "{\"words\": [$words], \"scope\": \"anywhere\"}"
 
 # These parts have many sizes, and all of them match.
-expect_weak '' --detail "$(for size in $(seq 3 140); do run_of "$size" 1; printf ' '; done)"
+expect_weak '' --detail "$(for size in $(seq 3 140); do ones "$size"; printf ' '; done)"

@@ -1,6 +1,7 @@
 #!/bin/sh
 # Runs the rules for characters on a huge password, a huge alphabet and many policies.
 set -eu
+. "$(dirname "$0")/helpers.sh"
 
 # Usage: policy NAME MAX_LENGTH RULES
 policy() {
@@ -12,15 +13,8 @@ policy() {
 expect_no() {
   text=$1
   shift
-  code=0
-  timeout 60 "$PROGRAM" "$@" > out || code=$?
-  if [ "$code" != 1 ] || ! grep -qF -- "$text" out; then
-    echo "expected 1 and '$text', but got $code: $(head -c 500 out)"
-    exit 1
-  fi
+  expect_exit 1 "$text" timeout 60 "$PROGRAM" "$@"
 }
-
-ones() { head -c "$1" /dev/zero | tr '\0' 1; }
 
 policy strict 64 '"min_lower": 1, "min_digits": 1, "min_kinds": 3, "forbidden": "<"' > strict.json
 { ones 10000000; echo '<'; } | expect_no "isn't allowed" check strict.json
@@ -45,9 +39,6 @@ expect_no 'rules of q300.' conflicts q*.json
 # A huge passphrase is excused from the mix, and is still searched for what's forbidden.
 policy phrase 64 '"min_lower": 1, "forbidden": "<", "passphrase_length": 10000000' > phrase.json
 { ones 9999999; echo '<'; } | expect_no "isn't allowed" check phrase.json
-if grep -qF 'lowercase' out; then
-  echo "a passphrase was refused for its mix: $(cat out)"
-  exit 1
-fi
+if grep -qF 'lowercase' out; then fail 'a passphrase was refused for its mix'; fi
 
 ones 9999999 | expect_no 'at least 1 lowercase letter' check phrase.json

@@ -1,22 +1,16 @@
 #!/bin/sh
 # Tests the output and exit codes of the built program, $PROGRAM. It runs in an empty folder.
 set -eu
+. "$(dirname "$0")/helpers.sh"
+
+with_errors() { "$PROGRAM" "$@" 2>&1; }
 
 # Usage: expect_run PASSWORD EXIT_CODE TEXT ARGUMENT...
 expect_run() {
-  password=$1 expected_code=$2 expected_text=$3
+  password=$1 exit_code=$2 text=$3
   shift 3
-  code=0
-  printf '%s\n' "$password" | "$PROGRAM" "$@" > out 2>&1 || code=$?
-  if [ "$code" != "$expected_code" ] || ! grep -qF -- "$expected_text" out; then
-    echo "$*: expected $expected_code and '$expected_text', but got $code: $(cat out)"
-    exit 1
-  fi
-
-  if grep -qiF -- "$password" out; then
-    echo "$*: the output has the password in it"
-    exit 1
-  fi
+  printf '%s\n' "$password" | expect_exit "$exit_code" "$text" with_errors "$@"
+  if grep -qiF -- "$password" out; then fail "$*: the output has the password in it"; fi
 }
 
 cat > shop.json <<'END'
@@ -37,10 +31,7 @@ latin_1=$(printf 'J\374rgen M\374ller')
 for command in check score; do
   for earlier in '' '-d Marta'; do
     expect_run JurgenMuller7 2 "isn't UTF-8" "$command" "$bank" $earlier -d "$latin_1"
-    if [ "$(cat out)" != "passcheck: a detail isn't UTF-8" ]; then
-      echo "$command: expected only the error, but got: $(cat out)"
-      exit 1
-    fi
+    [ "$(cat out)" = "passcheck: a detail isn't UTF-8" ] || fail "$command: expected only the error"
   done
 done
 
