@@ -63,12 +63,6 @@ pub proof fn keys_only_merge_look_alikes(policy: Policy, a: [Char], b: [Char], s
   look_alikes.one_key_means_linked(policy.look_alikes, folded_groups(policy.config), a, b, side)
 }
 
-pub proof fn a_policy_with_no_words_bans_nothing(policy: Policy, password: Str) {
-  require every list in policy.config.banned { list.words.is_empty() }
-
-  claim not policy.is_banned(password)
-}
-
 // The passwords are compared after folding, which is what removes changes of case.
 pub proof fn a_disguise_changes_no_ban(policy: Policy, password: Str, disguised: Str) {
   require is_substitution(

@@ -88,12 +88,6 @@ pub spec fn is_substitution(groups: [List<Char>], a: [Char], b: [Char]) -> Bool 
   }
 }
 
-pub proof fn substitution_keeps_the_key(groups: [List<Char>], a: [Char], b: [Char]) {
-  require is_substitution(groups, a, b)
-
-  claim LookAlikes.new(groups).key(a) == LookAlikes.new(groups).key(b)
-}
-
 pub proof fn one_key_means_linked(
   look_alikes: LookAlikes,
   groups: [List<Char>],

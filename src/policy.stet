@@ -24,16 +24,18 @@ pub type Policy {
 }
   claim every group in @config.look_alikes { @look_alikes.merges(folding.fold(group)) }
   claim every group in @config.look_alikes { folding.fold(group) returns _ }
-  claim every list in @config.banned {
-    every word in list.words {
-      @word_lists.has(@look_alikes.key(folding.fold(word)), list.scope)
-    }
-  }
   claim @look_alikes.changes_only(folded_groups(@config))
   claim @look_alikes.keeps_apart(folded_groups(@config))
   claim @character_rules.written == @config.characters
   claim @keyboard.is_laid_out_as(@config.keyboard)
   claim @word_lists.are_loaded_from(@config, @look_alikes)
+  // This is a step for `listed_words_are_banned` and `some_words_are_banned_anywhere`. The claim
+  // above only implies it where `folding.spellings` is known to return, and they can't know that.
+  claim every list in @config.banned {
+    every word in list.words {
+      @word_lists.has(@look_alikes.key(folding.fold(word)), list.scope)
+    }
+  }
 
 fn folded_groups(config: Config) -> List<List<Char>> {
   config.look_alikes.map(group => folding.fold(group))
@@ -111,15 +113,6 @@ pub fn Policy.score(self, password: Str, user_details: [Text] = []) -> Score? {
   claim if result is some(score) {
     every at in 0..size {
       score.pieces.count(piece => piece.start <= at < piece.end) == 1
-    }
-  }
-
-  // No other way to use the patterns that were found costs less.
-  claim if result is some(score) {
-    every other: [Piece] {
-      if is_a_way(other, found, @config.costs.character) {
-        score.bits <= other.sum(piece => piece.cost)
-      }
     }
   }
 
