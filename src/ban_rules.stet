@@ -63,7 +63,9 @@ pub proof fn keys_only_merge_look_alikes(policy: Policy, a: [Char], b: [Char], s
   look_alikes.one_key_means_linked(policy.look_alikes, folded_groups(policy.config), a, b, side)
 }
 
-// The passwords are compared after folding, which is what removes changes of case.
+// The passwords are compared after folding, which is what removes changes of case. So unlike
+// `a_typed_disguise_changes_no_ban`, this covers a disguise with another number of characters, such
+// as "$5" for ß, or one that swaps some characters and adds ignored ones too.
 pub proof fn a_disguise_changes_no_ban(policy: Policy, password: Str, disguised: Str) {
   require is_substitution(
     policy.config.look_alikes.map(group => folding.fold(group)),

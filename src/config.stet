@@ -114,6 +114,9 @@ pub fn Config.min_bits(self) -> Bits { @bands.least_bits(@min_band) }
 // A misspelled field is an error, so that a rule can't go missing unnoticed.
 pub fn parse(source: [u8]) -> Config {
   parsed = json.decode_strict<Config>(source)
+
+  // A second reading is slow if the lists are long. JSON has only one way to write a null, so a
+  // source without those letters can skip it.
   if source.contains("null") { _ = json.decode<NullCheck>(source) }
   parsed
 }

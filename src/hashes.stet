@@ -1,6 +1,8 @@
 // A polynomial hash. After one pass over some characters, any stretch of them is hashed in one
 // step.
 
+// Any base gives the right answers, since a hash only ever rules a stretch out. This one is odd, so
+// multiplying by it loses no bits, and is near 2^32 over the golden ratio, so it spreads them well.
 const base: u32 = 0x9e37_79b1
 
 pub spec fn hash_of(characters: [Char]) -> u32 {

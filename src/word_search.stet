@@ -4,6 +4,10 @@ import ./hashes { Hashes, hash_of }
 // What's been hashed to a slot. Many stretches share one, so it can only rule a stretch out.
 type Slot = unused | beginning | word
 
+// Without these, a short list would have so few slots that many stretches shared a word's, and an
+// empty list would have none. The exact number only affects speed.
+const spare_slots = 1024
+
 // From each position, a search tries the sizes that some word has, shortest first. It stops at a
 // stretch that no word begins with, which is nearly always one of the first few.
 pub type WordSearch { words: Set<List<Char>>, sizes: List<Size>, slots: List<Slot> }
@@ -37,7 +41,7 @@ pub fn WordSearch.new(take words: Set<List<Char>>) -> WordSearch {
   sizes = Set.of(word_sizes).keys().sorted()
 
   // A word uses at most one slot for each of its characters, so most stay unused.
-  var slots = List<Slot>.filled(1024 + 2 * word_sizes.sum(), :unused)
+  var slots = List<Slot>.filled(spare_slots + 2 * word_sizes.sum(), :unused)
   for word in words {
     invariant slots.size > 0
     invariant every done in words { _rest.has(done) or leads_to(slots, sizes, done) }
