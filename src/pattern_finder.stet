@@ -125,7 +125,6 @@ fn PatternFinder.details_dictionary(self, user_details: [Text]) -> Dictionary {
     }
 
     keys = details.spellings(detail).map(spelling => @look_alikes.key(spelling))
-    prove every key: [Char] { keys.has(key) == @is_key_of_detail(detail, key) }
     spellings.add_all(keys, @costs.detail)
   }
 

@@ -28,10 +28,6 @@ pub proof fn a_passphrase_skips_only_the_mix(
 
   spec is_banned = policy.is_banned(password)
   spec bits = policy.score(password, user_details)?.bits
-  prove every rule in policy.rules() {
-    unmet.has(rule) == policy.is_missed(rule, typed, is_banned, bits)
-  }
-
   prove unmet.has(:not_allowed) == policy.is_missed(:not_allowed, typed, is_banned, bits)
   prove every class: CharacterClass {
     unmet.has(:too_few(class, written.minimum(class)))

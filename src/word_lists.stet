@@ -130,6 +130,7 @@ fn add_list(
   }
 
   for at, word in list.words {
+    // Both have gained the keys of the words so far, and nothing else.
     invariant every key: [Char] {
       words.gained(old words, key, cost, any i in 0..at {
         is_key_of(list.words[i], look_alikes, key)
