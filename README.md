@@ -61,7 +61,7 @@ For your own wording, `report.verdicts` has each policy's `band`, `unmet` and `a
 ## How a password is read
 A password's accents are first *joined* to their letters (Unicode's NFC), so é is one character however it was typed. A character is then one code point, and nothing is trimmed. Lengths and the rules for characters go by these.
 
-To find bans and patterns, each character is also *folded*. That takes away its case, accents and width, and writes any script's digit as 0 to 9. A character that folds to nothing is *ignored* in those searches, as a zero-width space or an Arabic or Hebrew vowel is. NOTES.md lists the marks that are ignored, along with the other fine points.
+To find bans and patterns, each character is also *folded*. That takes away its case, accents and width, and writes any script's digit as 0 to 9. A character that folds to nothing is *ignored* in those searches, as a zero-width space or an Arabic or Hebrew vowel is, though it counts toward the length. NOTES.md lists the marks that are ignored, along with the other fine points.
 
 ## A policy
 policies/bank.json uses every field but `characters`, which policies/office.json shows. The word lists are only samples: a word is predictable only if a list has it, so supply long ones. An unknown field is an error.
@@ -74,7 +74,7 @@ So is a listed word that's empty or has a control character (Unicode's Cc), such
 | `min_length`, `max_length` | Inclusive limits, in characters | required |
 | `min_band` | The weakest band accepted: `weak`, `fair`, `good` or `strong` | `fair` |
 | `bands` | The scores at which `fair`, `good` and `strong` begin | 24, 36, 48 |
-| `banned` | Lists of `words`. A list's `scope` is `whole` to ban a word as the whole password, or `anywhere` to ban it inside one too. Its `cost` replaces `costs.word` | none |
+| `banned` | Lists of `words`. A list's `scope` is `whole` (the default) to ban a word as the whole password, or `anywhere` to ban it inside one too. Its `cost` replaces `costs.word` | none |
 | `look_alikes` | Groups of characters that stand in for one another, such as `"a@4"` | none |
 | `keyboard` | Rows of `keys`, each with its `shifted` characters and an `indent` in quarters of a key | US QWERTY |
 | `costs` | The bits that each piece adds to the score | see below |
@@ -171,7 +171,7 @@ A password that's over `max_length` is refused without a score, but it's still s
 - A check doesn't take too long.
 - Accents are joined correctly, which decides how many characters a password has.
 - Each character folds to the right thing, and the same in every case. Each is also in the right classes, such as letters and digits. The cases and the classes are tested on all of Unicode.
-- Putting a letter's marks in another order doesn't undo a ban.
+- Putting a letter's marks in another order doesn't undo a ban, if Unicode counts it as the same text.
 - A disguised character is read correctly in a date or a run, so that the disguise adds nothing to its cost.
 - A detail stands for the right spellings and dates, and the right letter or digit comes next in a sequence.
 - A tie between two patterns goes to the right one.
