@@ -5,7 +5,7 @@ fn limits(name: Str, min_length: Int, max_length: Int) -> Config {
   Config { name, min_length, max_length }
 }
 
-fn conflict_messages(configs: [Config]) -> List<Text> {
+pub fn conflict_messages(configs: [Config]) -> List<Text> {
   Checker.new(configs).conflicts().map(conflict => conflict.message())
 }
 

@@ -1,6 +1,6 @@
 import unicode
 import server/scenarios { CommandResult, run_command, write_file }
-import ./checker { Checker }
+import ./checker { Checker, conflict_messages }
 import ./config { Characters }
 import ./helpers { all_characters, as_text, asking, assigned_characters }
 import ./main { with_tool }
@@ -10,10 +10,6 @@ fn accepts(configs: [Config], password: Str) -> Bool {
   report.is_accepted() and report.conflicts.is_empty()
 }
 
-fn messages(configs: [Config]) -> List<Text> {
-  Checker.new(configs).conflicts().map(conflict => conflict.message())
-}
-
 test "three policies can clash when no two do, and only they are named" {
   a = asking("a", Characters { min_digits: 4 })
   b = asking("b", Characters { min_symbols: 4 })
@@ -21,11 +17,11 @@ test "three policies can clash when no two do, and only they are named" {
   d = asking("d", Characters {})
   e = Config { ..c, name: "e" }
   for at, first in [a, b, c, d] {
-    for second in [a, b, c, d][..at] { expect messages([first, second]) == [] }
+    for second in [a, b, c, d][..at] { expect conflict_messages([first, second]) == [] }
   }
 
   expect Checker.new([a, d, b, c]).conflicts() == [:characters(["a", "b", "c"])]
-  expect messages([a, d, b, c, e])
+  expect conflict_messages([a, d, b, c, e])
     == ["Nothing can meet the character and length rules of a, b and c."]
   expect blame([e, b, d, a, c]) == ["e", "b", "a"]
   expect accepts([a, d, b, Config { ..c, max_length: 8 }], "1#3$5%7&")
@@ -33,7 +29,7 @@ test "three policies can clash when no two do, and only they are named" {
 
 test "an alphabet clashes with kinds that it lacks, and with another that it shares nothing with" {
   pin = asking("pin", Characters { allowed: "0123456789" })
-  expect messages([asking("office", Characters { min_kinds: 3 }), pin])
+  expect conflict_messages([asking("office", Characters { min_kinds: 3 }), pin])
     == ["Nothing can meet the character and length rules of office and pin."]
   expect blame([pin, asking("word", Characters { allowed: "abc" })]) == ["pin", "word"]
   expect accepts([pin, asking("word", Characters { allowed: "abc9" })], "9")
@@ -42,7 +38,7 @@ test "an alphabet clashes with kinds that it lacks, and with another that it sha
 test "another script's digit is a way around forbidden ones, unless only ASCII is allowed" {
   rules = Characters { min_digits: 1, forbidden: "0123456789" }
   expect accepts([asking("odd", rules)], "٤")
-  expect messages([asking("odd", Characters { ..rules, ascii_only: true })])
+  expect conflict_messages([asking("odd", Characters { ..rules, ascii_only: true })])
     == ["Nothing can meet the character and length rules of odd."]
 }
 
